@@ -1,0 +1,58 @@
+// A sequence as its author wrote it: corner points along the three axes of the image, joined by
+// straight lines, and played again and again.
+
+// An hour, in microseconds.
+pub const longest_time = 3_600_000_000
+
+// 1,000 mT/m, in µT/m.
+pub const strongest = 1_000_000
+
+// Every time is a whole number of microseconds, so the last minute is as exact as the first.
+pub type Time = Int where 0 <= it <= longest_time
+
+// A gradient's strength in µT/m.
+pub type Strength = Int where -strongest <= it <= strongest
+
+pub data Corner { time: Time, readout: Strength = 0, phase: Strength = 0, slice: Strength = 0 }
+
+pub fn Corner.is_at_rest(self) -> Bool { @readout == 0 and @phase == 0 and @slice == 0 }
+
+// The corners are those of one repetition. It begins and ends at rest, so that no gradient jumps
+// where two repetitions meet.
+pub type Sequence {
+  pub readonly name: Text,
+  pub readonly corners: List<Corner>,
+  pub readonly period: Time,
+  pub readonly repeats: Int,
+}
+  claim @corners.size >= 2 and @corners[0] == Corner { time: 0 }
+  claim @corners[@corners.size - 1] == Corner { time: @period }
+  claim every later in 0..@corners.size {
+    every earlier in 0..later { @corners[earlier].time < @corners[later].time }
+  }
+  claim @period >= 1 and @repeats >= 1 and @period * @repeats <= longest_time
+
+// Returns none if the corners or the count break one of the claims above.
+pub fn Sequence.from_corners(name: Str, corners: [Corner], repeats: Int) -> Sequence? {
+  if corners.size < 2 or corners[0] != (Corner { time: 0 }) { return none }
+  for i in 1..corners.size {
+    if corners[i - 1].time >= corners[i].time { return none }
+  }
+
+  last = corners[corners.size - 1]
+  if not last.is_at_rest() or not (1 <= repeats <= longest_time / last.time) { return none }
+  Sequence { name, corners, period: last.time, repeats }
+}
+
+pub fn Sequence.duration(self) -> Time { @period * @repeats }
+
+// A stretch of time, counted from the start of the sequence.
+pub data Span { from: Time, to: Time } where from <= to
+
+pub fn Span.length(self) -> Time { @to - @from }
+
+// The first and the last repetition that a span reaches into, counting from 1.
+pub fn Sequence.repetitions_of(self, span: Span) -> (Int, Int) {
+  first = min(span.from / @period + 1, @repeats)
+  (first, max(first, span.to.ceil_div(@period)))
+}
