@@ -1,0 +1,52 @@
+// Small sequences for generated tests, and a slow, plain model of them that shares no code with the
+// rules that it checks.
+import ./sequence { Corner, Sequence }
+import ./tilt { Mix }
+
+pub type Pause = Int where 1 <= it <= 30
+pub type Height = Int where -50 <= it <= 50
+pub type Repeats = Int where 1 <= it <= 4
+
+// The next corner comes after `pause` microseconds. Its heights are in mT/m.
+pub data Stroke { pause: Pause, readout: Height, phase: Height, slice: Height }
+pub data Sketch { strokes: List<Stroke>, last_pause: Pause, repeats: Repeats }
+
+pub fn sequence_of(sketch: Sketch) -> Sequence {
+  var corners: List<Corner> = [Corner { time: 0 }], time = 0
+  for stroke in sketch.strokes {
+    time += stroke.pause
+    corners.push(Corner {
+      time,
+      readout: stroke.readout * 1000,
+      phase: stroke.phase * 1000,
+      slice: stroke.slice * 1000,
+    })
+  }
+
+  corners.push(Corner { time: time + sketch.last_pause })
+  Sequence.from_corners("Sketch", corners, sketch.repeats) else panic("a sketch is valid")
+}
+
+// A sequence on the read axis alone, from pairs of microseconds and mT/m.
+pub fn readout_only(points: [(Int, Int)], repeats: Int = 1) -> Sequence {
+  corners = points.map(((time, height)) => Corner { time, readout: height * 1000 })
+  Sequence.from_corners("Read", corners, repeats) else panic("the test's corners are valid")
+}
+
+// The strength in mT/m at every microsecond of every repetition, and at the very end.
+pub fn unrolled(sequence: Sequence, mix: Mix) -> List<F64> {
+  heights = sequence.corners.map(
+    c => F64(c.readout * mix.readout + c.phase * mix.phase + c.slice * mix.slice) / 1e9
+  )
+  var samples = List<F64>()
+  for _ in 0..sequence.repeats {
+    for i in 1..heights.size {
+      steps = sequence.corners[i].time - sequence.corners[i - 1].time
+      for step in 0..steps {
+        samples.push(heights[i - 1] + (heights[i] - heights[i - 1]) * F64(step) / F64(steps))
+      }
+    }
+  }
+
+  samples + [0.0]
+}

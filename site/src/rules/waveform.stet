@@ -1,0 +1,69 @@
+// What one coil plays: a run of straight segments, repeated.
+import ./sequence { Sequence, Time, longest_time }
+import ./tilt { Level, Mix }
+
+pub data Segment { start: Time, end: Time, from: Level, to: Level } where start < end
+
+pub fn Segment.length(self) -> Time { @end - @start }
+
+// The level at a time in the segment, to the pT/m.
+pub fn Segment.level_at(self, time: Time) -> Level {
+  require @start <= time <= @end
+
+  @from + Int(i128(@to - @from) * (time - @start) / @length())
+}
+
+// The segments fill one repetition, with no gap or overlap.
+pub type Waveform {
+  pub readonly segments: List<Segment>,
+  pub readonly period: Time,
+  pub readonly duration: Time,
+}
+  claim @segments.size >= 1 and @segments[0].start == 0
+  claim @segments[@segments.size - 1].end == @period and 1 <= @period <= @duration
+  claim every i in 1..@segments.size { @segments[i - 1].end == @segments[i].start }
+  claim every later in 0..@segments.size {
+    every earlier in 0..later { @segments[earlier].end <= @segments[later].start }
+  }
+
+// Nothing is resampled. Each segment runs from one of the sequence's own corners to the next.
+pub fn Waveform.new(sequence: Sequence, mix: Mix) -> Waveform {
+  claim result.plays(sequence, mix)
+
+  var segments = List<Segment>()
+  for i in 0..sequence.corners.size - 1 {
+    (left, right) = (sequence.corners[i], sequence.corners[i + 1])
+    segments.push(Segment {
+      start: left.time,
+      end: right.time,
+      from: mix.level(left),
+      to: mix.level(right),
+    })
+  }
+
+  Waveform { segments, period: sequence.period, duration: sequence.duration() }
+}
+
+pub spec fn Waveform.plays(self, sequence: Sequence, mix: Mix) -> Bool {
+  @period == sequence.period
+    and @duration == sequence.period * sequence.repeats
+    and @segments.size == sequence.corners.size - 1
+    and every i, segment in @segments {
+      segment.start == sequence.corners[i].time
+        and segment.end == sequence.corners[i + 1].time
+        and segment.from == mix.level(sequence.corners[i])
+        and segment.to == mix.level(sequence.corners[i + 1])
+    }
+}
+
+// Which segment is playing at a time within the repetition. At a corner, it's the one that begins.
+pub fn Waveform.index_at(self, offset: Time) -> Size {
+  require offset < @period
+  claim result < @segments.size and @segments[result].start <= offset < @segments[result].end
+
+  @segments.partition_point(segment => segment.end <= offset)
+}
+
+pub fn Waveform.segment_at(self, time: Time) -> Segment { @segments[@index_at(time % @period)] }
+
+pub fn Waveform.level_at(self, time: Time) -> Level { @segment_at(time).level_at(time % @period) }
