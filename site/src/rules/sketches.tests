@@ -50,3 +50,15 @@ pub fn unrolled(sequence: Sequence, mix: Mix) -> List<F64> {
 
   samples + [0.0]
 }
+
+// The RMS strength of the window that ends at each microsecond, by Simpson's rule, which is exact
+// for the square of a line.
+pub fn trailing_rms(samples: [F64], window: Int) -> List<F64> {
+  var sums: List<F64> = [0.0]
+  for i in 1..samples.size {
+    (a, b) = (samples[i - 1], samples[i])
+    sums.push(sums[i - 1] + (a * a + (a + b) * (a + b) + b * b) / 6.0)
+  }
+
+  List.filled_by(sums.size, end => ((sums[end] - sums[max(end - window, 0)]) / F64(window)).sqrt())
+}

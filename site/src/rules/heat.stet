@@ -1,0 +1,172 @@
+// A coil's heat over a sliding window, and the hottest window in the whole sequence.
+import ./ramp { Ramp, heat_of_line, heat_splits }
+import ./sequence { Span, Time }
+import ./waveform { Waveform }
+
+// A slope is rounded to a whole pT/m per µs, so that heat is exact from there on. A slower ramp is
+// cut into pieces of a second, which keeps it within 0.001 mT/m of the true line.
+const longest_piece = 1_000_000
+
+data Piece { start: Time, end: Time, line: Ramp } where start < end
+
+// `before` has the heat from the start of a repetition to the start of each piece, and to its end.
+pub type Heat {
+  pieces: List<Piece>,
+  before: List<i128>,
+  pub readonly period: Time,
+  pub readonly duration: Time,
+}
+  claim fill(@pieces, @period) and 1 <= @period <= @duration
+  claim @before.size == @pieces.size + 1
+  claim every i, heat in @before { heat == @pieces[..i].sum(whole_heat) }
+
+spec fn fill(pieces: [Piece], until: Int) -> Bool {
+  (if pieces.is_empty() {
+    until == 0
+  } else {
+    pieces[0].start == 0 and pieces[pieces.size - 1].end == until
+  })
+    and (every i in 1..pieces.size { pieces[i - 1].end == pieces[i].start })
+    and every later in 0..pieces.size {
+      every earlier in 0..later { pieces[earlier].end <= pieces[later].start }
+    }
+}
+
+spec fn whole_heat(piece: Piece) -> Int {
+  heat_of_line(piece.line.level, piece.line.slope, piece.end - piece.start)
+}
+
+// The heat of as much of a piece as has played by `offset`.
+spec fn played_heat(piece: Piece, offset: Int) -> Int {
+  if offset < piece.start { return 0 }
+  heat_of_line(piece.line.level, piece.line.slope, min(offset, piece.end) - piece.start)
+}
+
+// All the heat so far: that of each finished repetition, and what has played of the present one.
+pub spec fn Heat.until(self, time: Int) -> Int {
+  opaque
+
+  (time / @period) * @pieces.sum(whole_heat)
+    + @pieces.sum(piece => played_heat(piece, time % @period))
+}
+
+pub fn Heat.new(waveform: Waveform) -> Heat {
+  claim result.period == waveform.period and result.duration == waveform.duration
+
+  pieces = pieces_of(waveform)
+  var before: List<i128> = [0]
+  for i, piece in pieces {
+    before.push(before[i] + piece.line.heat(piece.end - piece.start))
+  }
+
+  Heat { pieces, before, period: waveform.period, duration: waveform.duration }
+}
+
+fn pieces_of(waveform: Waveform) -> List<Piece> {
+  claim fill(result, waveform.period)
+
+  var pieces = List<Piece>(), start: Time = 0
+  while start < waveform.period {
+    invariant fill(pieces, start) and start <= waveform.period
+
+    segment = waveform.segments[waveform.index_at(start)]
+    end = min(segment.end, start + longest_piece)
+    slope = (segment.to - segment.from) / segment.length()
+    pieces.push(Piece { start, end, line: Ramp { level: segment.level_at(start), slope } })
+    start = end
+  }
+
+  pieces
+}
+
+// What one edge of a window sees: the heat `so_far`, and a ramp that goes on for `room`
+// microseconds.
+pub data Edge { so_far: i128, ahead: Ramp, room: Int }
+
+pub fn Heat.edge_at(self, time: Time) -> Edge {
+  claim result.so_far == @until(time) and result.room >= 1
+  claim every slide in 0..=result.room {
+    @until(time + slide)
+      == @until(time) + heat_of_line(result.ahead.level, result.ahead.slope, slide)
+  }
+
+  (finished, offset) = (time / @period, time % @period)
+  index = @pieces.partition_point(piece => piece.end <= offset)
+  piece = @pieces[index]
+  elapsed = offset - piece.start
+  ahead = piece.line.after(elapsed)
+  proof within_piece(self, finished, index, elapsed)
+  prove every slide in 0..=piece.end - offset {
+    @until(time + slide) == @until(time) + heat_of_line(ahead.level, ahead.slope, slide)
+  } by {
+    within_piece(self, finished, index, elapsed + slide)
+    heat_splits(piece.line.level, piece.line.slope, elapsed, slide)
+  }
+
+  so_far = @before[@pieces.size] * finished + @before[index] + piece.line.heat(elapsed)
+  Edge { so_far, ahead, room: piece.end - offset }
+}
+
+proof fn within_piece(heat: Heat, finished: Int, index: Int, elapsed: Int) {
+  require finished >= 0 and 0 <= index < heat.pieces.size
+
+  spec piece = heat.pieces[index]
+
+  require 0 <= elapsed <= piece.end - piece.start
+
+  claim heat.until(finished * heat.period + piece.start + elapsed)
+    == finished * heat.before[heat.pieces.size]
+      + heat.before[index]
+      + heat_of_line(piece.line.level, piece.line.slope, elapsed)
+
+  spec offset = piece.start + elapsed
+  played_so_far(heat, index, offset, heat.pieces.size)
+  if offset == heat.period {
+    played_so_far(heat, 0, 0, heat.pieces.size)
+    divides(finished + 1, heat.period, 0)
+  } else {
+    divides(finished, heat.period, offset)
+  }
+}
+
+proof fn divides(quotient: Int, divisor: Int, rest: Int) {
+  require quotient >= 0 and 0 <= rest < divisor
+  claim (quotient * divisor + rest) / divisor == quotient
+  claim (quotient * divisor + rest) % divisor == rest
+}
+
+// Of the first `count` pieces, those before `index` have played in full, and those after it not at
+// all.
+proof fn played_so_far(heat: Heat, index: Int, offset: Int, count: Int) {
+  require 0 <= index < heat.pieces.size and 0 <= count <= heat.pieces.size
+  require heat.pieces[index].start <= offset <= heat.pieces[index].end
+  claim heat.pieces[..count].sum(piece => played_heat(piece, offset))
+    == if count <= index {
+      heat.before[count]
+    } else {
+      heat.before[index] + played_heat(heat.pieces[index], offset)
+    }
+
+  if count > 0 { played_so_far(heat, index, offset, count - 1) }
+}
+
+// The heat in a window of this length.
+pub spec fn Heat.window(self, start: Int, length: Int) -> Int {
+  @until(start + length) - @until(start)
+}
+
+pub proof fn windows_repeat(heat: Heat, start: Int, length: Int) {
+  require start >= 0 and length >= 0
+  claim heat.window(start, length) == heat.window(start % heat.period, length)
+
+  later_by_repetitions(heat, start % heat.period, start / heat.period)
+  later_by_repetitions(heat, start % heat.period + length, start / heat.period)
+}
+
+proof fn later_by_repetitions(heat: Heat, time: Int, count: Int) {
+  require time >= 0 and count >= 0
+  claim heat.until(time + count * heat.period)
+    == heat.until(time) + count * heat.pieces.sum(whole_heat)
+
+  divides(time / heat.period + count, heat.period, time % heat.period)
+}
