@@ -6,6 +6,12 @@ pub data Segment { start: Time, end: Time, from: Level, to: Level } where start 
 
 pub fn Segment.length(self) -> Time { @end - @start }
 
+// A level in mT/m.
+pub fn millitesla(level: Level) -> F64 { F64(level) / 1e9 }
+
+// The rate of change in T/m/s.
+pub fn Segment.slew(self) -> F64 { F64(@to - @from) / F64(@length()) / 1e6 }
+
 // The level at a time in the segment, to the pT/m.
 pub fn Segment.level_at(self, time: Time) -> Level {
   require @start <= time <= @end

@@ -1,0 +1,100 @@
+// All that one physical coil is asked to do after the tilt, and whether that's over a limit.
+import ./heat { Heat }
+import ./limits { Check, Limit, WindowLength }
+import ./sequence { Sequence, Span, Time }
+import ./sweep { Sweep, slide_window }
+import ./tilt { Coil, Level, Tilt }
+import ./waveform { Segment, Waveform, millitesla }
+
+// `covered` is how much of the sequence a window can hold. It's less than `window` only if the
+// sequence is shorter, and then the rest of the window is quiet.
+pub type Drive {
+  pub readonly coil: Coil,
+  pub readonly waveform: Waveform,
+  pub readonly window: WindowLength,
+  pub readonly covered: Time,
+  pub readonly sweep: Sweep,
+  heat: Heat,
+}
+  claim @covered == min(@window, @waveform.duration)
+  claim @sweep.hottest.start + @covered <= @waveform.duration
+  claim @sweep.hottest.heat == @heat.window(@sweep.hottest.start, @covered)
+  claim every start in 0..=@waveform.duration - @covered {
+    @heat.window(start, @covered) <= @sweep.hottest.heat
+  }
+
+pub fn Drive.new(sequence: Sequence, tilt: Tilt, coil: Coil, window: WindowLength) -> Drive {
+  claim result.coil == coil and result.window == window
+  claim result.waveform.plays(sequence, tilt.mix(coil))
+  claim result.heat == Heat(result.waveform)
+
+  waveform = Waveform(sequence, tilt.mix(coil))
+  heat = Heat(waveform)
+  covered = min(window, waveform.duration)
+  Drive { coil, window, covered, sweep: slide_window(heat, covered), waveform, heat }
+}
+
+// These three compare whole numbers, so no rounding decides a close call. A limit's `units` are
+// thousandths, which makes them µT/m, or nT/m per µs.
+pub fn is_too_strong(level: Level, limit: Limit) -> Bool { level.abs() > limit.units * 1_000_000 }
+
+pub fn is_too_steep(segment: Segment, limit: Limit) -> Bool {
+  (segment.to - segment.from).abs() > i128(limit.units * 1000) * segment.length()
+}
+
+pub fn is_too_hot(heat: i128, window: WindowLength, limit: Limit) -> Bool {
+  level = i128(limit.units * 1_000_000)
+  heat > 3 * level * level * window
+}
+
+pub fn Drive.is_over(self, check: Check, limit: Limit) -> Bool {
+  claim result == match check {
+    :strength => any segment in @waveform.segments {
+      any time in segment.start..=segment.end { is_too_strong(segment.level_at(time), limit) }
+    }
+    :slew => any segment in @waveform.segments { is_too_steep(segment, limit) }
+    :heating => any start in 0..=@waveform.duration - @covered {
+      @heat.window(start, @covered)
+        > 3 * (limit.units * 1_000_000) * (limit.units * 1_000_000) * @window
+    }
+  }
+
+  match check {
+    :strength => @waveform.segments.any(
+      segment => is_too_strong(segment.from, limit) or is_too_strong(segment.to, limit)
+    )
+    :slew => @waveform.segments.any(segment => is_too_steep(segment, limit))
+    :heating => is_too_hot(@sweep.hottest.heat, @window, limit)
+  }
+}
+
+// The heat in the window that ends at this time. The coil was at rest before the sequence began.
+pub fn Drive.heat_at(self, time: Time) -> i128 {
+  @heat.edge_at(time).so_far - @heat.edge_at(max(time - @covered, 0)).so_far
+}
+
+// The steady strength, in mT/m, that would give a window this heat.
+pub fn Drive.rms(self, heat: i128) -> F64 { (F64(heat) / F64(3 * @window)).sqrt() / 1e9 }
+
+pub fn Drive.hottest_window(self) -> Span {
+  Span { from: @sweep.hottest.start, to: @sweep.hottest.start + @covered }
+}
+
+// The most that a check finds, in its own unit, and where that first happens.
+pub data Peak { value: F64, span: Span }
+
+pub fn Drive.peak(self, check: Check) -> Peak {
+  match check {
+    :strength => {
+      top = @waveform.segments.min_by(segment => -segment.from.abs())
+        else panic("there's a segment")
+      Peak { value: millitesla(top.from).abs(), span: Span { from: top.start, to: top.start } }
+    }
+    :slew => {
+      top = @waveform.segments.min_by(segment => -segment.slew().abs())
+        else panic("there's a segment")
+      Peak { value: top.slew().abs(), span: Span { from: top.start, to: top.end } }
+    }
+    :heating => Peak { value: @rms(@sweep.hottest.heat), span: @hottest_window() }
+  }
+}

@@ -1,0 +1,57 @@
+import ./sequence { Corner }
+import ./sketches { Sketch, readout_only, sequence_of, trailing_rms, unrolled }
+
+test "a coil that just reaches a limit is within it, and a thousandth more is over" {
+  drive = Drive(readout_only([(0, 0), (200, -30), (1200, -30), (1500, 0)]), Tilt {}, :x, 500)
+  expect not drive.is_over(:strength, 30) and drive.is_over(:strength, 29.999)
+  expect not drive.is_over(:slew, 150) and drive.is_over(:slew, 149.999)
+  expect not drive.is_over(:heating, 30) and drive.is_over(:heating, 29.999)
+}
+
+test "two axes that are each within a limit can add up past it on one coil" {
+  corners = [
+    Corner { time: 0 },
+    Corner { time: 250, readout: 30_000, phase: 30_000 },
+    Corner { time: 500 },
+  ]
+  both = Sequence.from_corners("", corners, 1) else panic("the corners are valid")
+  for (check, limit) in [
+    (Check.strength, Limit.units(40_000)),
+    (Check.slew, Limit.units(150_000)),
+    (Check.heating, Limit.units(20_000)),
+  ] {
+    expect Coil.all.filter(coil => Drive(both, Tilt {}, coil, 500).is_over(check, limit)) == []
+    expect Coil.all.filter(
+      coil => Drive(both, Tilt { in_plane: 45 }, coil, 500).is_over(check, limit)
+    ) == [:y]
+  }
+}
+
+test "a window that's longer than the sequence counts the rest as quiet" {
+  drive = Drive(readout_only([(0, 0), (150, 30), (300, 0)]), Tilt {}, :x, 900)
+  expect drive.peak(:heating).value.is_near(10.0, 1e-9)
+  expect drive.hottest_window() == Span { from: 0, to: 300 }
+}
+
+test "the largest limits and the longest window don't overflow" {
+  slow = readout_only([(0, 0), (1, 1000), (3_600_000_000, 0)])
+  drive = Drive(slow, Tilt {}, :x, 3_600_000_000)
+  expect Check.all.filter(check => drive.is_over(check, 100_000)) == [:slew]
+}
+
+test "the peaks are those of every microsecond" (sketch: Sketch, tilt: Tilt, coil: Coil, size: u8) {
+  window = Int(size) + 1
+  drive = Drive(sequence_of(sketch), tilt, coil, window)
+  samples = unrolled(sequence_of(sketch), tilt.mix(coil))
+  slews = List.filled_by(samples.size - 1, i => (samples[i + 1] - samples[i]) * 1000.0)
+  for (check, values) in [
+    (Check.strength, samples),
+    (Check.slew, slews),
+    (Check.heating, trailing_rms(samples, window)),
+  ] {
+    peak = drive.peak(check)
+    at = if check == :heating { peak.span.to } else { peak.span.from }
+    expect (peak.value - values[at].abs()).abs() < 1e-4
+    expect values.all(value => value.abs() < peak.value + 1e-4)
+  }
+}

@@ -1,0 +1,69 @@
+// The limits that a technician enters for each coil's amplifier.
+import ./sequence { Time }
+import ./tilt { Coil }
+
+pub table Check | label: Str  | unit: Str {
+  strength      | "Strength"  | "mT/m"
+  slew          | "Slew rate" | "T/m/s"
+  heating       | "Heating"   | "mT/m rms"
+}
+
+pub type Thousandths = Decimal(3)
+
+// A limit is in its check's unit. A coil that just reaches it is still within it.
+pub type Limit = Thousandths where 0.001 <= it <= 100_000
+
+// The length of the heating window.
+pub type WindowLength = Time where it >= 1
+
+pub data Rating { strength: Limit = 40, slew: Limit = 150, heating: Limit = 24 }
+
+pub fn Rating.limit(self, check: Check) -> Limit {
+  match check {
+    :strength => @strength
+    :slew => @slew
+    :heating => @heating
+  }
+}
+
+fn Rating.set(edit self, check: Check, limit: Limit) {
+  match check {
+    :strength => @strength = limit
+    :slew => @slew = limit
+    :heating => @heating = limit
+  }
+}
+
+pub data Limits {
+  x: Rating = Rating {},
+  y: Rating = Rating {},
+  z: Rating = Rating {},
+  window: WindowLength = 20_000,
+}
+
+pub fn Limits.rating(self, coil: Coil) -> Rating {
+  match coil {
+    :x => @x
+    :y => @y
+    :z => @z
+  }
+}
+
+pub fn Limits.are_shared(self) -> Bool { @x == @y and @y == @z }
+
+pub fn Limits.set(edit self, coils: [Coil], check: Check, limit: Limit) {
+  claim every coil: Coil {
+    every other: Check {
+      @rating(coil).limit(other)
+        == if coils.has(coil) and other == check {
+          limit
+        } else {
+          (old self).rating(coil).limit(other)
+        }
+    }
+  }
+
+  if coils.has(:x) { @x.set(check, limit) }
+  if coils.has(:y) { @y.set(check, limit) }
+  if coils.has(:z) { @z.set(check, limit) }
+}
