@@ -1,0 +1,110 @@
+// Where a coil goes over its limits.
+import ./drive { Drive, is_too_hot, is_too_steep, is_too_strong }
+import ./limits { Check, Limit, Limits }
+import ./sequence { Span, Time }
+import ./tilt { Coil }
+import ./waveform { millitesla }
+
+// For strength and slew, a breach is a stretch of the first repetition, and comes again in each of
+// the others. For heating it's the hottest window, which may be well after the coil first trips.
+pub data Breach { coil: Coil, check: Check, span: Span, trips_at: Time, peak: F64, peak_at: Time }
+
+// The breaches of all the coils, in the order that they'd trip.
+pub fn find(drives: [Drive], limits: Limits) -> List<Breach> {
+  var found = List<Breach>()
+  for drive in drives {
+    rating = limits.rating(drive.coil)
+    found.append(joined(of_strength(drive, rating.strength)))
+    found.append(joined(of_slew(drive, rating.slew)))
+    if of_heating(drive, rating.heating) is some(breach) { found.push(breach) }
+  }
+
+  found.sorted_by(breach => breach.trips_at)
+}
+
+// Each corner that's too strong, out to where the ramps on either side of it cross the limit.
+fn of_strength(drive: Drive, limit: Limit) -> List<Breach> {
+  segments = drive.waveform.segments
+  var found = List<Breach>()
+  for i in 1..segments.size {
+    (into, out_of) = (segments[i - 1], segments[i])
+    if not is_too_strong(into.to, limit) { continue }
+    from = into.end - time_over(into.to, into.from, into.length(), limit)
+    to = into.end + time_over(into.to, out_of.to, out_of.length(), limit)
+    found.push(Breach {
+      coil: drive.coil,
+      check: :strength,
+      span: Span { from, to },
+      trips_at: from,
+      peak: millitesla(into.to).abs(),
+      peak_at: into.end,
+    })
+  }
+
+  found
+}
+
+// How long a ramp from `top` to `other` takes to come back to the limit, rounded up.
+fn time_over(top: Int, other: Int, length: Time, limit: Limit) -> Int {
+  excess = top.abs() - limit.units * 1_000_000
+  fall = (top - other) * top.sign()
+  if fall <= excess { return length }
+  length.mul_div(excess, fall, :ceiling) else panic("it's at most the ramp's length")
+}
+
+fn of_slew(drive: Drive, limit: Limit) -> List<Breach> {
+  steep = drive.waveform.segments.filter(segment => is_too_steep(segment, limit))
+  steep.map(segment => Breach {
+    coil: drive.coil,
+    check: :slew,
+    span: Span { from: segment.start, to: segment.end },
+    trips_at: segment.start,
+    peak: segment.slew().abs(),
+    peak_at: segment.start,
+  })
+}
+
+fn of_heating(drive: Drive, limit: Limit) -> Breach? {
+  stops = drive.sweep.stops
+  first_hot = try stops.find_where(stop => is_too_hot(stop.heat, drive.window, limit))
+
+  // The heat only rises on the way to that stop, so halving finds the moment that it goes over.
+  cool = if first_hot == 0 { 0 } else { stops[first_hot - 1].start + drive.covered }
+  hot = stops[first_hot].start + drive.covered
+  delay = (hot - cool).partition_point(
+    elapsed => not is_too_hot(drive.heat_at(cool + elapsed), drive.window, limit)
+  )
+
+  peak = drive.peak(:heating)
+  Breach {
+    coil: drive.coil,
+    check: :heating,
+    span: peak.span,
+    trips_at: cool + delay,
+    peak: peak.value,
+    peak_at: peak.span.to,
+  }
+}
+
+// Steep ramps that touch are one breach. Strong stretches that only touch aren't, since the
+// strength is back within the limit where they meet.
+fn continues(part: Breach, earlier: Breach) -> Bool {
+  part.span.from < earlier.span.to or (part.check == :slew and part.span.from == earlier.span.to)
+}
+
+// Makes one breach of the parts that run into each other. They come in order of time.
+fn joined(parts: [Breach]) -> List<Breach> {
+  var whole = List<Breach>()
+  for part in parts {
+    if whole.is_empty() or not continues(part, whole[whole.size - 1]) {
+      whole.push(part)
+      continue
+    }
+
+    edit last = whole[whole.size - 1]
+    last.span.to = max(last.span.to, part.span.to)
+    if part.peak > last.peak { (last.peak, last.peak_at) = (part.peak, part.peak_at) }
+  }
+
+  whole
+}
