@@ -1,0 +1,37 @@
+// How times and quantities are written.
+import ../rules/sequence { Time }
+
+// A time in full, in the largest unit that suits it, as in "2 min 3.000045 s".
+pub fn time(microseconds: Time) -> Text {
+  if microseconds == 0 { return "0" }
+  if microseconds < 1000 { return "{microseconds} µs" }
+  if microseconds < 1_000_000 { return "{brief(F64(microseconds) / 1e3)} ms" }
+
+  (minutes, rest) = (microseconds / 60_000_000, microseconds % 60_000_000)
+  seconds = "{brief(F64(rest) / 1e6)} s"
+  if minutes == 0 { return seconds }
+  if rest == 0 { "{minutes} min" } else { "{minutes} min {seconds}" }
+}
+
+// A number with this many places, commas between its thousands, and no minus sign on a zero.
+pub fn fixed(number: F64, places: Int) -> Text {
+  scale = Int(10).pow(places)
+  units = (number.abs() * F64(scale)).round().to_int_clamped()
+  sign = if number < 0.0 and units > 0 { "−" } else { "" }
+  "{sign}{(units / scale).with_commas()}.{(units % scale).zero_pad(places)}"
+}
+
+// A number with up to six places, and no zeros at its end.
+pub fn brief(number: F64) -> Text {
+  padded = fixed(number, if number.abs() < 1e6 { 6 } else { 3 })
+  var end = padded.size
+  while padded[end - 1] == '0' { end -= 1 }
+
+  padded[..if padded[end - 1] == '.' { end - 1 } else { end }]
+}
+
+// A load as a percentage. One that's over its limit is never rounded down to 100%.
+pub fn percent(ratio: F64, is_over: Bool) -> Text {
+  rounded = (ratio * 100.0).round().to_int_clamped()
+  if is_over and rounded <= 100 { ">100%" } else { "{rounded.with_commas()}%" }
+}
