@@ -1,0 +1,82 @@
+// One plot: a measure of one or more coils, on a scale that they share.
+import ../rules/limits { Check, Limits }
+import ../rules/sequence { Time }
+import ../rules/tilt { Coil }
+import ./channel { Channel, Measure }
+import ./outline { Column, Frame, columns_of }
+import ./turns { Extent }
+import ./viewport { Viewport, round_step }
+
+// `stripes` marks where the curve is over its limit.
+pub data Trace { key coil: Coil, outline: Text, limit: F64?, stripes: Text }
+
+pub data Lane { frame: Frame, traces: List<Trace> }
+
+pub fn Lane.new(
+  channels: [Channel],
+  coils: [Coil],
+  measure: Measure,
+  limits: Limits,
+  viewport: Viewport,
+) -> Lane {
+  curves = coils.map(coil => counted_columns(channels[Int(coil)], measure, viewport))
+  scale = match measure.check {
+    some(check) => scale_for_check(channels, check, limits)
+    none => scale_for_areas(curves)
+  }
+
+  frame = Frame { viewport, scale }
+  traces = List.filled_by(coils.size, i => {
+    limit = measure.check.map(check => F64(limits.rating(coils[i]).limit(check)))
+    stripes = limit.map(it => frame.stripes(curves[i], it)) else ""
+    Trace { coil: coils[i], outline: frame.outline(curves[i]), limit, stripes }
+  })
+
+  Lane { frame, traces }
+}
+
+// The plotted area starts from zero at the first repetition in view. Otherwise, what spoilers have
+// built up over minutes would flatten the pulses that are on screen.
+pub fn area_origin(viewport: Viewport, period: Time) -> Time {
+  viewport.span().from.round_down(period)
+}
+
+// What to take from a channel's value to get the one that's plotted.
+pub fn baseline(channel: Channel, measure: Measure, viewport: Viewport) -> F64 {
+  if measure != :area { return 0.0 }
+  channel.value(:area, area_origin(viewport, channel.drive.waveform.period))
+}
+
+fn counted_columns(channel: Channel, measure: Measure, viewport: Viewport) -> List<Column> {
+  shift = -baseline(channel, measure, viewport)
+  columns = columns_of(channel, measure, viewport.span())
+  columns.map(it => Column { ..it, left: it.left.raised(shift), right: it.right.raised(shift) })
+}
+
+// This goes by the whole sequence and all the coils, so it holds still while the view moves. A
+// limit that's far above the curves is left off, rather than squash them.
+fn scale_for_check(channels: [Channel], check: Check, limits: Limits) -> Extent {
+  peak = channels.map(channel => channel.drive.peak(check).value).max() else 0.0
+  all_limits = Coil.all.map(coil => F64(limits.rating(coil).limit(check)))
+  near_limit = all_limits.filter(limit => peak == 0.0 or limit <= 4.0 * peak).max() else 0.0
+  top = 1.15 * max(peak, near_limit)
+  Extent { low: if check == :heating { -0.04 * top } else { -top }, high: top }
+}
+
+fn scale_for_areas(curves: [List<Column>]) -> Extent {
+  var reach = Extent { low: -0.1, high: 0.1 }
+  for columns in curves {
+    for column in columns { reach = reach.join(column.extent()) }
+  }
+
+  margin = 0.08 * (reach.high - reach.low)
+  Extent { low: reach.low - margin, high: reach.high + margin }
+}
+
+// Round values to label up the side.
+pub fn Lane.ticks(self) -> List<F64> {
+  scale = @frame.scale
+  step = round_step((scale.high - scale.low) / 5.0)
+  first = (scale.low / step).ceil()
+  List.filled_by(6, i => (first + F64(i)) * step).filter(value => value <= scale.high)
+}

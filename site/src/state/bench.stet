@@ -1,0 +1,20 @@
+// What's being tested: the sequence, its tilt and the limits, and all that follows from them.
+import ../plot/channel { Channel }
+import ../rules/drive { Drive }
+import ../rules/limits { Limits }
+import ../rules/samples { Sample }
+import ../rules/tilt { Coil, Tilt }
+
+pub var sample = Sample.echo_planar
+pub var tilt = Tilt {}
+pub var limits = Limits {}
+
+pub live sequence = @sample.sequence()
+
+// This has its own value so that a change to any other limit doesn't slide the window again.
+live window = @limits.window
+
+// One for each coil, in order.
+pub live channels = Coil.all.map(coil => Channel(Drive(@sequence, @tilt, coil, @window)))
+
+pub fn open_sample(chosen: Sample) { @sample = chosen }

@@ -1,0 +1,37 @@
+.plot { display: flex; flex: 1; flex-direction: column; min-height: 0; margin: 0; }
+
+figcaption {
+  display: flex;
+  align-items: center;
+  gap: 0.5rem;
+  height: 1.5rem;
+  margin: 0;
+  color: var(--foreground);
+  font-size: 0.78rem;
+  white-space: nowrap;
+}
+
+.paper { position: relative; flex: 1; border-radius: 4px; background: var(--paper); }
+svg { position: absolute; inset: 0; width: 100%; height: 100%; }
+path { vector-effect: non-scaling-stroke; }
+
+.tick {
+  position: absolute;
+  right: calc(100% + 6px);
+  translate: 0 -50%;
+  color: var(--muted-foreground);
+  font-size: 0.68rem;
+}
+
+.grid { stroke: rgb(255 255 255 / 7%); }
+.stripes { fill: var(--over); stroke: var(--over); opacity: 0.2; }
+.limit { stroke: var(--coil); stroke-dasharray: 5 4; }
+.limit.shared { stroke: var(--over); }
+
+.trace {
+  fill: var(--coil);
+  fill-opacity: 0.3;
+  stroke: var(--coil);
+  stroke-width: 1.2;
+  stroke-linejoin: round;
+}

@@ -1,0 +1,56 @@
+// One lane of the scope, with its title and its scale.
+import ../plot/channel { Measure }
+import ../plot/lane { Lane }
+import ../plot/outline { height, width }
+import ../plot/wording
+import ../rules/tilt { Coil }
+import ../state/bench
+import ../state/scope
+
+pub view Plot(measure: Measure, coils: List<Coil>) {
+  live drawn = Lane(bench.channels, coils, measure, bench.limits, scope.shown)
+
+  <figure class="plot plot-{measure.name}">
+    <figcaption>
+      <b>{measure.label}</b>
+      <span class="muted">{measure.unit}</span>
+    </figcaption>
+    <div class="paper">
+      for i, tick in @drawn.ticks() key i {
+        <span class="tick" style.top="{@drawn.frame.y(tick)}%">{wording.brief(tick)}</span>
+      }
+      <svg
+        viewBox="0 0 {width} {height}"
+        preserveAspectRatio="none"
+        role="img"
+        aria-label="{measure.label} over time"
+      >
+        for i, tick in @drawn.ticks() key i {
+          <path class="grid" d="M0,{@drawn.frame.y(tick)}H{width}"/>
+        }
+        for time in scope.shown.ticks() {
+          <path class="grid" d="M{@drawn.frame.x(time)},0V{height}"/>
+        }
+        for trace in @drawn.traces {
+          <path class="stripes coil-{trace.coil.name}" d={trace.stripes}/>
+        }
+        <LimitLines drawn={@drawn}/>
+        for trace in @drawn.traces {
+          <path class="trace coil-{trace.coil.name}" d={trace.outline}/>
+        }
+      </svg>
+    </div>
+  </figure>
+}
+
+// A limit is in its coil's color, unless all the coils in the lane have the same one.
+view LimitLines(drawn: Lane) {
+  for trace in drawn.traces {
+    limit = trace.limit else continue
+    <path
+      class="limit coil-{trace.coil.name}"
+      class.shared={drawn.traces.all(other => other.limit == limit)}
+      d="M0,{drawn.frame.y(limit)}H{width}M0,{drawn.frame.y(-limit)}H{width}"
+    />
+  }
+}

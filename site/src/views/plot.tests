@@ -1,0 +1,22 @@
+import test_tabs { css, open_tab }
+import ./reading { height_of_line, path, read_off, value_at_height }
+
+with test_tabs
+
+test "the trapezoid's four curves are drawn to their scales" {
+  tab = open_tab("/")
+  tab.type("Sequence", "One trapezoid")
+
+  // The view is 2 ms wide. These are 400 µs, 1 ms, 1.6 ms and 1.9 ms.
+  places = [200.0, 500.0, 800.0, 950.0]
+  expect read_off(tab, ".plot-strength", "x", places) == [10.0, 20.0, 10.0, 0.0]
+  expect read_off(tab, ".plot-slew", "x", places) == [100.0, 0.0, -100.0, 0.0]
+  expect read_off(tab, ".plot-heating", "x", places) == [0.4, 3.4, 4.7, 4.8]
+  expect read_off(tab, ".plot-area", "x", places) == [0.5, 12.0, 23.5, 24.0]
+  expect read_off(tab, ".plot-strength", "y", places) == [0.0, 0.0, 0.0, 0.0]
+  expect tab.texts(css(".time-axis span")) == ["0", "500 µs", "1 ms", "1.5 ms", "2 ms"]
+
+  limit = height_of_line(tab, ".plot-slew .limit.coil-x")
+  expect value_at_height(tab, ".plot-slew", limit).round() == 150.0
+  expect path(tab, ".plot-slew .stripes.coil-x") == ""
+}

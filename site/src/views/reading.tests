@@ -1,0 +1,37 @@
+// Helpers with which page tests read back what's drawn.
+import test_tabs { BrowserTab, css }
+
+fn number(text: Str) -> F64 {
+  text.replace("−", "-").replace(",", "").to_float() else panic("{text} isn't a number")
+}
+
+pub fn path(tab: BrowserTab, selector: Str) -> Text {
+  tab.attribute(css(selector), "d") else panic("{selector} has no path")
+}
+
+pub fn points(tab: BrowserTab, selector: Str) -> List<(F64, F64)> {
+  pairs = path(tab, selector).replace("M", "").replace("Z", "")
+  pairs.words().list().map(pair => (number(pair.cut(',').0), number(pair.cut(',').1 else "")))
+}
+
+// The height of a path that begins with a level line, as in "M0,25H1000".
+pub fn height_of_line(tab: BrowserTab, selector: Str) -> F64 {
+  number(path(tab, selector).cut('H').0.cut(',').1 else "")
+}
+
+// What a height in a plot stands for, going by its first two grid lines and their labels.
+pub fn value_at_height(tab: BrowserTab, plot: Str, y: F64) -> F64 {
+  labels = tab.texts(css("{plot} .tick")).map(text => number(text))
+  heights = [1, 2].map(n => height_of_line(tab, "{plot} .grid:nth-of-type({n})"))
+  labels[0] + (labels[1] - labels[0]) * (y - heights[0]) / (heights[1] - heights[0])
+}
+
+// Reads the top of a trace against its scale, as a person would, at places from 0 to 1,000 across.
+pub fn read_off(tab: BrowserTab, plot: Str, coil: Str, places: [F64]) -> List<F64> {
+  corners = points(tab, "{plot} .trace.coil-{coil}")
+  places.map(x => {
+    next = corners.find_where(point => point.0 > x) else panic("the trace ends before {x}")
+    (a, b) = (corners[next - 1], corners[next])
+    value_at_height(tab, plot, a.1 + (b.1 - a.1) * (x - a.0) / (b.0 - a.0)).round_to(1)
+  })
+}
