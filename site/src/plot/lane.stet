@@ -19,7 +19,11 @@ pub fn Lane.new(
   limits: Limits,
   viewport: Viewport,
 ) -> Lane {
-  curves = coils.map(coil => counted_columns(channels[Int(coil)], measure, viewport))
+  curves = coils.map(coil => {
+    source = channels[Int(coil)]
+    columns_of(source, measure, viewport.span(), baseline: baseline(source, measure, viewport))
+  })
+
   scale = match measure.check {
     some(check) => scale_for_check(channels, check, limits)
     none => scale_for_areas(curves)
@@ -47,12 +51,6 @@ pub fn baseline(channel: Channel, measure: Measure, viewport: Viewport) -> F64 {
   channel.value(:area, area_origin(viewport, channel.drive.waveform.period))
 }
 
-fn counted_columns(channel: Channel, measure: Measure, viewport: Viewport) -> List<Column> {
-  shift = -baseline(channel, measure, viewport)
-  columns = columns_of(channel, measure, viewport.span())
-  columns.map(it => Column { ..it, left: it.left.raised(shift), right: it.right.raised(shift) })
-}
-
 // This goes by the whole sequence and all the coils, so it holds still while the view moves. A
 // limit that's far above the curves is left off, rather than squash them.
 fn scale_for_check(channels: [Channel], check: Check, limits: Limits) -> Extent {
@@ -66,7 +64,7 @@ fn scale_for_check(channels: [Channel], check: Check, limits: Limits) -> Extent 
 fn scale_for_areas(curves: [List<Column>]) -> Extent {
   var reach = Extent { low: -0.1, high: 0.1 }
   for columns in curves {
-    for column in columns { reach = reach.join(column.extent()) }
+    for column in columns { reach = reach.join(column.extent) }
   }
 
   margin = 0.08 * (reach.high - reach.low)

@@ -2,7 +2,7 @@
 // that the curve does in each. So it's a line from close up, and a band from far away.
 import ../rules/sequence { Span, Time }
 import ./channel { Channel, Measure }
-import ./turns { Extent, just, nothing }
+import ./turns { Extent, just }
 import ./viewport { Viewport }
 
 // Shapes are drawn in a box of this size, which is stretched to fit.
@@ -11,24 +11,26 @@ pub const height = 100.0
 
 const most_columns = 800
 
-// What the curve covers at a column's left and right edges.
-pub data Column { span: Span, left: Extent, right: Extent }
+// `first` and `last` are the curve's values at the column's edges.
+pub data Column { span: Span, first: F64, last: F64, extent: Extent }
 
-pub fn Column.extent(self) -> Extent { @left.join(@right) }
-
-pub fn columns_of(channel: Channel, measure: Measure, shown: Span) -> List<Column> {
+// The values are counted from `baseline`.
+pub fn columns_of(
+  channel: Channel,
+  measure: Measure,
+  shown: Span,
+  baseline: F64 = 0.0,
+) -> List<Column> {
   count = min(shown.length(), most_columns)
   edges = List.filled_by(count + 1, i => shown.from + shown.length() * i / count)
-  values = edges.map(time => just(channel.value(measure, time)))
+  values = edges.map(time => channel.value(measure, time) - baseline)
   List.filled_by(count, i => {
     span = Span { from: edges[i], to: edges[i + 1] }
 
     // The slew rate goes in steps, so its value at the right edge belongs to the next column.
-    (left, right) = (values[i], values[if measure == :slew { i } else { i + 1 }])
-    inside = channel.turns_in(measure, span)
-    if inside == nothing { return Column { span, left, right } }
-    all = inside.join(left).join(right)
-    Column { span, left: all, right: all }
+    (first, last) = (values[i], values[if measure == :slew { i } else { i + 1 }])
+    inside = channel.turns_in(measure, span).raised(-baseline)
+    Column { span, first, last, extent: inside.join(just(first)).join(just(last)) }
   })
 }
 
@@ -43,18 +45,32 @@ pub fn Frame.y(self, value: F64) -> F64 {
 
 // An SVG path that goes along the top of the columns, and back along the bottom.
 pub fn Frame.outline(self, columns: [Column]) -> Text {
+  rim = @side(columns, 1.0) + @side(columns, -1.0).reversed()
+  "M{rim.map(((x, y)) => "{x},{y}").join(" ")}Z"
+}
+
+// The top of the shape if `sign` is 1, and its bottom if that's -1. Where two columns meet, it goes
+// only as far as they both do, which keeps a ramp thin. Anything beyond that is drawn as a spike.
+fn Frame.side(self, columns: [Column], sign: F64) -> List<(F64, F64)> {
+  reach = columns.map(column => max(sign * column.extent.low, sign * column.extent.high))
   var points = List<(F64, F64)>()
-  for column in columns {
-    add_point(edit points, @x(column.span.from), @y(column.left.high))
-    add_point(edit points, @x(column.span.to), @y(column.right.high))
+  for i, column in columns {
+    left = max(sign * column.first, shared_reach(reach, i))
+    right = max(sign * column.last, shared_reach(reach, i + 1))
+    (from, to) = (@x(column.span.from), @x(column.span.to))
+    add_point(edit points, from, @y(sign * left))
+    if reach[i] > max(left, right) {
+      add_point(edit points, (from + to) / 2.0, @y(sign * reach[i]))
+    }
+
+    add_point(edit points, to, @y(sign * right))
   }
 
-  for column in reverse columns {
-    add_point(edit points, @x(column.span.to), @y(column.right.low))
-    add_point(edit points, @x(column.span.from), @y(column.left.low))
-  }
+  points
+}
 
-  "M{points.map(((x, y)) => "{x},{y}").join(" ")}Z"
+fn shared_reach(reach: [F64], edge: Int) -> F64 {
+  if 0 < edge < reach.size { min(reach[edge - 1], reach[edge]) } else { -F64.infinity() }
 }
 
 // A level run needs only its two ends.
@@ -74,7 +90,7 @@ pub fn Frame.stripes(self, columns: [Column], limit: F64) -> Text {
   for column in columns {
     // The allowance keeps a curve that rests just on its limit from being marked by a float's
     // error.
-    if max(column.extent().high, -column.extent().low) <= limit * (1.0 + 1e-14) { continue }
+    if max(column.extent.high, -column.extent.low) <= limit * (1.0 + 1e-14) { continue }
     if runs.last()?.to == column.span.from {
       runs[runs.size - 1].to = column.span.to
     } else {
