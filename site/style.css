@@ -34,14 +34,3 @@ body { font-variant-numeric: tabular-nums; }
 
 .masthead h1 { margin: 0; font-size: 1rem; }
 .masthead select { width: auto; }
-
-.scope {
-  --gutter: 3.5rem;
-  display: flex;
-  flex-direction: column;
-  height: 100%;
-  padding: 0 1rem 0 var(--gutter);
-  overflow: clip;
-  background: #121824;
-  color: var(--foreground);
-}

@@ -1,15 +1,24 @@
+import widgets/shortcuts
+import widgets/tooltips
 import ./rules/samples { Sample }
 import ./state/bench
-import ./views/stage { Stage }
+import ./views/commands
+import ./views/scope_panel { ScopePanel }
 
 view Page() {
-  <div class="app">
+  var keys = shortcuts.Listener()
+
+  <div
+    class="app"
+    on.keydown={if @keys.press(event, commands.all) is some(id) { commands.run(id) }}
+  >
     <header class="masthead">
       <h1>"Gradient Waveform Viewer"</h1>
       <select aria-label="Sequence" value={bench.sample} on.change={bench.open_sample(value)}>
         for sample in Sample.all { <option value={sample.name}>{sample.title}</option> }
       </select>
     </header>
-    <main><section class="scope dark" aria-label="Waveforms"><Stage/></section></main>
+    <main><ScopePanel/></main>
+    <tooltips.Tooltips/>
   </div>
 }

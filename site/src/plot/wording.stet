@@ -1,5 +1,5 @@
 // How times and quantities are written.
-import ../rules/sequence { Time }
+import ../rules/sequence { Time, longest_time }
 
 // A time in full, in the largest unit that suits it, as in "2 min 3.000045 s".
 pub fn time(microseconds: Time) -> Text {
@@ -11,6 +11,13 @@ pub fn time(microseconds: Time) -> Text {
   seconds = "{brief(F64(rest) / 1e6)} s"
   if minutes == 0 { return seconds }
   if rest == 0 { "{minutes} min" } else { "{minutes} min {seconds}" }
+}
+
+// A length of time to three figures.
+pub fn rough_time(microseconds: F64) -> Text {
+  exact = microseconds.round().to_int_clamped(1, longest_time)
+  step = Int(10).pow(max(exact.ilog10() - 2, 0))
+  time((exact + step / 2).round_down(step))
 }
 
 // A number with this many places, commas between its thousands, and no minus sign on a zero.

@@ -35,3 +35,9 @@ pub fn read_off(tab: BrowserTab, plot: Str, coil: Str, places: [F64]) -> List<F6
     value_at_height(tab, plot, a.1 + (b.1 - a.1) * (x - a.0) / (b.0 - a.0)).round_to(1)
   })
 }
+
+// Moves the pointer to a share of the way across an element.
+pub fn point_along(tab: BrowserTab, selector: Str, share: F64) {
+  box = tab.bounding_box(css(selector))
+  tab.point_at(css(selector), box.width * share, box.height * 0.4)
+}

@@ -1,4 +1,13 @@
-.stage { position: relative; display: flex; flex: 1; flex-direction: column; min-height: 0; }
+.stage {
+  position: relative;
+  display: flex;
+  flex: 1;
+  flex-direction: column;
+  min-height: 0;
+  cursor: crosshair;
+  touch-action: pan-y;
+  user-select: none;
+}
 
 .time-axis { position: relative; flex: none; height: 1.5rem; }
 

@@ -1,0 +1,45 @@
+// What the keys and the toolbar's buttons do.
+import widgets/shortcuts { Command }
+import ../state/scope
+
+pub table Action | label: Str       | keys: Str {
+  zoom_in        | "Zoom in"        | "plus"
+  zoom_out       | "Zoom out"       | "-"
+  earlier        | "Move earlier"   | "left"
+  later          | "Move later"     | "right"
+  repetition     | "One repetition" | "1"
+  whole          | "Whole sequence" | "0"
+}
+
+pub const all = Action.all.map(it => Command { id: it, label: it.label, keys: it.keys })
+
+pub fn run(chosen: Action) {
+  match chosen {
+    :zoom_in => scope.zoom(2.0)
+    :zoom_out => scope.zoom(0.5)
+    :earlier => scope.show(scope.shown.panned(-0.2))
+    :later => scope.show(scope.shown.panned(0.2))
+    :repetition => scope.show_repetition()
+    :whole => scope.show(scope.whole)
+  }
+}
+
+fn can_run(chosen: Action) -> Bool {
+  match chosen {
+    :zoom_in => scope.shown.can_zoom_in()
+    :zoom_out => scope.shown != scope.whole
+    else => true
+  }
+}
+
+pub view ActionButton(does: Action, children: view()) {
+  <button
+    class="ghost small"
+    aria-label={does.label}
+    data-tip={does.label}
+    disabled={not can_run(does)}
+    on.click={run(does)}
+  >
+    children()
+  </button>
+}

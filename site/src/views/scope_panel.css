@@ -1,0 +1,21 @@
+.scope {
+  display: flex;
+  flex-direction: column;
+  height: 100%;
+  padding: 0 1rem 0 3.75rem;
+  overflow: clip;
+  background: #121824;
+  color: var(--foreground);
+}
+
+.bar { display: flex; flex-wrap: wrap; align-items: center; gap: 0.25rem 0.75rem; margin-top: 0.35rem; }
+.tools { display: flex; align-items: center; margin-left: auto; }
+
+/* Its width is fixed, so that the strip beside it holds still while it's dragged. */
+.position { flex: 0 1 17.5rem; margin: 0; color: var(--muted-foreground); font-size: 0.75rem; text-align: right; }
+
+@media (width < 900px) {
+  .bar { margin-left: -2.75rem; }
+  .tools { margin-left: 0; }
+  .position { text-align: left; }
+}

@@ -1,0 +1,37 @@
+// The plots, with the controls that choose what they show.
+import icons { Icon }
+import ../plot/wording
+import ../state/bench
+import ../state/scope
+import ./commands { ActionButton }
+import ./overview { Overview }
+import ./stage { Stage }
+
+pub view ScopePanel() {
+  <section class="scope dark" aria-label="Waveforms">
+    <div class="bar">
+      <div class="tools">
+        <ActionButton does={:zoom_out}><Icon name={icons.zoom_out}/></ActionButton>
+        <ActionButton does={:zoom_in}><Icon name={icons.zoom_in}/></ActionButton>
+        <ActionButton does={:repetition}>"One repetition"</ActionButton>
+        <ActionButton does={:whole}>"Whole"</ActionButton>
+      </div>
+    </div>
+    <div class="bar">
+      <Overview/>
+      <p class="position">{position()}</p>
+    </div>
+    <Stage/>
+  </section>
+}
+
+fn position() -> Text {
+  (first, last) = bench.sequence.repetitions_of(scope.shown.span())
+  which = if first == last {
+    "repetition {first.with_commas()}"
+  } else {
+    "repetitions {first.with_commas()}–{last.with_commas()}"
+  }
+
+  "{wording.rough_time(scope.shown.length)} of {wording.rough_time(scope.whole.length)}, {which}"
+}

@@ -1,0 +1,51 @@
+import test_tabs { BrowserTab, css, open_tab }
+import ./reading { point_along, read_off }
+
+with test_tabs
+
+fn position_in(tab: BrowserTab) -> Text { tab.texts(css(".position")).join("") }
+
+test "the buttons zoom from minutes to microseconds, and no peak is lost from far away" {
+  tab = open_tab("/")
+  expect position_in(tab) == "30 ms of 3 min, repetition 1"
+  tab.click("Whole sequence")
+  expect position_in(tab) == "3 min of 3 min, repetitions 1–6,000" and tab.is_disabled("Zoom out")
+  expect read_off(tab, ".plot-strength", "z", [333.0]) == [26.0]
+
+  for _ in 0..25 { tab.click("Zoom in") }
+
+  expect position_in(tab) == "10 µs of 3 min, repetitions 3,000–3,001"
+    and tab.is_disabled("Zoom in")
+  expect tab.texts(css(".time-axis span"))[1..3] == ["1 min 29.999998 s", "1 min 30 s"]
+  tab.click("One repetition")
+  expect position_in(tab) == "30 ms of 3 min, repetition 3,001"
+}
+
+test "the keys move the view, and another sequence starts from its beginning" {
+  tab = open_tab("/")
+  for key in ["left", "right"] { tab.press(key) }
+
+  expect position_in(tab) == "30 ms of 3 min, repetitions 1–2"
+  tab.press("-")
+  expect position_in(tab) == "60 ms of 3 min, repetitions 1–2"
+  tab.type("Sequence", "Hot seam")
+  expect position_in(tab) == "50 ms of 2 min, repetition 1"
+}
+
+test "a drag pans, the wheel zooms, and the strip jumps" {
+  tab = open_tab("/")
+  point_along(tab, ".stage", 0.9)
+  tab.pointer_down()
+  point_along(tab, ".stage", 0.3)
+  tab.pointer_up()
+  expect tab.texts(css(".time-axis span"))[0] == "20 ms"
+
+  tab.scroll_by(css(".stage"), 0.0, -100.0)
+  expect (position_in(tab).cut(' ').0.to_float() else 30.0) < 30.0
+
+  point_along(tab, ".overview", 0.5)
+  tab.pointer_down()
+  tab.pointer_up()
+  point_along(tab, ".overview", 0.9)
+  expect tab.texts(css(".time-axis span"))[0].starts_with("1 min ")
+}
