@@ -20,10 +20,11 @@
 
 body { font-variant-numeric: tabular-nums; }
 
-.app { display: grid; grid-template-rows: auto minmax(0, 1fr); height: 100dvh; }
+.app { display: grid; grid-template: auto minmax(0, 1fr) / 19.5rem minmax(0, 1fr); height: 100dvh; }
 .app > main { display: flex; flex-direction: column; min-width: 0; }
 
 .masthead {
+  grid-column: 1 / -1;
   display: flex;
   flex-wrap: wrap;
   align-items: center;
@@ -34,3 +35,15 @@ body { font-variant-numeric: tabular-nums; }
 
 .masthead h1 { margin: 0; font-size: 1rem; }
 .masthead select { width: auto; }
+
+.sidebar { overflow-y: auto; border-right: 1px solid var(--border); background: var(--card); }
+.sidebar section { padding: 0.6rem 1rem; }
+.sidebar section + section { border-top: 1px solid var(--border); }
+.sidebar header { display: flex; align-items: center; justify-content: space-between; margin-bottom: 0.35rem; }
+.sidebar h2 { margin: 0; font-size: 0.9rem; }
+
+/* On a narrow screen, the page scrolls, and the controls come after the plots. */
+@media (width < 900px) {
+  .app { display: flex; flex-direction: column; height: auto; }
+  .sidebar { order: 1; border: 0; border-top: 1px solid var(--border); }
+}

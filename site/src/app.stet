@@ -1,8 +1,10 @@
 import widgets/shortcuts
+import widgets/toasts
 import widgets/tooltips
 import ./rules/samples { Sample }
 import ./state/bench
 import ./views/commands
+import ./views/limits_panel { LimitsPanel }
 import ./views/scope_panel { ScopePanel }
 
 view Page() {
@@ -18,7 +20,9 @@ view Page() {
         for sample in Sample.all { <option value={sample.name}>{sample.title}</option> }
       </select>
     </header>
+    <aside class="sidebar"><LimitsPanel/></aside>
     <main><ScopePanel/></main>
+    <toasts.ToastList/>
     <tooltips.Tooltips/>
   </div>
 }

@@ -13,6 +13,12 @@ pub table Measure | label: Str     | unit: Str  | check: Check? | places: u8 {
   area            | "Running area" | "mT/m·ms"  | none          | 3
 }
 
+pub table measure_of(check: Check) -> Measure {
+  :strength => :strength
+  :slew     => :slew
+  :heating  => :heating
+}
+
 pub type Channel { pub readonly drive: Drive, pub readonly areas: Areas, turns: List<Turns> }
 
 pub fn Channel.new(take drive: Drive) -> Channel {

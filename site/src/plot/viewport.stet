@@ -11,10 +11,9 @@ pub fn showing(span: Span) -> Viewport {
   Viewport { start: F64(span.from), length: F64(span.length()) }
 }
 
-// A view that has the span in its middle, with at least `margin` on each side.
+// A view that has the span in its middle, and `margin` on each side.
 pub fn around(span: Span, margin: F64) -> Viewport {
-  side = max(F64(span.length()) * 0.75, margin)
-  Viewport { start: F64(span.from) - side, length: F64(span.length()) + 2.0 * side }
+  Viewport { start: F64(span.from) - margin, length: F64(span.length()) + 2.0 * margin }
 }
 
 fn allowed_length(length: F64, duration: Time) -> F64 { min(max(length, closest), F64(duration)) }

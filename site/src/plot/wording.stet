@@ -1,5 +1,5 @@
 // How times and quantities are written.
-import ../rules/sequence { Time, longest_time }
+import ../rules/sequence { Span, Time, longest_time }
 
 // A time in full, in the largest unit that suits it, as in "2 min 3.000045 s".
 pub fn time(microseconds: Time) -> Text {
@@ -11,6 +11,10 @@ pub fn time(microseconds: Time) -> Text {
   seconds = "{brief(F64(rest) / 1e6)} s"
   if minutes == 0 { return seconds }
   if rest == 0 { "{minutes} min" } else { "{minutes} min {seconds}" }
+}
+
+pub fn stretch(span: Span) -> Text {
+  if span.length() == 0 { time(span.from) } else { "{time(span.from)} to {time(span.to)}" }
 }
 
 // A length of time to three figures.

@@ -1,7 +1,8 @@
 // What's being tested: the sequence, its tilt and the limits, and all that follows from them.
 import ../plot/channel { Channel }
 import ../rules/drive { Drive }
-import ../rules/limits { Limits }
+import ../rules/limits { Check, Limit, Limits, WindowLength }
+import ../rules/loads { loads_on }
 import ../rules/samples { Sample }
 import ../rules/tilt { Coil, Tilt }
 
@@ -16,5 +17,12 @@ live window = @limits.window
 
 // One for each coil, in order.
 pub live channels = Coil.all.map(coil => Channel(Drive(@sequence, @tilt, coil, @window)))
+pub live loads = @channels.flat_map(it => loads_on(it.drive, @limits))
 
 pub fn open_sample(chosen: Sample) { @sample = chosen }
+
+pub fn set_limit(coils: [Coil], check: Check, limit: Limit) { @limits.set(coils, check, limit) }
+
+pub fn set_window(length: WindowLength) { @limits.window = length }
+
+pub fn share_limits() { @limits = Limits { ..@limits, y: @limits.x, z: @limits.x } }

@@ -1,6 +1,6 @@
 // What the plots are looking at.
 import extra/gestures { Motion }
-import ../plot/viewport { Viewport, showing }
+import ../plot/viewport { Viewport, around, showing }
 import ../rules/sequence { Span }
 import ./bench
 
@@ -32,4 +32,20 @@ pub fn zoom(scale: F64) { show(@shown.zoomed(scale, 0.5, @duration)) }
 // Follows a drag, a pinch or the wheel, over plots that are `width` pixels wide.
 pub fn follow(motion: Motion, width: F64) {
   show(@shown.panned(-motion.dx / width).zoomed(motion.scale, motion.x / width, @duration))
+}
+
+// A peak or a breach that the person has asked to see.
+pub var marked: Span? = none
+
+task drop_stale_mark {
+  restart on bench.sequence, bench.tilt, bench.limits
+
+  @marked = none
+}
+
+pub fn inspect(span: Span) {
+  // A peak of strength is one instant, so its view takes in the segment that follows.
+  following = bench.channels[0].drive.waveform.segment_at(span.from)
+  show(around(span, 1.5 * F64(if span.length() == 0 { following.length() } else { span.length() })))
+  @marked = span
 }

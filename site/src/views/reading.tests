@@ -41,3 +41,8 @@ pub fn point_along(tab: BrowserTab, selector: Str, share: F64) {
   box = tab.bounding_box(css(selector))
   tab.point_at(css(selector), box.width * share, box.height * 0.4)
 }
+
+pub fn enter(tab: BrowserTab, field: Str, text: Str) {
+  tab.type(field, text)
+  tab.press("enter")
+}

@@ -9,6 +9,22 @@
   user-select: none;
 }
 
+.seam, .marked { position: absolute; top: 1.5rem; bottom: 0; pointer-events: none; }
+.seam { border-left: 1px dashed rgb(255 255 255 / 45%); }
+.marked { border-inline: 1px solid rgb(255 255 255 / 50%); background: rgb(255 255 255 / 7%); }
+
+.marked span {
+  position: absolute;
+  bottom: 2px;
+  left: 50%;
+  translate: -50%;
+  padding: 0 0.4rem;
+  border-radius: 4px;
+  background: #303a4e;
+  font-size: 0.7rem;
+  white-space: nowrap;
+}
+
 .time-axis { position: relative; flex: none; height: 1.5rem; }
 
 /* A label is centered on its time, except that it leans inward at the right edge. */

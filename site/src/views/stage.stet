@@ -2,9 +2,14 @@
 import extra/gestures
 import ../plot/channel { Measure }
 import ../plot/wording
+import ../rules/sequence { Span }
 import ../rules/tilt { Coil }
+import ../state/bench
 import ../state/scope
 import ./plot { Plot }
+
+// With more repetitions than this in view, lines between them would hide the curves.
+const most_seams = 24
 
 pub view Stage() {
   var pointers = gestures.Pointers.new()
@@ -27,10 +32,34 @@ pub view Stage() {
     on.wheel.prevent={turn_wheel(event)}
   >
     for measure in Measure.all { <Plot measure={measure} coils={Coil.all}/> }
+    <Seams/>
+    if scope.marked is some(span) { <Marked span={span}/> }
   </div>
   <div class="time-axis">
     for time in scope.shown.ticks() {
       <span style.--at="{scope.shown.share_of(time) * 100.0}%">{wording.time(time)}</span>
     }
+  </div>
+}
+
+view Seams() {
+  period = bench.sequence.period
+
+  if scope.shown.length > F64(most_seams * period) { return }
+  for time in scope.shown.multiples_of(period) if 0 < time < bench.sequence.duration() {
+    <div class="seam" style.left="{scope.shown.share_of(time) * 100.0}%"></div>
+  }
+}
+
+view Marked(span: Span) {
+  (left, right) = (scope.shown.share_of(span.from), scope.shown.share_of(span.to))
+
+  if right < 0.0 or left > 1.0 { return }
+  <div
+    class="marked"
+    style.left="{max(left, 0.0) * 100.0}%"
+    style.right="{max(1.0 - right, 0.0) * 100.0}%"
+  >
+    <span>{wording.stretch(span)}</span>
   </div>
 }

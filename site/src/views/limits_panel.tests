@@ -1,0 +1,57 @@
+import test_tabs { BrowserTab, css, open_tab }
+import ./reading { enter, path }
+
+with test_tabs
+
+fn open_trapezoid() -> BrowserTab {
+  tab = open_tab("/")
+  tab.type("Sequence", "One trapezoid")
+  tab
+}
+
+test "the meters follow the limits and the window" {
+  tab = open_trapezoid()
+
+  // Each pulse has 20² × (1 + 0.4 / 3) (mT/m)²·ms, and all five fit in 20 ms.
+  expect tab.texts(css(".meter.coil-x")) == ["X 20.00 50%", "X 100.0 67%", "X 10.65 44%"]
+  expect tab.count(css(".meter.over")) == 0
+
+  enter(tab, "Strength limit", "16")
+  enter(tab, "Slew rate limit", "100")
+  enter(tab, "Heating limit", "19.99")
+  enter(tab, "Heating window", "0.5")
+  expect tab.texts(css(".meter.coil-x")) == ["X 20.00 125%", "X 100.0 100%", "X 20.00 >100%"]
+  expect tab.texts(css(".meter.over .percent")) == ["125%", ">100%"]
+  expect (tab.attribute(css(".check-strength .coil-x .fill"), "style") else "").contains("83%")
+
+  // The pulse is above 16 mT/m from 460 µs to 1.54 ms, of the 2 ms in view.
+  expect path(tab, ".plot-strength .stripes.coil-x").replace(".0", "") == "M230,0H770V100H230Z"
+  expect path(tab, ".plot-slew .stripes.coil-x") == ""
+}
+
+test "an entry that isn't a limit is refused, and the field goes back to the one in use" {
+  tab = open_trapezoid()
+  enter(tab, "Strength limit", each("", "0", "-5", "4o", "2,5", "100001", "1.0001"))
+  expect tab.value("Strength limit") == "40"
+  expect tab.is_visible("Strength limit stays at 40. It can be 0.001 to 100000, in steps of 0.001.")
+}
+
+test "each coil can have a limit of its own" {
+  tab = open_trapezoid()
+  tab.click("Set per coil")
+  enter(tab, "Strength limit of Y", "10")
+  expect tab.count(css(".meter.over")) == 0
+  enter(tab, "Strength limit of X", "5")
+  expect tab.texts(css(".meter.over")) == ["X 20.00 400%"]
+  expect tab.value("Strength limit of Y") == "10" and tab.value("Strength limit of Z") == "40"
+  tab.click("Use X's for all")
+  expect tab.value("Strength limit") == "5"
+}
+
+test "a meter leads to its peak, which stays marked until something changes" {
+  tab = open_trapezoid()
+  tab.click(css(".check-slew .meter.coil-x"))
+  expect tab.texts(css(".marked")) == ["300 µs to 500 µs"]
+  enter(tab, "Heating window", "1")
+  expect tab.count(css(".marked")) == 0
+}
