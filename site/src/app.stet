@@ -6,6 +6,7 @@ import ./state/bench
 import ./views/commands
 import ./views/limits_panel { LimitsPanel }
 import ./views/scope_panel { ScopePanel }
+import ./views/tilt_panel { TiltPanel }
 
 view Page() {
   var keys = shortcuts.Listener()
@@ -20,7 +21,7 @@ view Page() {
         for sample in Sample.all { <option value={sample.name}>{sample.title}</option> }
       </select>
     </header>
-    <aside class="sidebar"><LimitsPanel/></aside>
+    <aside class="sidebar"><LimitsPanel/> <TiltPanel/></aside>
     <main><ScopePanel/></main>
     <toasts.ToastList/>
     <tooltips.Tooltips/>

@@ -76,7 +76,7 @@ pub fn Tilt.mix(self, coil: Coil) -> Mix {
   Mix { readout: @share(:readout, coil), phase: @share(:phase, coil), slice: @share(:slice, coil) }
 }
 
-fn Tilt.share(self, axis: Axis, coil: Coil) -> Share {
+pub fn Tilt.share(self, axis: Axis, coil: Coil) -> Share {
   arrow = @direction(axis)
   along_coil = match coil {
     :x => arrow.x

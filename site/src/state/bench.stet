@@ -26,3 +26,5 @@ pub fn set_limit(coils: [Coil], check: Check, limit: Limit) { @limits.set(coils,
 pub fn set_window(length: WindowLength) { @limits.window = length }
 
 pub fn share_limits() { @limits = Limits { ..@limits, y: @limits.x, z: @limits.x } }
+
+pub fn set_tilt(chosen: Tilt) { @tilt = chosen }

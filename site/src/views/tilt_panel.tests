@@ -1,0 +1,36 @@
+import test_tabs { css, open_tab }
+import ./reading { enter, path, read_off }
+
+with test_tabs
+
+test "tilting moves the load from coil to coil, in the meters and in the plots" {
+  tab = open_tab("/")
+  tab.type("Sequence", "One trapezoid")
+  flat = path(tab, ".plane")
+  tab.type("Turn in plane", "60")
+  expect tab.texts(css(".check-strength .peak")) == ["10.00", "17.32", "0.00"]
+
+  enter(tab, "Tilt about X in degrees", "-30")
+  expect tab.texts(css(".check-strength .peak")) == ["10.00", "15.00", "8.66"]
+  expect read_off(tab, ".plot-strength", "z", [500.0]) == [-8.7]
+  expect tab.texts(css(".mixes .coil-z"))[0].replace("\u{a0}", " ")
+    == "Z −0.43 read −0.25 phase +0.87 slice"
+  expect tab.value("Tilt about X") == "-30" and tab.value("Turn in plane in degrees") == "60"
+  expect path(tab, ".plane") != flat
+
+  tab.click("Sagittal")
+  expect tab.texts(css(".check-strength .peak")) == ["0.00", "0.00", "20.00"]
+}
+
+test "an angle that's out of reach, or isn't whole, is refused" {
+  tab = open_tab("/")
+  enter(tab, "Tilt about Y in degrees", each("91", "12.5", "left"))
+  expect tab.value("Tilt about Y in degrees") == "0" and tab.value("Tilt about Y") == "0"
+}
+
+test "the arrow keys move a slider that has the focus, and not the view" {
+  tab = open_tab("/")
+  tab.press_in("Tilt about Y", "right")
+  expect tab.value("Tilt about Y in degrees") == "1"
+  expect tab.texts(css(".position")) == ["30 ms of 3 min, repetition 1"]
+}
