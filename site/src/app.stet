@@ -3,10 +3,11 @@ import widgets/toasts
 import widgets/tooltips
 import ./rules/samples { Sample }
 import ./state/bench
+import ./views/banner { Banner }
 import ./views/commands
 import ./views/limits_panel { LimitsPanel }
-import ./views/scope_panel { ScopePanel }
 import ./views/tilt_panel { TiltPanel }
+import ./views/workspace { Workspace }
 
 view Page() {
   var keys = shortcuts.Listener()
@@ -22,7 +23,7 @@ view Page() {
       </select>
     </header>
     <aside class="sidebar"><LimitsPanel/> <TiltPanel/></aside>
-    <main><ScopePanel/></main>
+    <main><Banner/> <Workspace/></main>
     <toasts.ToastList/>
     <tooltips.Tooltips/>
   </div>

@@ -10,7 +10,7 @@ import ./waveform { millitesla }
 pub data Breach { coil: Coil, check: Check, span: Span, trips_at: Time, peak: F64, peak_at: Time }
 
 // The breaches of all the coils, in the order that they'd trip.
-pub fn find(drives: [Drive], limits: Limits) -> List<Breach> {
+pub fn find_breaches(drives: [Drive], limits: Limits) -> List<Breach> {
   var found = List<Breach>()
   for drive in drives {
     rating = limits.rating(drive.coil)

@@ -3,7 +3,9 @@ import ./sketches { Pause, Sketch, readout_only, sequence_of }
 import ./tilt { Tilt }
 
 fn on_x(points: [(Int, Int)], rating: Rating, window: Int = 100) -> List<Breach> {
-  find([Drive(readout_only(points, repeats: 100), Tilt {}, :x, window)], Limits { x: rating })
+  find_breaches([Drive(readout_only(points, repeats: 100), Tilt {}, :x, window)], Limits {
+    x: rating,
+  })
 }
 
 test "a pulse is too strong from where its ramps cross the limit" {
@@ -40,7 +42,7 @@ test "breaches cover every microsecond that's over, and no others" (
   drive = Drive(sequence_of(sketch), tilt, :y, size * 5)
   (gentle, fast) = (Limit.units(allowed * 1000), Limit.units(allowed * 100_000))
   rating = Rating { strength: gentle, slew: fast, heating: gentle }
-  found = find([drive], Limits { y: rating })
+  found = find_breaches([drive], Limits { y: rating })
   for check in Check.all {
     expect found.any(b => b.check == check) == drive.is_over(check, rating.limit(check))
   }

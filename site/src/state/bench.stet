@@ -1,5 +1,6 @@
 // What's being tested: the sequence, its tilt and the limits, and all that follows from them.
 import ../plot/channel { Channel }
+import ../rules/breaches { find_breaches }
 import ../rules/drive { Drive }
 import ../rules/limits { Check, Limit, Limits, WindowLength }
 import ../rules/loads { loads_on }
@@ -15,9 +16,12 @@ pub live sequence = @sample.sequence()
 // This has its own value so that a change to any other limit doesn't slide the window again.
 live window = @limits.window
 
-// One for each coil, in order.
-pub live channels = Coil.all.map(coil => Channel(Drive(@sequence, @tilt, coil, @window)))
-pub live loads = @channels.flat_map(it => loads_on(it.drive, @limits))
+// These two have one item for each coil, in order.
+live drives = Coil.all.map(coil => Drive(@sequence, @tilt, coil, @window))
+pub live channels = @drives.map(it => Channel(it))
+
+pub live loads = @drives.flat_map(it => loads_on(it, @limits))
+pub live breaches = find_breaches(@drives, @limits)
 
 pub fn open_sample(chosen: Sample) { @sample = chosen }
 

@@ -1,5 +1,5 @@
 .check { margin-bottom: 0.4rem; }
-.line { display: flex; align-items: center; justify-content: space-between; gap: 0.5rem; margin-bottom: 1px; }
+.line { display: flex; align-items: center; justify-content: space-between; gap: 0.5rem; margin-bottom: 2px; }
 h3 { margin: 0; font-size: 0.85rem; font-weight: 500; }
 
 .meter { display: flex; flex: 1; align-items: center; gap: 0.4rem; min-height: 1.15rem; padding: 0; font-size: 0.75rem; }

@@ -31,8 +31,11 @@ test "the meters follow the limits and the window" {
 
 test "an entry that isn't a limit is refused, and the field goes back to the one in use" {
   tab = open_trapezoid()
-  enter(tab, "Strength limit", each("", "0", "-5", "4o", "2,5", "100001", "1.0001"))
-  expect tab.value("Strength limit") == "40"
+  for entry in ["", "0", "-5", "4o", "2,5", "100001", "1.0001"] {
+    enter(tab, "Strength limit", entry)
+    expect tab.value("Strength limit") == "40"
+  }
+
   expect tab.is_visible("Strength limit stays at 40. It can be 0.001 to 100000, in steps of 0.001.")
 }
 

@@ -24,8 +24,10 @@ test "tilting moves the load from coil to coil, in the meters and in the plots" 
 
 test "an angle that's out of reach, or isn't whole, is refused" {
   tab = open_tab("/")
-  enter(tab, "Tilt about Y in degrees", each("91", "12.5", "left"))
-  expect tab.value("Tilt about Y in degrees") == "0" and tab.value("Tilt about Y") == "0"
+  for entry in ["91", "12.5", "left"] {
+    enter(tab, "Tilt about Y in degrees", entry)
+    expect tab.value("Tilt about Y in degrees") == "0" and tab.value("Tilt about Y") == "0"
+  }
 }
 
 test "the arrow keys move a slider that has the focus, and not the view" {

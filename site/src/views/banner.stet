@@ -1,0 +1,23 @@
+// The verdict, across the top of the plots.
+import icons { Icon }
+import ../plot/verdict { all_clear, tripped }
+import ../state/bench
+import ../state/scope
+
+live found = match bench.breaches.first() {
+  some(first) => tripped(first, bench.loads, bench.sequence, bench.tilt, bench.limits)
+  none => all_clear(bench.loads)
+}
+
+pub view Banner() {
+  <div class="banner" class.trips={@found.trips}>
+    <span class="lamp">
+      <Icon name={if @found.trips { icons.zap } else { icons.check }}/>
+    </span>
+    <div role="status">
+      <h2>{@found.headline}</h2>
+      <p>{@found.detail}</p>
+    </div>
+    <button class="small" on.click={scope.inspect(@found.span)}>"Show me"</button>
+  </div>
+}

@@ -1,0 +1,58 @@
+import test_tabs { BrowserTab, css, open_tab }
+import ./reading { enter }
+
+with test_tabs
+
+fn verdict_in(tab: BrowserTab) -> List<Text> { tab.texts(css(".banner h2, .banner p")) }
+
+test "a sequence that passes flat trips once it's turned, and the page says why" {
+  tab = open_tab("/")
+  tab.click("Axial")
+  expect verdict_in(tab) == [
+    "All three coils stay within their limits",
+    "The closest is slew rate on X, at 93% of its limit.",
+  ]
+  expect tab.has_text(css(".breaches"), "Nothing goes over.")
+
+  // Read falls at 140 T/m/s while the first blip rises at 120, so X gets 140 cos 30° + 120 sin 30°.
+  tab.type("Turn in plane", "30")
+  expect verdict_in(tab) == [
+    "The X coil trips on slew rate at 4.15 ms",
+    "It reaches 181.2 T/m/s, against a limit of 150: 121.2 from read, 60.0 from phase. Also over: Y slew rate.",
+  ]
+  expect tab.texts(css(".breaches tr:has(.row-link)"))[..2] == [
+    "4.15 ms 50 µs X Slew rate 181.2 T/m/s 121% In every repetition",
+    "4.2 ms 50 µs Y Slew rate 173.9 T/m/s 116% In every repetition",
+  ]
+
+  tab.click("4.2 ms")
+  expect tab.texts(css(".marked")) == ["4.2 ms to 4.25 ms"]
+  tab.click("Show me")
+  expect tab.texts(css(".marked")) == ["4.15 ms to 4.2 ms"]
+}
+
+test "a peak of strength is put down to the axes that make it" {
+  tab = open_tab("/")
+  tab.type("Sequence", "Diffusion lobes")
+  tab.type("Turn in plane", "45")
+  expect verdict_in(tab) == [
+    "The Y coil trips on strength at 4.565 ms",
+    "It reaches 42.43 mT/m, against a limit of 40: 21.21 from read, 21.21 from phase. Also over: X slew rate, Y slew rate, Y heating.",
+  ]
+}
+
+test "a window that straddles two repetitions is found and shown" {
+  tab = open_tab("/")
+  tab.type("Sequence", "Hot seam")
+  enter(tab, "Heating window", "15")
+
+  // The two lobes just fill the window, and each is worth 7 ms at 33 mT/m: 33 × √(14 / 15).
+  expect verdict_in(tab) == [
+    "The Z coil trips on heating at 51.234 ms",
+    "Its hottest window reaches 31.88 mT/m rms, against a limit of 24, and straddles repetitions 1 and 2.",
+  ]
+  expect tab.texts(css(".breaches tr:has(.row-link)"))
+    == ["42.5 ms 15 ms Z Heating 31.88 mT/m rms 133% Hottest window, straddles repetitions 1 and 2"]
+  tab.click("Show me")
+  expect tab.texts(css(".marked")) == ["42.5 ms to 57.5 ms"] and tab.count(css(".seam")) == 1
+}

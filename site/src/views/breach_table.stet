@@ -1,0 +1,84 @@
+// Every place where a coil goes over a limit.
+import fields
+import extra/data_table
+import ../plot/channel { measure_of }
+import ../plot/verdict { placing }
+import ../plot/wording
+import ../rules/breaches { Breach }
+import ../rules/sequence { Span, Time }
+import ../state/bench
+import ../state/scope
+
+pub data BreachRow {
+  from: Time,
+  length: Time,
+  coil: Text,
+  check: Text,
+  peak: Text,
+  ratio: F64,
+  recurs: Text,
+}
+
+pub BreachRow is fields.Fields
+
+fn row_of(breach: Breach) -> BreachRow {
+  BreachRow {
+    from: breach.span.from,
+    length: breach.span.length(),
+    coil: breach.coil.label,
+    check: breach.check.label,
+    peak: "{wording.fixed(breach.peak, measure_of(breach.check).places)} {breach.check.unit}",
+    ratio: breach.peak / F64(bench.limits.rating(breach.coil).limit(breach.check)),
+    recurs: if breach.check == :heating {
+      "Hottest window, {placing(breach.span, bench.sequence)}"
+    } else {
+      "In every repetition"
+    },
+  }
+}
+
+pub view BreachTable() {
+  live columns = [
+    data_table.column("from", "Begins", width: 120),
+    data_table.column("length", "Lasts", width: 110),
+    data_table.column("coil", "Coil", width: 70),
+    data_table.column("check", "Limit", width: 100),
+    data_table.column("peak", "Peak", sortable: false, width: 130, numeric: true),
+    data_table.column("ratio", "Of limit", width: 90),
+    data_table.column("recurs", "Where", sortable: false, width: 320),
+  ]
+  live rows = bench.breaches.map(breach => row_of(breach))
+  live table = data_table.table(
+    @rows,
+    row => "{row.coil} {row.check} {row.from}",
+    @columns,
+    default_sort: "from",
+    is_paged: false,
+  )
+
+  <data_table.Table
+    table={@table}
+    label="Breaches"
+    class="breaches"
+    cards={false}
+    empty="Nothing goes over. Lower a limit or tilt the plane to see what would trip first."
+  >
+    view cell(row, field) {
+      match field {
+        "from" => {
+          span = Span { from: row.from, to: row.from + row.length }
+          <button
+            class="link row-link"
+            aria-current={scope.marked == span}
+            on.click={scope.inspect(span)}
+          >
+            {wording.time(row.from)}
+          </button>
+        }
+        "length" => "{wording.time(row.length)}"
+        "ratio" => <b class="over">{wording.percent(row.ratio, true)}</b>
+        else => "{@table.cell_text(row, field)}"
+      }
+    }
+  </data_table.Table>
+}
