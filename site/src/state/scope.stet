@@ -49,3 +49,10 @@ pub fn inspect(span: Span) {
   show(around(span, 1.5 * F64(if span.length() == 0 { following.length() } else { span.length() })))
   @marked = span
 }
+
+// How far across the plots the pointer is.
+var pointer_share: F64? = none
+
+pub live hovered = @pointer_share.map(share => @shown.time_at(share))
+
+pub fn hover(share: F64?) { @pointer_share = share }

@@ -11,6 +11,14 @@ figcaption {
   white-space: nowrap;
 }
 
+figcaption > .muted { flex: 1; overflow: hidden; }
+.readout { min-width: 4.5rem; }
+.readout b { color: var(--coil); }
+
+@media (width < 900px) {
+  .readout { min-width: 0; }
+}
+
 .paper { position: relative; flex: 1; border-radius: 4px; background: var(--paper); }
 svg { position: absolute; inset: 0; width: 100%; height: 100%; }
 path { vector-effect: non-scaling-stroke; }

@@ -1,6 +1,6 @@
 // One lane of the scope, with its title and its scale.
 import ../plot/channel { Measure }
-import ../plot/lane { Lane }
+import ../plot/lane { Lane, area_origin, baseline }
 import ../plot/outline { height, width }
 import ../plot/wording
 import ../rules/tilt { Coil }
@@ -9,11 +9,21 @@ import ../state/scope
 
 pub view Plot(measure: Measure, coils: List<Coil>) {
   live drawn = Lane(bench.channels, coils, measure, bench.limits, scope.shown)
+  live title = if coils is [coil] {
+    "{coil.label} {measure.label.lower_ascii()}"
+  } else {
+    measure.label
+  }
 
   <figure class="plot plot-{measure.name}">
     <figcaption>
-      <b>{measure.label}</b>
-      <span class="muted">{measure.unit}</span>
+      <b>{@title}</b>
+      <span class="muted">{measure.unit} <span class="wide-only">{reckoning(measure)}</span></span>
+      for coil in coils {
+        <span class="readout coil-{coil.name}">
+          <b>{coil.label}</b> " {readout(measure, coil)}"
+        </span>
+      }
     </figcaption>
     <div class="paper">
       for i, tick in @drawn.ticks() key i {
@@ -23,7 +33,7 @@ pub view Plot(measure: Measure, coils: List<Coil>) {
         viewBox="0 0 {width} {height}"
         preserveAspectRatio="none"
         role="img"
-        aria-label="{measure.label} over time"
+        aria-label="{@title} over time"
       >
         for i, tick in @drawn.ticks() key i {
           <path class="grid" d="M0,{@drawn.frame.y(tick)}H{width}"/>
@@ -41,6 +51,26 @@ pub view Plot(measure: Measure, coils: List<Coil>) {
       </svg>
     </div>
   </figure>
+}
+
+fn reckoning(measure: Measure) -> Text {
+  period = bench.sequence.period
+  repetition = area_origin(scope.shown, period) / period + 1
+  match measure {
+    :heating => " over the last {wording.time(bench.limits.window)}"
+    :area => " since repetition {repetition.with_commas()} began"
+    else => ""
+  }
+}
+
+// The curve's value under the pointer.
+fn readout(measure: Measure, coil: Coil) -> Text {
+  time = scope.hovered else return ""
+  source = bench.channels[Int(coil)]
+  wording.fixed(
+    source.value(measure, time) - baseline(source, measure, scope.shown),
+    measure.places,
+  )
 }
 
 // A limit is in its coil's color, unless all the coils in the lane have the same one.

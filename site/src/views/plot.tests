@@ -1,5 +1,5 @@
-import test_tabs { css, open_tab }
-import ./reading { height_of_line, path, read_off, value_at_height }
+import test_tabs { css, open_tab, role }
+import ./reading { height_of_line, path, point_along, read_off, value_at_height }
 
 with test_tabs
 
@@ -19,4 +19,27 @@ test "the trapezoid's four curves are drawn to their scales" {
   limit = height_of_line(tab, ".plot-slew .limit.coil-x")
   expect value_at_height(tab, ".plot-slew", limit).round() == 150.0
   expect path(tab, ".plot-slew .stripes.coil-x") == ""
+}
+
+test "the pointer reads every curve, and the area counts from the first repetition in view" {
+  tab = open_tab("/")
+  tab.type("Sequence", "One trapezoid")
+  tab.click("Whole sequence")
+  tab.click("One repetition")
+  point_along(tab, ".stage", 0.5)
+  expect tab.texts(css(".hairline")) == ["5 ms"]
+  expect tab.texts(css(".readout.coil-x")) == ["X 20.00", "X 0.0", "X 7.53", "X 12.000"]
+  expect tab.has_text(css(".plot-area figcaption"), "since repetition 3 began")
+
+  tab.hover("Show me")
+  expect tab.count(css(".hairline")) == 0
+}
+
+test "a tab gives each coil a lane of its own" {
+  tab = open_tab("/")
+  tab.type("Sequence", "One trapezoid")
+  tab.type("Turn in plane", "30")
+  tab.click(role(:tab, "Slew rate"))
+  expect tab.texts(css("figcaption > b")) == ["X slew rate", "Y slew rate", "Z slew rate"]
+  expect read_off(tab, ".plot:nth-of-type(2)", "y", [200.0, 800.0]) == [50.0, -50.0]
 }

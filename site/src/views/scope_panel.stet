@@ -1,5 +1,7 @@
 // The plots, with the controls that choose what they show.
 import icons { Icon }
+import widgets/tabs
+import ../plot/channel { Measure }
 import ../plot/wording
 import ../state/bench
 import ../state/scope
@@ -7,9 +9,22 @@ import ./commands { ActionButton }
 import ./overview { Overview }
 import ./stage { Stage }
 
+const choices: List<Measure?> = [none, :strength, :slew, :heating, :area]
+
 pub view ScopePanel() {
+  var measure: Measure? = none
+
   <section class="scope dark" aria-label="Waveforms">
     <div class="bar">
+      <tabs.Tabs
+        id="measures"
+        aria-label="Plots"
+        items={choices}
+        selected={@measure}
+        on.select={@measure = value}
+      >
+        view label(choice) { {choice?.label else "All"} }
+      </tabs.Tabs>
       <div class="tools">
         <ActionButton does={:zoom_out}><Icon name={icons.zoom_out}/></ActionButton>
         <ActionButton does={:zoom_in}><Icon name={icons.zoom_in}/></ActionButton>
@@ -21,7 +36,7 @@ pub view ScopePanel() {
       <Overview/>
       <p class="position">{position()}</p>
     </div>
-    <Stage/>
+    <tabs.Panel id="measures" class="lanes"><Stage measure={@measure}/></tabs.Panel>
   </section>
 }
 

@@ -9,15 +9,15 @@
   user-select: none;
 }
 
-.seam, .marked { position: absolute; top: 1.5rem; bottom: 0; pointer-events: none; }
+.seam, .marked, .hairline { position: absolute; top: 1.5rem; bottom: 0; pointer-events: none; }
 .seam { border-left: 1px dashed rgb(255 255 255 / 45%); }
 .marked { border-inline: 1px solid rgb(255 255 255 / 50%); background: rgb(255 255 255 / 7%); }
+.hairline { border-left: 1px solid rgb(255 255 255 / 35%); }
+.hairline span { z-index: 1; top: calc(100% + 0.25rem); }
+.marked span { bottom: 2px; left: 50%; translate: -50%; }
 
-.marked span {
+.marked span, .hairline span {
   position: absolute;
-  bottom: 2px;
-  left: 50%;
-  translate: -50%;
   padding: 0 0.4rem;
   border-radius: 4px;
   background: #303a4e;

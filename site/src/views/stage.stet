@@ -11,11 +11,14 @@ import ./plot { Plot }
 // With more repetitions than this in view, lines between them would hide the curves.
 const most_seams = 24
 
-pub view Stage() {
+// With a `measure`, each coil has a lane for it. Without, each measure has a lane for all the
+// coils.
+pub view Stage(measure: Measure?) {
   var pointers = gestures.Pointers.new()
 
   fn move(event: PointerEvent) {
     if @pointers.move(event) is some(motion) { scope.follow(motion, event.width) }
+    scope.hover(event.x / event.width)
   }
 
   // A sideways swipe on a trackpad pans, and any other turn of the wheel zooms.
@@ -29,11 +32,21 @@ pub view Stage() {
     on.pointermove={move(event)}
     on.pointerup={@pointers.lift(event)}
     on.pointercancel={@pointers.cancel(event)}
+    on.pointerleave={scope.hover(none)}
     on.wheel.prevent={turn_wheel(event)}
   >
-    for measure in Measure.all { <Plot measure={measure} coils={Coil.all}/> }
+    if measure is some(only) {
+      for coil in Coil.all { <Plot measure={only} coils={[coil]}/> }
+    } else {
+      for each_measure in Measure.all { <Plot measure={each_measure} coils={Coil.all}/> }
+    }
     <Seams/>
     if scope.marked is some(span) { <Marked span={span}/> }
+    if scope.hovered is some(time) and scope.shown.has(time) {
+      <div class="hairline" style.left="{scope.shown.share_of(time) * 100.0}%">
+        <span style.translate="{scope.shown.share_of(time) * -100.0}%">{wording.time(time)}</span>
+      </div>
+    }
   </div>
   <div class="time-axis">
     for time in scope.shown.ticks() {
