@@ -19,6 +19,8 @@
 .coil-z { --coil: var(--z); }
 
 body { font-variant-numeric: tabular-nums; }
+[role="tablist"] { flex: none; max-width: 100%; border: 0; box-shadow: none; }
+[role="tab"] { min-height: 2rem; padding-block: 0; font-size: 0.85rem; }
 
 .app { display: grid; grid-template: auto minmax(0, 1fr) / 19.5rem minmax(0, 1fr); height: 100dvh; }
 .app > main { display: flex; flex-direction: column; min-width: 0; }

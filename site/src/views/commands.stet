@@ -1,5 +1,6 @@
 // What the keys and the toolbar's buttons do.
 import widgets/shortcuts { Command }
+import ../state/measuring
 import ../state/scope
 
 pub table Action | label: Str       | keys: Str {
@@ -9,6 +10,8 @@ pub table Action | label: Str       | keys: Str {
   later          | "Move later"     | "right"
   repetition     | "One repetition" | "1"
   whole          | "Whole sequence" | "0"
+  add_cursor     | "Add a cursor"   | "c"
+  clear_cursors  | "Clear cursors"  | "x"
 }
 
 pub const all = Action.all.map(it => Command { id: it, label: it.label, keys: it.keys })
@@ -21,6 +24,8 @@ pub fn run(chosen: Action) {
     :later => scope.show(scope.shown.panned(0.2))
     :repetition => scope.show_repetition()
     :whole => scope.show(scope.whole)
+    :add_cursor => measuring.place_in_view()
+    :clear_cursors => measuring.clear()
   }
 }
 
@@ -28,6 +33,7 @@ fn can_run(chosen: Action) -> Bool {
   match chosen {
     :zoom_in => scope.shown.can_zoom_in()
     :zoom_out => scope.shown != scope.whole
+    :clear_cursors => not measuring.placed.is_empty()
     else => true
   }
 }

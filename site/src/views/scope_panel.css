@@ -9,7 +9,6 @@
 }
 
 .bar { display: flex; flex-wrap: wrap; align-items: center; gap: 0.25rem 0.75rem; margin-top: 0.35rem; }
-.bar :global([role="tab"]) { min-height: 1.9rem; padding-block: 0; font-size: 0.85rem; }
 .lanes { display: flex; flex: 1; flex-direction: column; gap: 0; min-height: 0; margin: 0; padding: 0; }
 .tools { display: flex; align-items: center; margin-left: auto; }
 

@@ -1,0 +1,54 @@
+// The cursors that have been placed, and the table that's open under the plots.
+import widgets/toasts
+import ../rules/cursors { Cursor, Letter, free_letter, selections }
+import ../rules/sequence { Span, Time }
+import ./bench
+import ./scope
+
+pub type Dock = breaches | areas
+
+pub var dock = Dock.breaches
+var all_placed: List<Cursor> = []
+
+// When the sequence changes, the page may be drawn once before `start_over` has run.
+pub live placed = @all_placed.filter(cursor => cursor.time <= bench.sequence.duration())
+pub live parts = selections(@placed)
+
+// From the first cursor to the last.
+pub live selected =
+  @parts.last().map(last => Span { from: @parts[0].first.time, to: last.last.time })
+
+task start_over {
+  restart on bench.sequence
+
+  clear()
+}
+
+pub fn open_dock(chosen: Dock) { @dock = chosen }
+
+pub fn place(time: Time) {
+  @dock = :areas
+  if @placed.any(cursor => cursor.time == time) { return }
+  letter = free_letter(@placed) else {
+    toasts.show("All six cursors are in use. Drag one, or remove one.")
+    return
+  }
+
+  @all_placed.push(Cursor { letter, time })
+}
+
+// Places a cursor without a pointer, at a spot in view that doesn't have one.
+pub fn place_in_view() {
+  spots = [0.3, 0.7, 0.5, 0.1, 0.9, 0.4, 0.6].map(share => scope.shown.time_at(share))
+  place(spots.first_where(time => @placed.all(cursor => cursor.time != time)) else spots[0])
+}
+
+pub fn move(letter: Letter, time: Time) {
+  for edit cursor in @all_placed {
+    if cursor.letter == letter { cursor.time = time }
+  }
+}
+
+pub fn remove(letter: Letter) { @all_placed.retain(cursor => cursor.letter != letter) }
+
+pub fn clear() { @all_placed = [] }

@@ -1,0 +1,48 @@
+import test_tabs { BrowserTab, css, open_tab }
+import ./reading { enter }
+
+with test_tabs
+
+fn rows_in(tab: BrowserTab) -> List<Text> { tab.texts(css(".areas tbody tr")) }
+
+fn trapezoid_cut_at(times: [Str]) -> BrowserTab {
+  tab = open_tab("/")
+  tab.type("Sequence", "One trapezoid")
+  for i, time in times {
+    tab.click("Add a cursor")
+    enter(tab, "Cursor {"ABC"[i..i + 1]}", time)
+  }
+
+  tab
+}
+
+test "adjoining selections add up to the whole, on the coils and on the axes" {
+  tab = trapezoid_cut_at(["0.3", "3.7", "0.4"])
+  tab.type("Turn in plane", "60")
+  expect rows_in(tab) == [
+    "A to C 100 µs 0.250 0.433 0.000 0.500 0.000 0.000",
+    "C to B 3.3 ms 23.750 41.136 0.000 47.500 0.000 0.000",
+    "Whole 3.4 ms 24.000 41.569 0.000 48.000 0.000 0.000",
+  ]
+
+  // The zoom has no say in an area.
+  tab.click("Whole sequence")
+  tab.click("Remove cursor C")
+  expect rows_in(tab) == ["A to B 3.4 ms 24.000 41.569 0.000 48.000 0.000 0.000"]
+}
+
+test "a cursor can reach the end of the sequence, and no further" {
+  tab = trapezoid_cut_at(["0", "10"])
+  enter(tab, "Cursor B", "10.001")
+  expect rows_in(tab) == ["A to B 10 ms 120.000 0.000 0.000 120.000 0.000 0.000"]
+}
+
+test "there are six cursors, and they go when another sequence is opened" {
+  tab = open_tab("/")
+  for _ in 0..7 { tab.press("c") }
+
+  expect rows_in(tab).size == 6
+    and tab.is_visible("All six cursors are in use. Drag one, or remove one.")
+  tab.type("Sequence", "Hot seam")
+  expect tab.has_text(css(".areas"), "Click the plots") and tab.is_disabled("Clear cursors")
+}
