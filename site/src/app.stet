@@ -3,6 +3,7 @@ import widgets/toasts
 import widgets/tooltips
 import ./rules/samples { Sample }
 import ./state/bench
+import ./state/pointing
 import ./views/banner { Banner }
 import ./views/commands
 import ./views/limits_panel { LimitsPanel }
@@ -14,6 +15,7 @@ view Page() {
 
   <div
     class="app"
+    on.keydown.escape={pointing.put_cursor_back()}
     on.keydown={if @keys.press(event, commands.all) is some(id) { commands.run(id) }}
   >
     <header class="masthead">

@@ -45,9 +45,20 @@ pub fn Frame.y(self, value: F64) -> F64 {
 
 // An SVG path that goes along the top of the columns, and back along the bottom.
 pub fn Frame.outline(self, columns: [Column]) -> Text {
-  rim = @side(columns, 1.0) + @side(columns, -1.0).reversed()
-  "M{rim.map(((x, y)) => "{x},{y}").join(" ")}Z"
+  closed_path(@side(columns, 1.0) + @side(columns, -1.0).reversed())
 }
+
+// The same shape, stretched to reach zero, which shows the area under the curve.
+pub fn Frame.shade(self, columns: [Column]) -> Text {
+  zero = @y(0.0)
+  top = @side(columns, 1.0).map(((x, y)) => (x, min(y, zero)))
+  bottom = @side(columns, -1.0).map(((x, y)) => (x, max(y, zero)))
+  closed_path(top + bottom.reversed())
+}
+
+pub fn closed_path(points: [(F64, F64)]) -> Text { "{open_path(points)}Z" }
+
+pub fn open_path(points: [(F64, F64)]) -> Text { "M{points.map(((x, y)) => "{x},{y}").join(" ")}" }
 
 // The top of the shape if `sign` is 1, and its bottom if that's -1. Where two columns meet, it goes
 // only as far as they both do, which keeps a ramp thin. Anything beyond that is drawn as a spike.

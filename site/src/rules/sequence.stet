@@ -56,3 +56,10 @@ pub fn Sequence.repetitions_of(self, span: Span) -> (Int, Int) {
   first = min(span.from / @period + 1, @repeats)
   (first, max(first, span.to.ceil_div(@period)))
 }
+
+pub fn Sequence.nearest_corner(self, time: Time) -> Time {
+  offset = time % @period
+  next = @corners.partition_point(corner => corner.time <= offset)
+  (before, after) = (@corners[next - 1].time, @corners[next].time)
+  time - offset + if offset - before <= after - offset { before } else { after }
+}

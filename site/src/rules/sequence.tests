@@ -25,3 +25,8 @@ test "a span that ends on a seam doesn't reach into the next repetition" {
   expect sequence.repetitions_of(Span { from: 99, to: 101 }) == (1, 2)
   expect sequence.repetitions_of(Span { from: 300, to: 300 }) == (3, 3)
 }
+
+test "the nearest corner is found in any repetition" {
+  sequence = Sequence.from_corners("", triangle, 3) else panic("the triangle is valid")
+  expect [0, 21, 169, 171, 300].map(time => sequence.nearest_corner(time)) == [0, 40, 140, 200, 300]
+}

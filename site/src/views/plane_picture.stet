@@ -1,5 +1,6 @@
 // The imaging plane inside the magnet's bore, which runs along Z.
 import math { tau }
+import ../plot/outline { closed_path }
 import ../rules/tilt { Axis, Coil, Tilt, Vector }
 
 pub view PlanePicture(tilt: Tilt) {
@@ -38,9 +39,7 @@ fn on_screen(point: Vector) -> (F64, F64) {
   ((40.0 * across).round_to(1), (-40.0 * up).round_to(1))
 }
 
-fn closed(points: [Vector]) -> Text {
-  "M{points.map(point => on_screen(point)).map(((x, y)) => "{x},{y}").join(" ")}Z"
-}
+fn closed(points: [Vector]) -> Text { closed_path(points.map(point => on_screen(point))) }
 
 fn ring(z: F64) -> List<Vector> {
   List.filled_by(48, i => {

@@ -33,6 +33,7 @@ path { vector-effect: non-scaling-stroke; }
 
 .grid { stroke: rgb(255 255 255 / 7%); }
 .stripes { fill: var(--over); stroke: var(--over); opacity: 0.2; }
+.shade { fill: var(--coil); opacity: 0.35; }
 .limit { stroke: var(--coil); stroke-dasharray: 5 4; }
 .limit.shared { stroke: var(--over); }
 

@@ -1,10 +1,12 @@
 // One lane of the scope, with its title and its scale.
 import ../plot/channel { Measure }
 import ../plot/lane { Lane, area_origin, baseline }
-import ../plot/outline { height, width }
+import ../plot/outline { columns_of, height, width }
 import ../plot/wording
+import ../rules/sequence { Span }
 import ../rules/tilt { Coil }
 import ../state/bench
+import ../state/measuring
 import ../state/scope
 
 pub view Plot(measure: Measure, coils: List<Coil>) {
@@ -45,6 +47,9 @@ pub view Plot(measure: Measure, coils: List<Coil>) {
           <path class="stripes coil-{trace.coil.name}" d={trace.stripes}/>
         }
         <LimitLines drawn={@drawn}/>
+        if measure == :strength and measuring.selected is some(span) {
+          <Shading drawn={@drawn} span={span}/>
+        }
         for trace in @drawn.traces {
           <path class="trace coil-{trace.coil.name}" d={trace.outline}/>
         }
@@ -82,5 +87,16 @@ view LimitLines(drawn: Lane) {
       class.shared={drawn.traces.all(other => other.limit == limit)}
       d="M0,{drawn.frame.y(limit)}H{width}M0,{drawn.frame.y(-limit)}H{width}"
     />
+  }
+}
+
+// Fills in the area that's being measured.
+view Shading(drawn: Lane, span: Span) {
+  (from, to) = (max(span.from, scope.shown.span().from), min(span.to, scope.shown.span().to))
+
+  if from >= to { return }
+  for trace in drawn.traces {
+    columns = columns_of(bench.channels[Int(trace.coil)], :strength, Span { from, to })
+    <path class="shade coil-{trace.coil.name}" d={drawn.frame.shade(columns)}/>
   }
 }

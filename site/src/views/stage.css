@@ -25,6 +25,21 @@
   white-space: nowrap;
 }
 
+.cursor { position: absolute; top: 1.5rem; bottom: 0; border-left: 1px solid white; cursor: ew-resize; }
+.cursor::before { content: ""; position: absolute; inset: 0 -7px; }
+
+.cursor b {
+  position: absolute;
+  top: -0.3rem;
+  width: 14px;
+  translate: -50%;
+  border-radius: 3px 3px 7px 7px;
+  background: white;
+  color: var(--paper);
+  font-size: 0.7rem;
+  text-align: center;
+}
+
 .time-axis { position: relative; flex: none; height: 1.5rem; }
 
 /* A label is centered on its time, except that it leans inward at the right edge. */

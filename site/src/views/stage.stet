@@ -1,10 +1,11 @@
 // The stack of plots, and the time axis under it.
-import extra/gestures
 import ../plot/channel { Measure }
 import ../plot/wording
 import ../rules/sequence { Span }
 import ../rules/tilt { Coil }
 import ../state/bench
+import ../state/measuring
+import ../state/pointing
 import ../state/scope
 import ./plot { Plot }
 
@@ -14,26 +15,14 @@ const most_seams = 24
 // With a `measure`, each coil has a lane for it. Without, each measure has a lane for all the
 // coils.
 pub view Stage(measure: Measure?) {
-  var pointers = gestures.Pointers.new()
-
-  fn move(event: PointerEvent) {
-    if @pointers.move(event) is some(motion) { scope.follow(motion, event.width) }
-    scope.hover(event.x / event.width)
-  }
-
-  // A sideways swipe on a trackpad pans, and any other turn of the wheel zooms.
-  fn turn_wheel(event: PointerEvent) {
-    scope.follow(gestures.wheel(event, always_zooms: event.dy.abs() > event.dx.abs()), event.width)
-  }
-
   <div
     class="stage"
-    on.pointerdown={if event.button == 0 { @pointers.press(event) }}
-    on.pointermove={move(event)}
-    on.pointerup={@pointers.lift(event)}
-    on.pointercancel={@pointers.cancel(event)}
+    on.pointerdown={pointing.press(event)}
+    on.pointermove={pointing.move(event)}
+    on.pointerup={pointing.lift(event)}
+    on.pointercancel={pointing.cancel(event)}
     on.pointerleave={scope.hover(none)}
-    on.wheel.prevent={turn_wheel(event)}
+    on.wheel.prevent={pointing.turn_wheel(event)}
   >
     if measure is some(only) {
       for coil in Coil.all { <Plot measure={only} coils={[coil]}/> }
@@ -42,6 +31,11 @@ pub view Stage(measure: Measure?) {
     }
     <Seams/>
     if scope.marked is some(span) { <Marked span={span}/> }
+    for cursor in measuring.placed if scope.shown.has(cursor.time) {
+      <div class="cursor" style.left="{scope.shown.share_of(cursor.time) * 100.0}%">
+        <b>{cursor.letter.label}</b>
+      </div>
+    }
     if scope.hovered is some(time) and scope.shown.has(time) {
       <div class="hairline" style.left="{scope.shown.share_of(time) * 100.0}%">
         <span style.translate="{scope.shown.share_of(time) * -100.0}%">{wording.time(time)}</span>
