@@ -8,6 +8,7 @@
 .hinge { --field-width: 4.25rem; display: grid; grid-template-columns: 4.75rem 1fr; align-items: end; margin-top: 0.3rem; }
 .hinge small { display: block; font-size: 0.72rem; white-space: nowrap; }
 .slider input { display: block; width: 100%; height: 1.5rem; min-height: 0; margin: 0; }
+.key { margin: 0.3rem 0 0; font-size: 0.72rem; }
 
 @media (pointer: coarse) {
   .slider input { height: 2rem; }

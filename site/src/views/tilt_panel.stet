@@ -5,6 +5,7 @@ import ../rules/tilt { Axis, Coil, Hinge, Tilt, whole_share }
 import ../state/bench
 import ./number_field { NumberField }
 import ./plane_picture { PlanePicture }
+import ./survey_chart { SurveyChart }
 
 table Preset | label: Str | tilt: Tilt {
   axial      | "Axial"    | Tilt {}
@@ -37,6 +38,7 @@ pub view TiltPanel() {
       </ul>
     </div>
     for hinge in Hinge.all { <HingeControl hinge={hinge}/> }
+    <p class="key muted">"Lines show each coil's load by angle. Red is over a limit."</p>
   </section>
 }
 
@@ -72,6 +74,7 @@ view HingeControl(hinge: Hinge) {
       />
     </div>
     <div class="slider">
+      <SurveyChart hinge={hinge}/>
       // The arrow keys belong to the slider while it has the focus, and not to the page's
       // shortcuts.
       <input

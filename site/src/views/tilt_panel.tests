@@ -1,5 +1,5 @@
-import test_tabs { css, open_tab }
-import ./reading { enter, path, read_off }
+import test_tabs { css, open_tab, wait }
+import ./reading { enter, height_of_line, path, points, read_off }
 
 with test_tabs
 
@@ -35,4 +35,19 @@ test "the arrow keys move a slider that has the focus, and not the view" {
   tab.press_in("Tilt about Y", "right")
   expect tab.value("Tilt about Y in degrees") == "1"
   expect tab.texts(css(".position")) == ["30 ms of 3 min, repetition 1"]
+}
+
+test "the chart over a slider shows the load at each of its angles" {
+  tab = open_tab("/")
+  tab.type("Sequence", "One trapezoid")
+  enter(tab, "Slew rate limit", "50")
+  tab.type("Turn in plane", "60")
+  expect tab.count(css(".hinge .stale")) == 3
+  wait(1s)
+  expect tab.count(css(".hinge .stale")) == 0
+
+  // Y gets 100 sin 60° T/m/s, times the cosine of the tilt about X, here at -90°, 0° and 60°.
+  limit = 100.0 - height_of_line(tab, ".hinge-about_x .too-much")
+  curve = points(tab, ".hinge-about_x .load.coil-y")
+  expect [0, 18, 30].map(step => ((100.0 - curve[step].1) / limit).round_to(2)) == [0.0, 1.73, 0.87]
 }
