@@ -25,19 +25,6 @@ body { font-variant-numeric: tabular-nums; }
 .app { display: grid; grid-template: auto minmax(0, 1fr) / 19.5rem minmax(0, 1fr); height: 100dvh; }
 .app > main { display: flex; flex-direction: column; min-width: 0; }
 
-.masthead {
-  grid-column: 1 / -1;
-  display: flex;
-  flex-wrap: wrap;
-  align-items: center;
-  gap: 0.5rem 0.75rem;
-  padding: 0.5rem 1rem;
-  border-bottom: 1px solid var(--border);
-}
-
-.masthead h1 { margin: 0; font-size: 1rem; }
-.masthead select { width: auto; }
-
 .sidebar { overflow-y: auto; border-right: 1px solid var(--border); background: var(--card); }
 .sidebar section { padding: 0.6rem 1rem; }
 .sidebar section + section { border-top: 1px solid var(--border); }

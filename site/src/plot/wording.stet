@@ -1,5 +1,5 @@
 // How times and quantities are written.
-import ../rules/sequence { Span, Time, longest_time }
+import ../rules/sequence { Sequence, Span, Time, longest_time }
 
 // A time in full, in the largest unit that suits it, as in "2 min 3.000045 s".
 pub fn time(microseconds: Time) -> Text {
@@ -15,6 +15,12 @@ pub fn time(microseconds: Time) -> Text {
 
 pub fn stretch(span: Span) -> Text {
   if span.length() == 0 { time(span.from) } else { "{time(span.from)} to {time(span.to)}" }
+}
+
+pub fn summary(sequence: Sequence) -> Text {
+  corners = "{sequence.corners.size.with_commas()} corners"
+  if sequence.repeats == 1 { return "{corners} in {time(sequence.period)}, played once" }
+  "{corners} every {time(sequence.period)}, played {sequence.repeats.with_commas()} times"
 }
 
 // A length of time to three figures.

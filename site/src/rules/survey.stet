@@ -8,7 +8,12 @@ import ./tilt { Coil, Hinge, Tilt }
 const degrees_per_step = 5
 
 // For each coil and each step, its load as a share of whichever limit it's nearest to.
-pub fn loads_by_angle(sequence: Sequence, tilt: Tilt, hinge: Hinge, limits: Limits) -> List<List<F64>> {
+pub fn loads_by_angle(
+  sequence: Sequence,
+  tilt: Tilt,
+  hinge: Hinge,
+  limits: Limits,
+) -> List<List<F64>> {
   Coil.all.map(coil => {
     var ratios = List<F64>()
     for angle in -hinge.reach..=hinge.reach by degrees_per_step {

@@ -25,15 +25,28 @@ pub view SurveyChart(hinge: Hinge) {
     @is_stale = false
   }
 
-  <svg viewBox="0 0 {width} {height}" preserveAspectRatio="none" role="img" aria-label="Each coil's load by {hinge.label.lower_ascii()}" class.stale={@is_stale}>
+  <svg
+    viewBox="0 0 {width} {height}"
+    preserveAspectRatio="none"
+    role="img"
+    aria-label="Each coil's load by {hinge.label.lower_ascii()}"
+    class.stale={@is_stale}
+  >
     <path class="too-much" d="M0,{y(1.0, @top)}H{width}V0H0Z"/>
-    for i, curve in @curves key i { <path class="load coil-{Coil.all[i].name}" d={line(curve, @top)}/> }
-    <path class="here" d="M{width * F64(bench.tilt.angle(hinge) + hinge.reach) / F64(2 * hinge.reach)},0V{height}"/>
+    for i, curve in @curves key i {
+      <path class="load coil-{Coil.all[i].name}" d={line(curve, @top)}/>
+    }
+    <path
+      class="here"
+      d="M{width * F64(bench.tilt.angle(hinge) + hinge.reach) / F64(2 * hinge.reach)},0V{height}"
+    />
   </svg>
 }
 
 fn y(ratio: F64, top: F64) -> F64 { (height * (1.0 - ratio / top)).round_to(2) }
 
 fn line(ratios: [F64], top: F64) -> Text {
-  open_path(List.filled_by(ratios.size, i => (width * F64(i) / F64(ratios.size - 1), y(ratios[i], top))))
+  open_path(
+    List.filled_by(ratios.size, i => (width * F64(i) / F64(ratios.size - 1), y(ratios[i], top)))
+  )
 }

@@ -1,0 +1,112 @@
+// The dialog in which corner points are pasted, opened from a file or edited.
+import uploads
+import extra/code_view { CodeField, Mark }
+import widgets/dialog
+import widgets/toasts
+import ../plot/wording
+import ../rules/notation { Mistake, Parsed, parse }
+import ../state/bench
+
+// This is many times the size of the longest sequence's text.
+const largest_file = 4_000_000
+
+type Outcome = good(Parsed) | bad(Mistake)
+
+var is_open = false
+var draft = ""
+var unedited = ""
+
+live outcome: Outcome = Outcome.good(parse(@draft)) catch mistake { Outcome.bad(mistake) }
+
+// A draft that was left by Escape is still there. Only Cancel throws one away.
+pub fn open() {
+  if @draft == @unedited {
+    @draft = bench.sequence_text()
+    @unedited = @draft
+  }
+
+  @is_open = true
+}
+
+fn close_and_forget() { (@is_open, @draft, @unedited) = (false, "", "") }
+
+action open_file(file: File) {
+  restart if running
+
+  if Files.size(file) <= largest_file and await Files.read_text(file) is some(text) {
+    @draft = text
+  } else {
+    toasts.show("{Files.name(file)} isn't a text file of up to 4 MB.", kind: :warning)
+  }
+}
+
+fn marks() -> List<Mark> {
+  :bad(mistake) = @outcome else return []
+  [Mark { line: mistake.line, start: 0, end: @draft.lines().get(mistake.line - 1)?.size else 0 }]
+}
+
+pub view Editor() {
+  if not @is_open { return }
+  <dialog.AlertDialog class="editor" aria-label="Your own sequence" on.close={@is_open = false}>
+    <h2>"Your own sequence"</h2>
+    <div class="sheet">
+      <CodeField aria-label="Corner points" autofocus value={edit @draft} marks={marks()}/>
+      <Guide/>
+    </div>
+    <Status/>
+    <footer>
+      <uploads.FileButton
+        accept=".txt,.csv,.tsv"
+        multiple={false}
+        on.files={for file in value { open_file(file) }}
+      >
+        "Open a file"
+      </uploads.FileButton>
+      <button on.click={Files.download(Files.from_bytes("sequence.txt", "text/plain", @draft))}>
+        "Download"
+      </button>
+      <button class="end" on.click={close_and_forget()}>"Cancel"</button>
+      <button
+        class="primary"
+        disabled={@outcome is :bad(_)}
+        on.click={
+          bench.open_own(@draft)
+          close_and_forget()
+        }
+      >
+        "Plot it"
+      </button>
+    </footer>
+  </dialog.AlertDialog>
+}
+
+view Guide() {
+  <div class="guide">
+    <p>
+      "Paste over this, or edit it. Each line is a corner: a time in µs, and then read, phase and slice in mT/m. Straight lines join them, from 0 and back to 0."
+    </p>
+    <pre>
+      "name One pulse\nrepeat 100\nperiod 5 ms\n 200  20  0  0\n1200  20  0  0\n1400   0  0  0"
+    </pre>
+    <p>
+      "The first three lines are optional. Spaces, tabs or commas part the columns. For milliseconds, add the header “time_ms read phase slice”."
+    </p>
+  </div>
+}
+
+view Status() {
+  <p role="status" class.danger={@outcome is :bad(_)}>
+    match @outcome {
+      :bad(mistake) => "Line {mistake.line}: {mistake.message}"
+      :good(parsed) => {
+        "{wording.summary(parsed.sequence)}."
+        if parsed.rounded > 0 {
+          " {parsed.rounded.with_noun("strength")} will be rounded to 0.001 mT/m."
+        }
+        if bench.own is some(own) and own != parsed.sequence {
+          " This will replace your saved “{own.name}”."
+        }
+      }
+    }
+  </p>
+}

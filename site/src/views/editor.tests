@@ -1,0 +1,51 @@
+import test_tabs { css, open_tab }
+
+with test_tabs
+
+const spike = "name Spike\nrepeat 60000\nperiod 10 ms\n100 0 45 0\n400 0 0 0\n"
+
+test "pasted corners are checked, and can be come back to" {
+  tab = open_tab("/")
+  tab.click("Axial")
+  tab.click("Paste or edit")
+  tab.type("Corner points", spike)
+  expect tab.is_visible("4 corners every 10 ms, played 60,000 times.")
+  tab.click("Plot it")
+  expect tab.texts(css(".meter.over")) == ["Y 45.00 113%", "Y 450.0 300%"]
+  expect tab.is_visible("The Y coil trips on slew rate at the very start")
+
+  tab.type("Sequence", "Spiral readout")
+  expect tab.count(css(".meter.over")) == 0
+  tab.type("Sequence", "Yours: Spike")
+  tab.click("Paste or edit")
+  tab.click("Download")
+  expect tab.downloads().map(file => file.text()) == [spike]
+}
+
+test "a mistake can't be plotted, and a draft outlasts Escape but not Cancel" {
+  tab = open_tab("/")
+  tab.click("Paste or edit")
+  tab.type("Corner points", "9 1 0 0\n20 x 0 0")
+  expect tab.is_visible("Line 2: “x” isn't a number.") and tab.is_disabled("Plot it")
+
+  tab.press_in("Cancel", "escape")
+  tab.click("Paste or edit")
+  expect tab.value("Corner points") == "9 1 0 0\n20 x 0 0"
+  tab.click("Cancel")
+  tab.click("Paste or edit")
+  expect tab.value("Corner points").starts_with("name Echo-planar train\nrepeat 6000\n")
+}
+
+test "a file is opened unless it isn't text, and even a silent microsecond can be plotted" {
+  tab = open_tab("/")
+  tab.add_file("scan.bin", "application/octet-stream", [0xff, 0xfe, 0x00])
+  tab.add_file("quiet.csv", "text/csv", "1,0.0001,0,0")
+  tab.click("Paste or edit")
+  tab.type(css("input[type=file]"), "scan.bin")
+  expect tab.is_visible("scan.bin isn't a text file of up to 4 MB.")
+  tab.type(css("input[type=file]"), "quiet.csv")
+  expect tab.has_text(css(".editor"), "1 strength will be rounded")
+  tab.click("Plot it")
+  expect tab.is_visible("All three coils stay within their limits")
+  expect tab.texts(css(".position")) == ["1 µs of 1 µs, repetition 1"]
+}
