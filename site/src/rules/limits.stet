@@ -1,4 +1,5 @@
 // The limits that a technician enters for each coil's amplifier.
+import json { Json }
 import ./sequence { Time }
 import ./tilt { Coil }
 
@@ -40,6 +41,8 @@ pub data Limits {
   z: Rating = Rating {},
   window: WindowLength = 20_000,
 }
+
+pub Limits is Json
 
 pub fn Limits.rating(self, coil: Coil) -> Rating {
   match coil {

@@ -1,4 +1,6 @@
 // What's being tested: the sequence, its tilt and the limits, and all that follows from them.
+import json { Json }
+import storage
 import ../plot/channel { Channel }
 import ../rules/breaches { find_breaches }
 import ../rules/drive { Drive }
@@ -9,14 +11,29 @@ import ../rules/samples { Sample }
 import ../rules/sequence { Sequence }
 import ../rules/tilt { Coil, Tilt }
 
-// The sample that's open, or none for the person's own sequence.
-pub var sample: Sample? = Sample.echo_planar
-var own_text = ""
-pub var tilt = Tilt {}
-pub var limits = Limits {}
+// `sample` is none for the person's own sequence.
+data Choice { sample: Sample? = Sample.echo_planar, tilt: Tilt = Tilt {} }
+Choice is Json
 
-pub live own: Sequence? = some(notation.parse(@own_text).sequence) catch _ { none }
-pub live sequence = @sample?.sequence() else @own else Sample.echo_planar.sequence()
+// The limits and a pasted sequence are the same in every tab. What's open and how it's tilted are
+// each tab's own, so that two tabs can be compared.
+live saved_limits = storage.slot("limits", Limits {})
+live saved_text = storage.slot<Text>("own sequence", "")
+live choice = storage.slot("choice", Choice {}, area: :session)
+
+pub live tilt = @choice.value.tilt
+pub live limits = @saved_limits.value
+
+pub live own: Sequence? = some(notation.parse(@saved_text.value).sequence) catch _ { none }
+
+// If the person's own sequence has gone from storage, the first sample is open in its place.
+pub live sample: Sample? = if @own is none {
+  @choice.value.sample else Sample.echo_planar
+} else {
+  @choice.value.sample
+}
+
+pub live sequence = @sample?.sequence() else @own else panic("one of the two is open")
 
 // This has its own value so that a change to any other limit doesn't slide the window again.
 live window = @limits.window
@@ -28,21 +45,23 @@ pub live channels = @drives.map(it => Channel(it))
 pub live loads = @drives.flat_map(it => loads_on(it, @limits))
 pub live breaches = find_breaches(@drives, @limits)
 
-pub fn choose(chosen: Sample?) { @sample = chosen }
+pub fn choose(chosen: Sample?) { @choice.change(it => it.sample = chosen) }
+
+pub fn set_tilt(chosen: Tilt) { @choice.change(it => it.tilt = chosen) }
 
 pub fn open_own(text: Str) {
-  @own_text = text
+  @saved_text.set(text)
   choose(none)
 }
 
 pub fn sequence_text() -> Text {
-  if @sample is none { @own_text } else { notation.write(@sequence) }
+  if @sample is none { @saved_text.value } else { notation.write(@sequence) }
 }
 
-pub fn set_limit(coils: [Coil], check: Check, limit: Limit) { @limits.set(coils, check, limit) }
+pub fn set_limit(coils: [Coil], check: Check, limit: Limit) {
+  @saved_limits.change(it => it.set(coils, check, limit))
+}
 
-pub fn set_window(length: WindowLength) { @limits.window = length }
+pub fn set_window(length: WindowLength) { @saved_limits.change(it => it.window = length) }
 
-pub fn share_limits() { @limits = Limits { ..@limits, y: @limits.x, z: @limits.x } }
-
-pub fn set_tilt(chosen: Tilt) { @tilt = chosen }
+pub fn share_limits() { @saved_limits.change(it => (it.y, it.z) = (it.x, it.x)) }

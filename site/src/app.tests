@@ -1,0 +1,39 @@
+import test_tabs { css, open_blank_tab, open_tab }
+import ./views/reading { enter }
+
+with test_tabs
+
+test "a reload keeps everything, and a second tab shares the limits but not the tilt" {
+  tab = open_tab("/")
+  tab.click("Paste or edit")
+  tab.type("Corner points", "500 30 0 0\n900 0 0 0")
+  tab.click("Plot it")
+  tab.click("Sagittal")
+  tab.click("Set per coil")
+  enter(tab, "Strength limit of Z", "25")
+  tab.reload()
+  expect tab.texts(css(".meter.over")) == ["Z 30.00 120%"]
+
+  other = open_tab("/")
+  expect other.value("Strength limit of Z") == "25" and other.value("Tilt about Y") == "0"
+}
+
+test "with storage full, it's still what was entered that's checked" {
+  tab = open_tab("/")
+  tab.set_storage_full(true)
+  tab.click("Paste or edit")
+  tab.type("Corner points", "500 30 0 0\n900 0 0 0")
+  tab.click("Plot it")
+  tab.click("Sagittal")
+  enter(tab, "Strength limit", "25")
+  expect tab.texts(css(".meter.over")) == ["Z 30.00 120%"]
+}
+
+test "damaged storage gives a sample and the usual limits" {
+  tab = open_blank_tab()
+  tab.store(:local, "limits", `{"window": 0}`)
+  tab.store(:local, "own sequence", `"nonsense"`)
+  tab.store(:session, "choice", `{"sample": null}`)
+  tab.visit("/")
+  expect tab.value("Heating window") == "20" and tab.value("Sequence") == "echo_planar"
+}
