@@ -37,3 +37,26 @@ test "damaged storage gives a sample and the usual limits" {
   tab.visit("/")
   expect tab.value("Heating window") == "20" and tab.value("Sequence") == "echo_planar"
 }
+
+test "the page opens on a sequence that trips, and its help lists the keys" {
+  tab = open_tab("/")
+  expect tab.is_visible("The X coil trips on slew rate at 4.15 ms")
+  tab.click("Help")
+  expect tab.has_text(css("dialog"), "Add a cursor")
+  tab.click("Close")
+  expect tab.count(css("dialog")) == 0
+}
+
+test "the page fits a phone" {
+  tab = open_tab("/")
+  tab.resize(360, 740)
+  for button in ["Set per coil", "Add a cursor", "Add a cursor"] {
+    tab.click(button)
+    expect not tab.overflows_horizontally(css("html"))
+  }
+}
+
+test "nothing that's done at random breaks the page" {
+  set_time_limit(3m)
+  open_tab("/").run_random_steps(40)
+}

@@ -15,11 +15,14 @@ import ../rules/tilt { Coil, Tilt }
 data Choice { sample: Sample? = Sample.echo_planar, tilt: Tilt = Tilt {} }
 Choice is Json
 
+// This tilt trips a coil, so that a first visit has something to look into.
+const first_choice = Choice { tilt: Tilt { in_plane: 30, about_x: 20 } }
+
 // The limits and a pasted sequence are the same in every tab. What's open and how it's tilted are
 // each tab's own, so that two tabs can be compared.
 live saved_limits = storage.slot("limits", Limits {})
 live saved_text = storage.slot<Text>("own sequence", "")
-live choice = storage.slot("choice", Choice {}, area: :session)
+live choice = storage.slot("choice", first_choice, area: :session)
 
 pub live tilt = @choice.value.tilt
 pub live limits = @saved_limits.value

@@ -1,13 +1,12 @@
-import test_tabs { BrowserTab, css, open_tab }
-import ./reading { enter }
+import test_tabs { BrowserTab, css }
+import ./reading { enter, open_axial }
 
 with test_tabs
 
 fn rows_in(tab: BrowserTab) -> List<Text> { tab.texts(css(".areas tbody tr")) }
 
 fn trapezoid_cut_at(times: [Str]) -> BrowserTab {
-  tab = open_tab("/")
-  tab.type("Sequence", "One trapezoid")
+  tab = open_axial("One trapezoid")
   for i, time in times {
     tab.click("Add a cursor")
     enter(tab, "Cursor {"ABC"[i..i + 1]}", time)
@@ -38,7 +37,7 @@ test "a cursor can reach the end of the sequence, and no further" {
 }
 
 test "there are six cursors, and they go when another sequence is opened" {
-  tab = open_tab("/")
+  tab = open_axial("Echo-planar train")
   for _ in 0..7 { tab.press("c") }
 
   expect rows_in(tab).size == 6

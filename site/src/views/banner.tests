@@ -1,13 +1,12 @@
-import test_tabs { BrowserTab, css, open_tab }
-import ./reading { enter }
+import test_tabs { BrowserTab, css }
+import ./reading { enter, open_axial }
 
 with test_tabs
 
 fn verdict_in(tab: BrowserTab) -> List<Text> { tab.texts(css(".banner h2, .banner p")) }
 
 test "a sequence that passes flat trips once it's turned, and the page says why" {
-  tab = open_tab("/")
-  tab.click("Axial")
+  tab = open_axial("Echo-planar train")
   expect verdict_in(tab) == [
     "All three coils stay within their limits",
     "The closest is slew rate on X, at 93% of its limit.",
@@ -32,8 +31,7 @@ test "a sequence that passes flat trips once it's turned, and the page says why"
 }
 
 test "a peak of strength is put down to the axes that make it" {
-  tab = open_tab("/")
-  tab.type("Sequence", "Diffusion lobes")
+  tab = open_axial("Diffusion lobes")
   tab.type("Turn in plane", "45")
   expect verdict_in(tab) == [
     "The Y coil trips on strength at 4.565 ms",
@@ -42,8 +40,7 @@ test "a peak of strength is put down to the axes that make it" {
 }
 
 test "a window that straddles two repetitions is found and shown" {
-  tab = open_tab("/")
-  tab.type("Sequence", "Hot seam")
+  tab = open_axial("Hot seam")
   enter(tab, "Heating window", "15")
 
   // The two lobes just fill the window, and each is worth 7 ms at 33 mT/m: 33 × √(14 / 15).

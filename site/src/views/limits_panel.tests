@@ -1,16 +1,10 @@
-import test_tabs { BrowserTab, css, open_tab }
-import ./reading { enter, path }
+import test_tabs { css }
+import ./reading { enter, open_axial, path }
 
 with test_tabs
 
-fn open_trapezoid() -> BrowserTab {
-  tab = open_tab("/")
-  tab.type("Sequence", "One trapezoid")
-  tab
-}
-
 test "the meters follow the limits and the window" {
-  tab = open_trapezoid()
+  tab = open_axial("One trapezoid")
 
   // Each pulse has 20² × (1 + 0.4 / 3) (mT/m)²·ms, and all five fit in 20 ms.
   expect tab.texts(css(".meter.coil-x")) == ["X 20.00 50%", "X 100.0 67%", "X 10.65 44%"]
@@ -30,7 +24,7 @@ test "the meters follow the limits and the window" {
 }
 
 test "an entry that isn't a limit is refused, and the field goes back to the one in use" {
-  tab = open_trapezoid()
+  tab = open_axial("One trapezoid")
   for entry in ["", "0", "-5", "4o", "2,5", "100001", "1.0001"] {
     enter(tab, "Strength limit", entry)
     expect tab.value("Strength limit") == "40"
@@ -40,7 +34,7 @@ test "an entry that isn't a limit is refused, and the field goes back to the one
 }
 
 test "each coil can have a limit of its own" {
-  tab = open_trapezoid()
+  tab = open_axial("One trapezoid")
   tab.click("Set per coil")
   enter(tab, "Strength limit of Y", "10")
   expect tab.count(css(".meter.over")) == 0
@@ -52,7 +46,7 @@ test "each coil can have a limit of its own" {
 }
 
 test "a meter leads to its peak, which stays marked until something changes" {
-  tab = open_trapezoid()
+  tab = open_axial("One trapezoid")
   tab.click(css(".check-slew .meter.coil-x"))
   expect tab.texts(css(".marked")) == ["300 µs to 500 µs"]
   enter(tab, "Heating window", "1")

@@ -4,6 +4,7 @@ import ../plot/wording
 import ../rules/samples { Sample }
 import ../state/bench
 import ./editor
+import ./help { Help }
 
 pub view Masthead() {
   <header class="masthead">
@@ -17,5 +18,6 @@ pub view Masthead() {
       <span>{wording.summary(bench.sequence)}</span>
       if bench.sample is some(sample) { <span class="muted">{sample.story}</span> }
     </p>
+    <Help/>
   </header>
 }

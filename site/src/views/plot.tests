@@ -1,11 +1,10 @@
-import test_tabs { css, open_tab, role }
-import ./reading { height_of_line, path, point_along, read_off, value_at_height }
+import test_tabs { css, role }
+import ./reading { height_of_line, open_axial, path, point_along, read_off, value_at_height }
 
 with test_tabs
 
 test "the trapezoid's four curves are drawn to their scales" {
-  tab = open_tab("/")
-  tab.type("Sequence", "One trapezoid")
+  tab = open_axial("One trapezoid")
 
   // The view is 2 ms wide. These are 400 µs, 1 ms, 1.6 ms and 1.9 ms.
   places = [200.0, 500.0, 800.0, 950.0]
@@ -22,8 +21,7 @@ test "the trapezoid's four curves are drawn to their scales" {
 }
 
 test "the pointer reads every curve, and the area counts from the first repetition in view" {
-  tab = open_tab("/")
-  tab.type("Sequence", "One trapezoid")
+  tab = open_axial("One trapezoid")
   tab.click("Whole sequence")
   tab.click("One repetition")
   point_along(tab, ".stage", 0.5)
@@ -36,8 +34,7 @@ test "the pointer reads every curve, and the area counts from the first repetiti
 }
 
 test "a tab gives each coil a lane of its own" {
-  tab = open_tab("/")
-  tab.type("Sequence", "One trapezoid")
+  tab = open_axial("One trapezoid")
   tab.type("Turn in plane", "30")
   tab.click(role(:tab, "Slew rate"))
   expect tab.texts(css("figcaption > b")) == ["X slew rate", "Y slew rate", "Z slew rate"]

@@ -1,5 +1,13 @@
-// Helpers with which page tests read back what's drawn.
-import test_tabs { BrowserTab, css }
+// Helpers with which page tests work the page, and read back what's drawn.
+import test_tabs { BrowserTab, css, open_tab }
+
+// Opens a sample with no tilt, where its figures are easy to work out by hand.
+pub fn open_axial(sample: Str) -> BrowserTab {
+  tab = open_tab("/")
+  tab.type("Sequence", sample)
+  tab.click("Axial")
+  tab
+}
 
 fn number(text: Str) -> F64 {
   text.replace("−", "-").replace(",", "").to_float() else panic("{text} isn't a number")

@@ -1,12 +1,12 @@
-import test_tabs { BrowserTab, css, open_tab }
-import ./reading { point_along, read_off }
+import test_tabs { BrowserTab, css }
+import ./reading { open_axial, point_along, read_off }
 
 with test_tabs
 
 fn position_in(tab: BrowserTab) -> Text { tab.texts(css(".position")).join("") }
 
 test "the buttons zoom from minutes to microseconds, and no peak is lost from far away" {
-  tab = open_tab("/")
+  tab = open_axial("Echo-planar train")
   expect position_in(tab) == "30 ms of 3 min, repetition 1"
   tab.click("Whole sequence")
   expect position_in(tab) == "3 min of 3 min, repetitions 1–6,000" and tab.is_disabled("Zoom out")
@@ -22,7 +22,7 @@ test "the buttons zoom from minutes to microseconds, and no peak is lost from fa
 }
 
 test "the keys move the view, and another sequence starts from its beginning" {
-  tab = open_tab("/")
+  tab = open_axial("Echo-planar train")
   for key in ["left", "right"] { tab.press(key) }
 
   expect position_in(tab) == "30 ms of 3 min, repetitions 1–2"
@@ -33,7 +33,7 @@ test "the keys move the view, and another sequence starts from its beginning" {
 }
 
 test "a drag pans, the wheel zooms, and the strip jumps" {
-  tab = open_tab("/")
+  tab = open_axial("Echo-planar train")
   point_along(tab, ".stage", 0.9)
   tab.pointer_down()
   point_along(tab, ".stage", 0.3)

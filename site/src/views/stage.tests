@@ -1,12 +1,11 @@
-import test_tabs { BrowserTab, css, open_tab }
-import ./reading { point_along, points }
+import test_tabs { BrowserTab, css }
+import ./reading { open_axial, point_along, points }
 
 with test_tabs
 
 // The pulse runs from 0.15 to 0.85 of the way across, and these clicks just miss its corners.
 fn trapezoid_between_cursors() -> BrowserTab {
-  tab = open_tab("/")
-  tab.type("Sequence", "One trapezoid")
+  tab = open_axial("One trapezoid")
   for share in [0.153, 0.846] {
     point_along(tab, ".stage", share)
     tab.pointer_down()

@@ -1,5 +1,5 @@
 /* The margins are half a slider's thumb, so that the thumb points at its own angle. */
-svg { display: block; width: calc(100% - 16px); height: 3.3rem; margin: 0 8px -0.3rem; border-radius: 3px; background: var(--muted); }
+svg { display: block; width: calc(100% - 16px); height: 2.75rem; margin: 0 8px -0.3rem; border-radius: 3px; background: var(--muted); }
 path { vector-effect: non-scaling-stroke; transition: opacity 0.15s; }
 
 .too-much { fill: var(--over); opacity: 0.22; }

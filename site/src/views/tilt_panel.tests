@@ -1,11 +1,10 @@
-import test_tabs { css, open_tab, wait }
-import ./reading { enter, height_of_line, path, points, read_off }
+import test_tabs { css, wait }
+import ./reading { enter, height_of_line, open_axial, path, points, read_off }
 
 with test_tabs
 
 test "tilting moves the load from coil to coil, in the meters and in the plots" {
-  tab = open_tab("/")
-  tab.type("Sequence", "One trapezoid")
+  tab = open_axial("One trapezoid")
   flat = path(tab, ".plane")
   tab.type("Turn in plane", "60")
   expect tab.texts(css(".check-strength .peak")) == ["10.00", "17.32", "0.00"]
@@ -23,7 +22,7 @@ test "tilting moves the load from coil to coil, in the meters and in the plots" 
 }
 
 test "an angle that's out of reach, or isn't whole, is refused" {
-  tab = open_tab("/")
+  tab = open_axial("Echo-planar train")
   for entry in ["91", "12.5", "left"] {
     enter(tab, "Tilt about Y in degrees", entry)
     expect tab.value("Tilt about Y in degrees") == "0" and tab.value("Tilt about Y") == "0"
@@ -31,15 +30,14 @@ test "an angle that's out of reach, or isn't whole, is refused" {
 }
 
 test "the arrow keys move a slider that has the focus, and not the view" {
-  tab = open_tab("/")
+  tab = open_axial("Echo-planar train")
   tab.press_in("Tilt about Y", "right")
   expect tab.value("Tilt about Y in degrees") == "1"
   expect tab.texts(css(".position")) == ["30 ms of 3 min, repetition 1"]
 }
 
 test "the chart over a slider shows the load at each of its angles" {
-  tab = open_tab("/")
-  tab.type("Sequence", "One trapezoid")
+  tab = open_axial("One trapezoid")
   enter(tab, "Slew rate limit", "50")
   tab.type("Turn in plane", "60")
   expect tab.count(css(".hinge .stale")) == 3

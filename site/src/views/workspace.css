@@ -1,6 +1,6 @@
 .workspace { flex: 1; min-height: 0; }
 
-.dock { display: flex; flex-direction: column; height: 100%; background: var(--card); font-size: 0.85rem; }
+.dock { --background: var(--card); display: flex; flex-direction: column; height: 100%; background: var(--card); font-size: 0.85rem; }
 .bar { display: flex; align-items: center; justify-content: space-between; gap: 0.5rem; padding-inline: 1rem 0.5rem; border-bottom: 1px solid var(--border); white-space: nowrap; }
 .bar small { overflow: hidden; text-overflow: ellipsis; }
 .tables { flex: 1; min-height: 0; margin: 0; padding: 0; }
