@@ -47,6 +47,11 @@ pub fn brief(number: F64) -> Text {
   padded[..if padded[end - 1] == '.' { end - 1 } else { end }]
 }
 
+// A round number that has to fit beside a plot.
+pub fn compact(number: F64) -> Text {
+  if number.abs() >= 1e6 { "{brief(number / 1e6)}M" } else { brief(number) }
+}
+
 // A load as a percentage. One that's over its limit is never rounded down to 100%.
 pub fn percent(ratio: F64, is_over: Bool) -> Text {
   rounded = (ratio * 100.0).round().to_int_clamped()

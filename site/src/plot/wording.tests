@@ -6,3 +6,4 @@ expect [0.0, 100.0, 0.1 + 0.2, -2e6].map(it => brief(it)) == ["0", "100", "0.3",
 expect percent(1.0, false) == "100%" and percent(1.001, true) == ">100%"
 expect percent(1.216, true) == "122%"
 expect rough_time(12_351.7) == "12.4 ms" and rough_time(3.6e9) == "60 min"
+expect compact(-2.5e6) == "−2.5M" and compact(500_000.0) == "500,000"

@@ -48,6 +48,9 @@ pub fn inspect(span: Span) {
   following = bench.channels[0].drive.waveform.segment_at(span.from)
   show(around(span, 1.5 * F64(if span.length() == 0 { following.length() } else { span.length() })))
   @marked = span
+
+  // On a phone, the button that was pressed may be a long way from the plots.
+  Window.scroll_into_view("scope")
 }
 
 // How far across the plots the pointer is.

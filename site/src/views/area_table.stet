@@ -69,13 +69,13 @@ pub view AreaTable() {
     <ul aria-label="Cursors" tabindex="-1">
       for cursor in measuring.placed { <CursorField cursor={cursor}/> }
     </ul>
-    <data_table.Table
-      table={@table}
-      label="Areas"
-      class="areas"
-      cards={false}
-      empty="Click the plots on each side of a pulse to measure its area. More cursors split it into parts."
-    />
+    if measuring.parts.is_empty() {
+      <p class="areas hint">
+        "Click the plots on each side of a pulse to measure its area. More cursors split it into parts."
+      </p>
+    } else {
+      <data_table.Table table={@table} label="Areas" class="areas" cards={false}/>
+    }
   </div>
 }
 

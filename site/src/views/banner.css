@@ -15,3 +15,8 @@
 [role="status"] { flex: 1; }
 h2 { margin: 0; font-size: 1.05rem; line-height: 1.3; }
 p { margin: 0; font-size: 0.85rem; line-height: 1.3; }
+
+@media (width < 900px) {
+  .banner { padding-block: 0.75rem; }
+  .lamp { display: none; }
+}

@@ -41,11 +41,11 @@ pub view BreachTable() {
   live columns = [
     data_table.column("from", "Begins", width: 120),
     data_table.column("length", "Lasts", width: 110),
-    data_table.column("coil", "Coil", width: 70),
+    data_table.column("coil", "Coil", width: 100),
     data_table.column("check", "Limit", width: 100),
     data_table.column("peak", "Peak", sortable: false, width: 130, numeric: true),
     data_table.column("ratio", "Of limit", width: 90),
-    data_table.column("recurs", "Where", sortable: false, width: 320),
+    data_table.column("recurs", "Where", sortable: false, width: 310),
   ]
   live rows = bench.breaches.map(breach => row_of(breach))
   live table = data_table.table(
@@ -56,13 +56,14 @@ pub view BreachTable() {
     is_paged: false,
   )
 
-  <data_table.Table
-    table={@table}
-    label="Breaches"
-    class="breaches"
-    cards={false}
-    empty="Nothing goes over. Lower a limit or tilt the plane to see what would trip first."
-  >
+  if @rows.is_empty() {
+    <p class="breaches hint">
+      "Nothing goes over. Lower a limit or tilt the plane to see what would trip first."
+    </p>
+    return
+  }
+
+  <data_table.Table table={@table} label="Breaches" class="breaches" cards={false}>
     view cell(row, field) {
       match field {
         "from" => {

@@ -36,7 +36,7 @@ pub view LimitsPanel() {
     </header>
     for check in Check.all { <CheckGroup check={check} shows_each={@shows_each}/> }
     <div class="line">
-      <span class="muted">"Sliding window"</span>
+      <h3>"Heating window"</h3>
       <NumberField
         label="Heating window"
         unit="ms"

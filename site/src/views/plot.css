@@ -12,8 +12,9 @@ figcaption {
 }
 
 figcaption > .muted { flex: 1; overflow: hidden; }
-.readout { min-width: 4.5rem; }
+.readout { min-width: 5rem; }
 .readout b { color: var(--coil); }
+.readout b::before { content: ""; display: inline-block; width: 0.6rem; margin-right: 0.25rem; border-top: 2px solid; vertical-align: middle; }
 
 @media (width < 900px) {
   .readout { min-width: 0; }
@@ -39,7 +40,7 @@ path { vector-effect: non-scaling-stroke; }
 
 .trace {
   fill: var(--coil);
-  fill-opacity: 0.3;
+  fill-opacity: 0.12;
   stroke: var(--coil);
   stroke-width: 1.2;
   stroke-linejoin: round;

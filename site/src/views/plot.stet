@@ -29,7 +29,7 @@ pub view Plot(measure: Measure, coils: List<Coil>) {
     </figcaption>
     <div class="paper">
       for i, tick in @drawn.ticks() key i {
-        <span class="tick" style.top="{@drawn.frame.y(tick)}%">{wording.brief(tick)}</span>
+        <span class="tick" style.top="{@drawn.frame.y(tick)}%">{wording.compact(tick)}</span>
       }
       <svg
         viewBox="0 0 {width} {height}"

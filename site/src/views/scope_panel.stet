@@ -14,7 +14,7 @@ const choices: List<Measure?> = [none, :strength, :slew, :heating, :area]
 pub view ScopePanel() {
   var measure: Measure? = none
 
-  <section class="scope dark" aria-label="Waveforms">
+  <section id="scope" class="scope dark" aria-label="Waveforms">
     <div class="bar">
       <tabs.Tabs
         id="measures"

@@ -38,7 +38,7 @@ pub view TiltPanel() {
       </ul>
     </div>
     for hinge in Hinge.all { <HingeControl hinge={hinge}/> }
-    <p class="key muted">"Lines show each coil's load by angle. Red is over a limit."</p>
+    <p class="key muted">"Each coil's load by angle. Red is over a limit."</p>
   </section>
 }
 
