@@ -7,6 +7,7 @@ pub table Sample | title: Str          | story: Str {
   diffusion      | "Diffusion lobes"   | "All three axes pulse at once, so a tilt can pile them onto one coil."
   hot_seam       | "Hot seam"          | "Each spoiler runs into the next repetition's first lobe, which no one repetition shows."
   spiral         | "Spiral readout"    | "Read and phase take turns, so turning the plane hardly changes the load."
+  staircase      | "Staircase soak"    | "Slow steps on each axis in turn. One of them has ramps of only 60 µs."
   trapezoid      | "One trapezoid"     | "20 mT/m for 1 ms, with ramps of 200 µs. Its area is 24 mT/m·ms before any tilt."
 }
 
@@ -16,6 +17,7 @@ pub fn Sample.sequence(self) -> Sequence {
     :diffusion => (corners_of(diffusion_pulses(), 80_000), 3750)
     :hot_seam => (corners_of(hot_seam_pulses, 50_000), 2400)
     :spiral => (spiral_corners(), 4500)
+    :staircase => (corners_of(staircase_pulses(), 45_000_000), 6)
     :trapezoid => (corners_of([pulse(:readout, 20.0, 300, 200, 1000)], 2000), 5)
   }
 
@@ -77,6 +79,20 @@ const hot_seam_pulses: List<Pulse> = [
   pulse(:phase, -14.0, 28_000, 300, 1800),
   pulse(:slice, -33.0, 42_500, 300, 6800),
 ]
+
+fn staircase_pulses() -> List<Pulse> {
+  var pulses = List<Pulse>()
+  for axis in Axis.all {
+    for step in 1..=11 {
+      start = (13 * Int(axis) + step) * 1_000_000
+      ramp = if axis == :phase and step == 8 { 60 } else { 400 }
+      pulses.push(pulse(axis, 2.0 * F64(step), start, 400, 350_000))
+      pulses.push(pulse(axis, -2.0 * F64(step), start + 400_000, ramp, 350_000))
+    }
+  }
+
+  pulses
+}
 
 // The angle and the radius both grow as the root of the time, which keeps the slew rate level.
 fn spiral_corners() -> List<Corner> {

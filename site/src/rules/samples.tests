@@ -12,8 +12,8 @@ fn trips(sequence: Sequence, tilt: Tilt) -> List<(Coil, Check)> {
   })
 }
 
-test "with no tilt, only the hot seam trips" (sample: Sample) {
-  expect trips(sample.sequence(), Tilt {}).is_empty() == (sample != :hot_seam)
+test "with no tilt, only the hot seam and the staircase trip" (sample: Sample) {
+  expect trips(sample.sequence(), Tilt {}).is_empty() == (sample is not (:hot_seam | :staircase))
 }
 
 test "each sample does what its story says" {
@@ -21,6 +21,7 @@ test "each sample does what its story says" {
   expect trips(Sample.echo_planar.sequence(), turned) == [(:x, :slew), (:y, :slew)]
   expect trips(Sample.diffusion.sequence(), turned).has((:y, :strength))
   expect trips(Sample.spiral.sequence(), turned) == []
+  expect trips(Sample.staircase.sequence(), Tilt {}) == [(:y, :slew)]
 
   seam = Sample.hot_seam.sequence()
   once = Sequence.from_corners("", seam.corners, 1) else panic("the corners are valid")
