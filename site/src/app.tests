@@ -1,5 +1,5 @@
 import test_tabs { css, open_blank_tab, open_tab }
-import ./views/reading { enter }
+import ./views/reading { enter, read_off }
 
 with test_tabs
 
@@ -59,4 +59,24 @@ test "the page fits a phone" {
 test "nothing that's done at random breaks the page" {
   set_time_limit(3m)
   open_tab("/").run_random_steps(40)
+}
+
+test "the most corners, repeated for an hour, still give up their one spike" {
+  set_time_limit(3m)
+  var text = "repeat 1800\n"
+  for i in 1..20_000 {
+    text.add("{i * 100} {if i == 12_345 { 41 } else { i % 7 }} {i % 5} {i % 3}\n")
+  }
+
+  tab = open_tab("/")
+  tab.add_file("long.txt", "text/plain", "{text}2000000 0 0 0")
+  tab.click("Paste or edit")
+  tab.type(css("input[type=file]"), "long.txt")
+  expect tab.is_visible("20,001 corners every 2 s, played 1,800 times.")
+  tab.click("Plot it")
+  expect tab.texts(css(".position")) == ["2 s of 60 min, repetition 1"]
+  tab.click("Axial")
+  expect tab.texts(css(".check-strength .peak")) == ["41.00", "4.00", "2.00"]
+  tab.click("Whole sequence")
+  expect read_off(tab, ".plot-strength", "x", [500.0]) == [41.0]
 }

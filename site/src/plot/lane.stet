@@ -3,7 +3,7 @@ import ../rules/limits { Check, Limits }
 import ../rules/sequence { Time }
 import ../rules/tilt { Coil }
 import ./channel { Channel, Measure }
-import ./outline { Column, Frame, columns_of }
+import ./outline { Column, Frame, columns_of, fine_columns }
 import ./turns { Extent }
 import ./viewport { Viewport, round_step }
 
@@ -18,10 +18,12 @@ pub fn Lane.new(
   measure: Measure,
   limits: Limits,
   viewport: Viewport,
+  most_columns: Int = fine_columns,
 ) -> Lane {
   curves = coils.map(coil => {
     source = channels[Int(coil)]
-    columns_of(source, measure, viewport.span(), baseline: baseline(source, measure, viewport))
+    zero = baseline(source, measure, viewport)
+    columns_of(source, measure, viewport.span(), baseline: zero, most_columns: most_columns)
   })
 
   scale = match measure.check {

@@ -9,7 +9,8 @@ import ./viewport { Viewport }
 pub const width = 1000.0
 pub const height = 100.0
 
-const most_columns = 800
+// A plot has about one column for each of its pixels.
+pub const fine_columns = 800
 
 // `first` and `last` are the curve's values at the column's edges.
 pub data Column { span: Span, first: F64, last: F64, extent: Extent }
@@ -20,6 +21,7 @@ pub fn columns_of(
   measure: Measure,
   shown: Span,
   baseline: F64 = 0.0,
+  most_columns: Int = fine_columns,
 ) -> List<Column> {
   count = min(shown.length(), most_columns)
   edges = List.filled_by(count + 1, i => shown.from + shown.length() * i / count)

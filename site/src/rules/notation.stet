@@ -123,7 +123,7 @@ fn Reader.take_corner(edit self, cells: [Str]) {
   }
 
   if @corners.size == most_corners {
-    fail @mistake("A repetition can have up to {most_corners.with_commas()} corners.")
+    fail @mistake("The text can list up to {most_corners.with_commas()} corners.")
   }
 
   @corners.push(corner)

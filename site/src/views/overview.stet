@@ -12,7 +12,7 @@ pub view Overview() {
   var is_held = false
 
   live lanes =
-    checked_measures.map(it => Lane(bench.channels, Coil.all, it, bench.limits, scope.whole))
+    checked_measures.map(it => Lane(bench.channels, Coil.all, it, bench.limits, scope.whole, most_columns: 200))
 
   fn go_to(event: PointerEvent) {
     if @is_held {
