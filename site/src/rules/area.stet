@@ -49,14 +49,32 @@ pub proof fn adjoining_selections_add_up(areas: Areas, left: Span, right: Span, 
   claim areas.under(left) + areas.under(right) == areas.under(whole)
 }
 
-// At any corner of any repetition, the running area is the sum of all the trapezoids so far, to the
-// nearest step.
-pub proof fn areas_come_from_corners(areas: Areas, time: Time, corner: Size) {
-  require corner < areas.waveform.segments.size
-  require time % areas.waveform.period == areas.waveform.segments[corner].start
+// At any time, the running area is the sum of all the trapezoids so far, the last of which may be
+// cut short, to the nearest step. Both sides are multiplied by that last segment's length, so that
+// the claim itself has nothing to round.
+pub proof fn areas_come_from_corners(areas: Areas, time: Time, index: Size) {
+  spec (segments, period) = (areas.waveform.segments, areas.waveform.period)
 
-  spec segments = areas.waveform.segments
-  spec exact =
-    segments.sum(trapezoid) * (time / areas.waveform.period) + segments[..corner].sum(trapezoid)
-  claim (areas.running(time) * halves_per_step - exact).abs() <= halves_per_step / 2
+  require index < segments.size and segments[index].start <= time % period < segments[index].end
+
+  spec last = segments[index]
+  spec (length, elapsed) = (last.end - last.start, time % period - last.start)
+  spec finished = segments.sum(trapezoid) * (time / period) + segments[..index].sum(trapezoid)
+  spec level_at_cut = last.from * length + (last.to - last.from) * elapsed
+  spec exact = finished * length + (last.from * length + level_at_cut) * elapsed
+  claim (areas.running(time) * halves_per_step * length - exact).abs()
+    <= (halves_per_step / 2 + 1) * length
+
+  prove areas.waveform.index_at(time % period) == index
+  spec triangle = (last.to - last.from) * elapsed * elapsed
+  spec halves = finished + 2 * last.from * elapsed + triangle / length
+  prove (halves * length - exact).abs() < length
+  spec rounding = areas.running(time) * halves_per_step - halves
+  prove rounding.abs() <= halves_per_step / 2
+  scaled_error(rounding, halves_per_step / 2, length)
+}
+
+proof fn scaled_error(error: Int, bound: Int, factor: Int) {
+  require error.abs() <= bound and factor >= 0
+  claim (error * factor).abs() <= bound * factor
 }

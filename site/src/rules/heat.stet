@@ -1,7 +1,7 @@
 // A coil's heat over a sliding window, and the hottest window in the whole sequence.
 import ./ramp { Ramp, heat_of_line, heat_splits }
 import ./sequence { Span, Time }
-import ./waveform { Waveform }
+import ./waveform { Segment, Waveform }
 
 // A slope is rounded to a whole pT/m per µs, so that heat is exact from there on. A slower ramp is
 // cut into pieces of a second, which keeps it within 0.001 mT/m of the true line.
@@ -69,14 +69,56 @@ fn pieces_of(waveform: Waveform) -> List<Piece> {
   while start < waveform.period {
     invariant fill(pieces, start) and start <= waveform.period
 
-    segment = waveform.segments[waveform.index_at(start)]
-    end = min(segment.end, start + longest_piece)
-    slope = (segment.to - segment.from) / segment.length()
-    pieces.push(Piece { start, end, line: Ramp { level: segment.level_at(start), slope } })
-    start = end
+    piece = piece_from(waveform.segments[waveform.index_at(start)], start)
+    pieces.push(piece)
+    start = piece.end
   }
 
   pieces
+}
+
+fn piece_from(segment: Segment, start: Time) -> Piece {
+  require segment.start <= start < segment.end
+  claim result.start == start and result.end <= segment.end
+
+  // The piece is never more than 0.001 mT/m from the waveform.
+  claim every time in start..=result.end {
+    (result.line.level + result.line.slope * (time - start) - segment.level_at(time)).abs()
+      <= 1_000_000
+  }
+
+  slope = (segment.to - segment.from) / segment.length()
+  line = Ramp { level: segment.level_at(start), slope }
+  end = min(segment.end, start + longest_piece)
+  prove every time in start..=end {
+    (line.level + slope * (time - start) - segment.level_at(time)).abs() <= time - start
+  } by {
+    slope_error(
+      segment.to - segment.from,
+      segment.length(),
+      start - segment.start,
+      time - segment.start,
+    )
+  }
+
+  Piece { start, end, line }
+}
+
+// A rounded slope strays from the true line by at most one unit in each microsecond.
+proof fn slope_error(rise: Int, run: Int, from: Int, to: Int) {
+  require run >= 1 and 0 <= from <= to
+
+  spec error = rise * from / run + (rise / run) * (to - from) - rise * to / run
+  claim error.abs() <= to - from
+
+  prove error * run == rise * to % run - rise * from % run - (rise % run) * (to - from)
+  prove if rise >= 0 {
+    0 <= (rise % run) * (to - from) <= run * (to - from)
+  } else {
+    0 >= (rise % run) * (to - from) >= -run * (to - from)
+  }
+
+  prove -run * (to - from + 1) < error * run < run * (to - from + 1)
 }
 
 // What one edge of a window sees: the heat `so_far`, and a ramp that goes on for `room`

@@ -11,8 +11,9 @@ const checked_measures = Measure.all.filter(measure => measure.check is not none
 pub view Overview() {
   var is_held = false
 
-  live lanes =
-    checked_measures.map(it => Lane(bench.channels, Coil.all, it, bench.limits, scope.whole, most_columns: 200))
+  live lanes = checked_measures.map(
+    it => Lane(bench.channels, Coil.all, it, bench.limits, scope.whole, most_columns: 200)
+  )
 
   fn go_to(event: PointerEvent) {
     if @is_held {
