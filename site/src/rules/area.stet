@@ -65,12 +65,9 @@ pub proof fn areas_come_from_corners(areas: Areas, time: Time, index: Size) {
   claim (areas.running(time) * halves_per_step * length - exact).abs()
     <= (halves_per_step / 2 + 1) * length
 
-  prove areas.waveform.index_at(time % period) == index
   spec triangle = (last.to - last.from) * elapsed * elapsed
   spec halves = finished + 2 * last.from * elapsed + triangle / length
-  prove (halves * length - exact).abs() < length
   spec rounding = areas.running(time) * halves_per_step - halves
-  prove rounding.abs() <= halves_per_step / 2
   scaled_error(rounding, halves_per_step / 2, length)
 }
 

@@ -67,8 +67,6 @@ fn pieces_of(waveform: Waveform) -> List<Piece> {
 
   var pieces = List<Piece>(), start: Time = 0
   while start < waveform.period {
-    invariant fill(pieces, start) and start <= waveform.period
-
     piece = piece_from(waveform.segments[waveform.index_at(start)], start)
     pieces.push(piece)
     start = piece.end
@@ -111,14 +109,11 @@ proof fn slope_error(rise: Int, run: Int, from: Int, to: Int) {
   spec error = rise * from / run + (rise / run) * (to - from) - rise * to / run
   claim error.abs() <= to - from
 
-  prove error * run == rise * to % run - rise * from % run - (rise % run) * (to - from)
   prove if rise >= 0 {
     0 <= (rise % run) * (to - from) <= run * (to - from)
   } else {
     0 >= (rise % run) * (to - from) >= -run * (to - from)
   }
-
-  prove -run * (to - from + 1) < error * run < run * (to - from + 1)
 }
 
 // What one edge of a window sees: the heat `so_far`, and a ramp that goes on for `room`
@@ -201,6 +196,7 @@ pub proof fn windows_repeat(heat: Heat, start: Int, length: Int) {
   require start >= 0 and length >= 0
   claim heat.window(start, length) == heat.window(start % heat.period, length)
 
+  // Both edges move by the same number of repetitions, whose heat cancels out.
   later_by_repetitions(heat, start % heat.period, start / heat.period)
   later_by_repetitions(heat, start % heat.period + length, start / heat.period)
 }
@@ -209,6 +205,4 @@ proof fn later_by_repetitions(heat: Heat, time: Int, count: Int) {
   require time >= 0 and count >= 0
   claim heat.until(time + count * heat.period)
     == heat.until(time) + count * heat.pieces.sum(whole_heat)
-
-  divides(time / heat.period + count, heat.period, time % heat.period)
 }

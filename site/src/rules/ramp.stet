@@ -76,6 +76,8 @@ fn time_to_zero(line: Ramp, most: Int) -> Int {
   most
 }
 
+// In these lemmas, `d` and `s` are the ramps' difference and sum, and `dd` and `ds` are their
+// slopes.
 proof fn gain_is_steady(entering: Ramp, leaving: Ramp, slide: Int, whole: Int) {
   require 0 <= slide <= whole
   require whole == 1
@@ -89,8 +91,10 @@ proof fn gain_is_steady(entering: Ramp, leaving: Ramp, slide: Int, whole: Int) {
   if whole != 1 {
     gain_as_product(entering, leaving, 0, slide)
     gain_as_product(entering, leaving, slide, whole)
+
+    // A line that has one sign at both ends has it all the way along.
     prove is_between(d + dd * slide, d, d + dd * whole)
-    prove is_between(s + ds * slide, s, s + ds * whole)
+      and is_between(s + ds * slide, s, s + ds * whole)
     sign_of_product(slide, d, d + dd * slide, s, s + ds * slide)
     sign_of_product(whole - slide, d + dd * slide, d + dd * whole, s + ds * slide, s + ds * whole)
   }

@@ -24,9 +24,6 @@ pub fn slide_window(heat: Heat, length: Time) -> Sweep {
   var stop = Stop { start: 0, heat: heat.edge_at(length).so_far - heat.edge_at(0).so_far }
   var stops: List<Stop> = [stop], hottest = stop
   while stop.start < last_start {
-    invariant hottest.start <= stop.start <= last_start
-    invariant stop.heat == heat.window(stop.start, length)
-    invariant hottest.heat == heat.window(hottest.start, length)
     invariant every start in 0..=stop.start { heat.window(start, length) <= hottest.heat }
 
     stop = next_stop(heat, length, stop, last_start)
@@ -54,6 +51,8 @@ fn next_stop(heat: Heat, length: Time, stop: Stop, last_start: Time) -> Stop {
   (back, front) = (heat.edge_at(stop.start), heat.edge_at(stop.start + length))
   room = min(min(back.room, front.room), last_start - stop.start)
   slide = steady_slide(front.ahead, back.ahead, room)
+
+  // Each edge stays on its ramp, so the window changes by just what those two ramps give it.
   prove every start in stop.start..=stop.start + slide {
     heat.window(start, length) == stop.heat + gain(front.ahead, back.ahead, start - stop.start)
   }
