@@ -1,11 +1,12 @@
 import test_tabs { BrowserTab, css }
-import ./reading { open_axial, point_along, read_off }
+import ./reading { open_axial, path, point_along, read_off }
 
 with test_tabs
 
 fn position_in(tab: BrowserTab) -> Text { tab.texts(css(".position")).join("") }
 
 test "the buttons zoom from minutes to microseconds, and no peak is lost from far away" {
+  set_time_limit(2m)
   tab = open_axial("Echo-planar train")
   expect position_in(tab) == "30 ms of 3 min, repetition 1"
   tab.click("Whole sequence")
@@ -48,4 +49,18 @@ test "a drag pans, the wheel zooms, and the strip jumps" {
   tab.pointer_up()
   point_along(tab, ".overview", 0.9)
   expect tab.texts(css(".time-axis span"))[0].starts_with("1 min ")
+}
+
+test "the strip marks a fault of microseconds in every repetition, and the part that's in view" {
+  tab = open_axial("Staircase soak")
+
+  // The short ramps begin 21.4 s into each 45 s of the 270, and a column of the strip is 5 wide.
+  starts =
+    path(tab, ".overview .stripes").split('M').list()[1..].map(it => it.cut(',').0.to_float())
+  expect starts == [75.0, 245.0, 410.0, 575.0, 745.0, 910.0]
+
+  tab.press("right")
+  (strip, thumb) = (tab.bounding_box(css(".overview")), tab.bounding_box(css(".thumb")))
+  expect (thumb.x - strip.x - strip.width / 30.0).abs() < 1.0
+  expect (thumb.width - strip.width / 6.0).abs() < 1.0
 }

@@ -19,6 +19,12 @@ test "tilting moves the load from coil to coil, in the meters and in the plots" 
 
   tab.click("Sagittal")
   expect tab.texts(css(".check-strength .peak")) == ["0.00", "0.00", "20.00"]
+
+  // The picture's slice arrow now points just where its read arrow does with no tilt, along X.
+  slice_tip = tab.attribute(css(".axis:nth-of-type(6) line"), "x2")
+  tab.click("Axial")
+  expect slice_tip is not none
+    and slice_tip == tab.attribute(css(".axis:nth-of-type(4) line"), "x2")
 }
 
 test "an angle that's out of reach, or isn't whole, is refused" {
