@@ -25,7 +25,7 @@ body { font-variant-numeric: tabular-nums; }
 .app { display: grid; grid-template: auto minmax(0, 1fr) / 19.5rem minmax(0, 1fr); height: 100dvh; }
 .app > main { display: flex; flex-direction: column; min-width: 0; }
 
-.sidebar { overflow-y: auto; border-right: 1px solid var(--border); background: var(--card); }
+.sidebar { overflow-y: auto; scrollbar-width: thin; border-right: 1px solid var(--border); background: var(--card); }
 .sidebar section { padding: 0.6rem 1rem; }
 .sidebar section + section { border-top: 1px solid var(--border); }
 .sidebar header { display: flex; align-items: center; justify-content: space-between; margin-bottom: 0.35rem; }

@@ -30,7 +30,7 @@ fn row_of(breach: Breach) -> BreachRow {
     peak: "{wording.fixed(breach.peak, measure_of(breach.check).places)} {breach.check.unit}",
     ratio: breach.peak / F64(bench.limits.rating(breach.coil).limit(breach.check)),
     recurs: if breach.check == :heating {
-      "Hottest window, {placing(breach.span, bench.sequence)}"
+      "Worst window {placing(breach.span, bench.sequence)}"
     } else {
       "In every repetition"
     },
@@ -40,12 +40,12 @@ fn row_of(breach: Breach) -> BreachRow {
 pub view BreachTable() {
   live columns = [
     data_table.column("from", "Begins", width: 120),
-    data_table.column("length", "Lasts", width: 110),
-    data_table.column("coil", "Coil", width: 100),
-    data_table.column("check", "Limit", width: 100),
+    data_table.column("length", "Lasts", width: 100),
+    data_table.column("coil", "Coil", width: 115),
+    data_table.column("check", "Limit", width: 90),
     data_table.column("peak", "Peak", sortable: false, width: 130, numeric: true),
     data_table.column("ratio", "Of limit", width: 90),
-    data_table.column("recurs", "Where", sortable: false, width: 310),
+    data_table.column("recurs", "Where", sortable: false, width: 290),
   ]
   live rows = bench.breaches.map(breach => row_of(breach))
   live table = data_table.table(

@@ -1,4 +1,4 @@
-svg { flex: none; width: 8.5rem; overflow: visible; }
+svg { flex: none; width: 7.5rem; overflow: visible; }
 text { font-size: 9px; text-anchor: middle; paint-order: stroke; stroke: var(--card); stroke-width: 2px; }
 
 .bore { fill: var(--muted-foreground); fill-opacity: 0.025; stroke: var(--muted-foreground); stroke-opacity: 0.2; }

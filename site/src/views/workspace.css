@@ -5,7 +5,7 @@
 .bar small { overflow: hidden; text-overflow: ellipsis; }
 .tables { flex: 1; min-height: 0; margin: 0; padding: 0; }
 
-.dock :global(.breaches) { max-height: 100%; }
+.dock :global(.breaches) { max-height: 100%; margin: 0; }
 .dock :global(.breaches), .dock :global(.areas) { border: 0; border-radius: 0; }
 .dock :global(td), .dock :global(th) { height: 1.9rem; padding-block: 0; font-size: 0.82rem; }
 .dock :global(.hint) { padding: 2.5rem 1rem 0; color: var(--muted-foreground); text-align: center; }
