@@ -45,3 +45,14 @@ test "there are six cursors, and they go when another sequence is opened" {
   tab.type("Sequence", "Hot seam")
   expect tab.has_text(css(".areas"), "Click the plots") and tab.is_disabled("Clear cursors")
 }
+
+test "each coil and each axis has its own column" {
+  tab = open_axial("Hot seam")
+  tab.click("Coronal")
+  for _ in 0..2 { tab.click("Add a cursor") }
+
+  // Read is -20 mT/m and phase 14 for 2.1 ms, and slice is -11 for 1 ms.
+  enter(tab, "Cursor A", "19.4")
+  enter(tab, "Cursor B", "21.8")
+  expect rows_in(tab) == ["A to B 2.4 ms −42.000 11.000 29.400 −42.000 29.400 −11.000"]
+}

@@ -53,3 +53,14 @@ test "a window that straddles two repetitions is found and shown" {
   tab.click("Show me")
   expect tab.texts(css(".marked")) == ["42.5 ms to 57.5 ms"] and tab.count(css(".seam")) == 1
 }
+
+test "an axis that works against a peak counts as negative" {
+  tab = open_axial("Diffusion lobes")
+  tab.type("Turn in plane", "30")
+  tab.click("Set per coil")
+  enter(tab, "Strength limit of X", "10")
+  expect tab.has_text(
+    css(".banner"),
+    "10.98 mT/m, against a limit of 10: 25.98 from read, −15.00 from phase.",
+  )
+}

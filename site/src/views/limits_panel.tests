@@ -52,3 +52,14 @@ test "a meter leads to its peak, which stays marked until something changes" {
   enter(tab, "Heating window", "1")
   expect tab.count(css(".marked")) == 0
 }
+
+test "a negative pulse is held to its own coil's limit in the plot, the table and the verdict" {
+  tab = open_axial("One trapezoid")
+  tab.type("Turn in plane", "-90")
+  tab.click("Set per coil")
+  enter(tab, "Strength limit of Y", "16")
+  expect path(tab, ".plot-strength .stripes.coil-y").replace(".0", "") == "M230,0H770V100H230Z"
+  expect tab.texts(css(".breaches tr:has(.row-link)"))
+    == ["460 µs 1.08 ms Y Strength 20.00 mT/m 125% In every repetition"]
+  expect tab.is_visible("It reaches 20.00 mT/m, against a limit of 16: 20.00 from read.")
+}
