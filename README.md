@@ -45,12 +45,12 @@ The rules are in site/src/rules. The proofs are about calls that return: that no
 - The price of that is that the same pulse may measure 0.001 more or less in another repetition.
 
 **Limits are checked on each physical coil after tilting.**
-- Proved: each coil is checked on its own mix of the three axes, against its own limits. Its meter is marked as over exactly when some microsecond is too strong, some ramp is too steep, or some window is too hot. Setting one limit changes no other.
-- Only tested: the rotation that gives the mix, the units in the comparisons, the peak figures, and the list of breaches with their times, which the verdict is written from.
+- Proved: each coil is checked on its own mix of the three axes, against its own limits. It's found to be over exactly when some microsecond is too strong, some ramp is too steep, or some window is too hot. Setting one limit changes no other.
+- Only tested: the rotation and the mixing themselves, the units in the comparisons, the peak figures, and the list of breaches with their times, which the verdict is written from.
 
 **The worst heating window is found across the whole sequence, including windows that straddle two repetitions.**
 - Proved: of all the windows that fit in the sequence, starting at any microsecond of any repetition, none is hotter than the one that's found. Heat is worked out on straight pieces whose slopes are rounded, and each piece is proved to stay within 0.001 mT/m of its ramp.
-- Only tested: that the formula for a ramp's heat is the integral of its square, turning heat into RMS, and the moment at which a coil first overheats.
+- Only tested: that the formula for a ramp's heat is the integral of its square, that the pieces are taken from the right ramps, turning heat into RMS, and the moment at which a coil first overheats.
 
 Reading the text, zooming, drawing, saving and all the controls are only tested. Generated sequences are compared with a plain model that visits every microsecond, and page tests read the figures and curves back against answers worked out by hand.
 
