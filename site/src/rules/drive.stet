@@ -4,7 +4,7 @@ import ./limits { Check, Limit, WindowLength }
 import ./sequence { Sequence, Span, Time }
 import ./sweep { Sweep, slide_window }
 import ./tilt { Coil, Level, Tilt }
-import ./waveform { Segment, Waveform, millitesla }
+import ./waveform { Segment, Waveform, level_is_between_ends, millitesla }
 
 // `covered` is how much of the sequence a window can hold. It's less than `window` only if the
 // sequence is shorter, and then the rest of the window is quiet.
@@ -57,6 +57,11 @@ pub fn Drive.is_over(self, check: Check, limit: Limit) -> Bool {
       @heat.window(start, @covered)
         > 3 * (limit.units * 1_000_000) * (limit.units * 1_000_000) * @window
     }
+  }
+
+  // A ramp is strongest at one of its ends, so it's enough to look at the corners.
+  prove every segment in @waveform.segments { segment.stays_between_ends() } by {
+    level_is_between_ends(segment)
   }
 
   match check {

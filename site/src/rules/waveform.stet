@@ -19,6 +19,14 @@ pub fn Segment.level_at(self, time: Time) -> Level {
   @from + Int(i128(@to - @from) * (time - @start) / @length())
 }
 
+pub spec fn Segment.stays_between_ends(self) -> Bool {
+  @level_at(@start) == @from
+    and @level_at(@end) == @to
+    and every time in @start..=@end { min(@from, @to) <= @level_at(time) <= max(@from, @to) }
+}
+
+pub proof fn level_is_between_ends(segment: Segment) { claim segment.stays_between_ends() }
+
 // The segments fill one repetition, with no gap or overlap.
 pub type Waveform {
   pub readonly segments: List<Segment>,
