@@ -18,6 +18,13 @@ pub data Selection { first: Cursor, last: Cursor } where first.time <= last.time
 pub fn Selection.span(self) -> Span { Span { from: @first.time, to: @last.time } }
 
 pub fn free_letter(cursors: [Cursor]) -> Letter? {
+  claim every cursor in cursors { result != cursor.letter }
+  claim if result is none {
+    every letter: Letter {
+      any cursor in cursors { cursor.letter == letter }
+    }
+  }
+
   Letter.all.first_where(letter => cursors.all(cursor => cursor.letter != letter))
 }
 
@@ -28,11 +35,44 @@ pub fn selections(cursors: [Cursor]) -> List<Selection> {
   // Each begins just where the last one ended, so nothing is left out or counted twice.
   claim every i in 1..result.size { result[i - 1].last == result[i].first }
 
+  // They go through every cursor, once each.
+  claim if cursors.size >= 2 {
+    is_permutation([result[0].first] + result.map(part => part.last), cursors)
+  }
+
+  // Together they run from the earliest cursor to the latest.
+  claim if cursors.size >= 2 {
+    are_outermost(cursors, result[0].first.time, result[result.size - 1].last.time)
+  }
+
   ordered = cursors.sorted_by(cursor => cursor.time)
+  prove if cursors.size >= 2 {
+    are_outermost(cursors, ordered[0].time, ordered[ordered.size - 1].time)
+  } by {
+    permutation_has_same_items(ordered, cursors)
+  }
+
   var found = List<Selection>()
   for i in 1..ordered.size {
     found.push(Selection { first: ordered[i - 1], last: ordered[i] })
   }
 
   found
+}
+
+pub fn whole_span(cursors: [Cursor]) -> Span? {
+  claim (result is none) == (cursors.size < 2)
+  claim if result is some(span) { are_outermost(cursors, span.from, span.to) }
+
+  parts = selections(cursors)
+  if parts.is_empty() { return none }
+  Span { from: parts[0].first.time, to: parts[parts.size - 1].last.time }
+}
+
+pub spec fn are_outermost(cursors: [Cursor], from: Int, to: Int) -> Bool {
+  opaque
+
+  (every cursor in cursors { from <= cursor.time <= to })
+    and (any cursor in cursors { cursor.time == from })
+    and any cursor in cursors { cursor.time == to }
 }

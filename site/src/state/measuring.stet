@@ -1,6 +1,6 @@
 // The cursors that have been placed, and the table that's open under the plots.
 import widgets/toasts
-import ../rules/cursors { Cursor, Letter, free_letter, selections }
+import ../rules/cursors { Cursor, Letter, free_letter, selections, whole_span }
 import ../rules/sequence { Span, Time }
 import ./bench
 import ./scope
@@ -13,10 +13,7 @@ var all_placed: List<Cursor> = []
 // When the sequence changes, the page may be drawn once before `start_over` has run.
 pub live placed = @all_placed.filter(cursor => cursor.time <= bench.sequence.duration())
 pub live parts = selections(@placed)
-
-// From the first cursor to the last.
-pub live selected =
-  @parts.last().map(last => Span { from: @parts[0].first.time, to: last.last.time })
+pub live selected = whole_span(@placed)
 
 task start_over {
   restart on bench.sequence
