@@ -22,6 +22,8 @@ pub table measure_of(check: Check) -> Measure {
 pub type Channel { pub readonly drive: Drive, pub readonly areas: Areas, turns: List<Turns> }
 
 pub fn Channel.new(take drive: Drive) -> Channel {
+  claim result.drive == drive and result.areas.waveform == drive.waveform
+
   areas = Areas(drive.waveform)
   Channel { turns: Measure.all.map(measure => turns_of(measure, drive, areas)), drive, areas }
 }

@@ -1,5 +1,7 @@
 // The area under a waveform, worked out from its corners in whole numbers.
-import ./sequence { Span, Time }
+import ./cursors { Cursor, Selection, selections, whole_span }
+import ./sequence { Span, Time, longest_time }
+import ./tilt { highest_level }
 import ./waveform { Segment, Waveform }
 
 // Inside this file, areas are in halves of a pT/m·µs, in which every whole segment's is exact. An
@@ -7,17 +9,57 @@ import ./waveform { Segment, Waveform }
 const halves_per_step = 2_000_000_000
 
 // `before` has the area from the start of a repetition to each corner.
-pub type Areas { waveform: Waveform, before: List<i128> }
+pub type Areas { pub readonly waveform: Waveform, before: List<i128> }
   claim @before.size == @waveform.segments.size + 1
   claim every i, area in @before { area == @waveform.segments[..i].sum(trapezoid) }
+  claim every i, segment in @waveform.segments { can_build_up(@before[i + 1], segment.end) }
 
 spec fn trapezoid(segment: Segment) -> Int {
   (segment.from + segment.to) * (segment.end - segment.start)
 }
 
+// No area grows faster than that of the strongest pulse, which is why none overflows.
+spec fn can_build_up(area: Int, time: Int) -> Bool {
+  -2 * highest_level * time <= area <= 2 * highest_level * time
+}
+
+// The claims work out a step for themselves: 0.001 mT/m is 1,000,000 pT/m, and it lasts 1,000 µs.
+const step = 2 * 1_000_000 * 1000
+
+// An area as a fraction, so that a claim has nothing to round.
+spec data Exact { top: Int, bottom: Int }
+
+// The sum of all the trapezoids up to a time, the last of which may be cut short.
+spec fn exact_area(waveform: Waveform, time: Time) -> Exact {
+  claim result.bottom > 0
+
+  (segments, offset) = (waveform.segments, time % waveform.period)
+  index = waveform.index_at(offset)
+  last = segments[index]
+  (length, elapsed) = (last.end - last.start, offset - last.start)
+  finished = segments.sum(trapezoid) * (time / waveform.period) + segments[..index].sum(trapezoid)
+  level_at_cut = last.from * length + (last.to - last.from) * elapsed
+  Exact { top: finished * length + (last.from * length + level_at_cut) * elapsed, bottom: length }
+}
+
+spec fn Exact.minus(self, other: Exact) -> Exact {
+  Exact { top: @top * other.bottom - other.top * @bottom, bottom: @bottom * other.bottom }
+}
+
+spec fn Exact.is_near(self, steps: Int, error: Int) -> Bool {
+  (steps * step * @bottom - @top).abs() <= error * @bottom
+}
+
 pub fn Areas.new(take waveform: Waveform) -> Areas {
+  claim result.waveform == waveform
+  claim never panics
+
   var before: List<i128> = [0]
   for i, segment in waveform.segments {
+    invariant every j in 0..i { can_build_up(before[j + 1], waveform.segments[j].end) }
+
+    prove can_build_up(before[i], segment.start)
+      and can_build_up(trapezoid(segment), segment.length())
     before.push(before[i] + i128(segment.from + segment.to) * segment.length())
   }
 
@@ -26,52 +68,109 @@ pub fn Areas.new(take waveform: Waveform) -> Areas {
 
 // The area under the first `elapsed` microseconds of a segment, as a rectangle and a triangle.
 fn leading_area(segment: Segment, elapsed: Time) -> i128 {
+  require elapsed <= segment.length()
+  claim can_build_up(result, 2 * elapsed)
+
+  proof bound_scales(2 * segment.from, 2 * highest_level, elapsed)
+  proof bound_scales(segment.to - segment.from, 2 * highest_level, elapsed)
+  proof bound_scales(
+    (segment.to - segment.from) * elapsed,
+    2 * highest_level * segment.length(),
+    elapsed,
+  )
   i128(2 * segment.from) * elapsed
     + i128(segment.to - segment.from) * elapsed * elapsed / segment.length()
 }
 
 // The area from the start of the sequence, in steps.
 pub fn Areas.running(self, time: Time) -> Int {
+  claim exact_area(@waveform, time).is_near(result, step / 2 + 1)
+  claim can_build_up(result * step, 3 * longest_time)
+  claim never panics
+
   offset = time % @waveform.period
   index = @waveform.index_at(offset)
   segment = @waveform.segments[index]
   whole_repetitions = @before[@before.size - 1] * (time / @waveform.period)
+  proof bound_scales(
+    @before[@before.size - 1],
+    2 * highest_level * @waveform.period,
+    time / @waveform.period,
+  )
+  prove can_build_up(whole_repetitions, time - offset)
+    and can_build_up(@before[index], segment.start)
   halves = whole_repetitions + @before[index] + leading_area(segment, offset - segment.start)
-  Int((halves + halves_per_step / 2).floor_div(halves_per_step))
+  steps = Int((halves + halves_per_step / 2).floor_div(halves_per_step))
+  proof bound_scales(steps * halves_per_step - halves, halves_per_step / 2, segment.length())
+  steps
 }
 
 // Rounding each selection by itself could make the parts miss the whole by a digit. So it's the
 // running area that's rounded, and a selection is the difference between two of those.
-pub fn Areas.under(self, span: Span) -> Int { @running(span.to) - @running(span.from) }
+pub fn Areas.under(self, span: Span) -> Int {
+  claim exact_area(@waveform, span.to)
+    .minus(exact_area(@waveform, span.from))
+    .is_near(result, step + 2)
+  claim never panics
+
+  (from, to) = (@running(span.from), @running(span.to))
+  proof errors_add(
+    exact_area(@waveform, span.to),
+    exact_area(@waveform, span.from),
+    to,
+    from,
+    step / 2 + 1,
+  )
+  to - from
+}
 
 pub proof fn adjoining_selections_add_up(areas: Areas, left: Span, right: Span, whole: Span) {
   require whole.from == left.from and left.to == right.from and right.to == whole.to
   claim areas.under(left) + areas.under(right) == areas.under(whole)
 }
 
-// At any time, the running area is the sum of all the trapezoids so far, the last of which may be
-// cut short, to the nearest step. Both sides are multiplied by that last segment's length, so that
-// the claim itself has nothing to round.
-pub proof fn areas_come_from_corners(areas: Areas, time: Time, index: Size) {
-  spec (segments, period) = (areas.waveform.segments, areas.waveform.period)
+// `rows` has the area of each selection, however many cursors there are.
+pub proof fn selections_add_up_to_whole(areas: Areas, cursors: [Cursor], rows: [Int]) {
+  spec parts = selections(cursors)
 
-  require index < segments.size and segments[index].start <= time % period < segments[index].end
+  require rows.size == parts.size and every i, part in parts {
+    areas.under(part.span()) returns _ and rows[i] == areas.under(part.span())
+  }
 
-  spec last = segments[index]
-  spec (length, elapsed) = (last.end - last.start, time % period - last.start)
-  spec finished = segments.sum(trapezoid) * (time / period) + segments[..index].sum(trapezoid)
-  spec level_at_cut = last.from * length + (last.to - last.from) * elapsed
-  spec exact = finished * length + (last.from * length + level_at_cut) * elapsed
-  claim (areas.running(time) * halves_per_step * length - exact).abs()
-    <= (halves_per_step / 2 + 1) * length
+  claim if whole_span(cursors) is some(whole) { rows.sum() == areas.under(whole) }
 
-  spec triangle = (last.to - last.from) * elapsed * elapsed
-  spec halves = finished + 2 * last.from * elapsed + triangle / length
-  spec rounding = areas.running(time) * halves_per_step - halves
-  scaled_error(rounding, halves_per_step / 2, length)
+  if parts.size > 0 { chain_adds_up(areas, parts, rows, parts.size) }
 }
 
-proof fn scaled_error(error: Int, bound: Int, factor: Int) {
-  require error.abs() <= bound and factor >= 0
-  claim (error * factor).abs() <= bound * factor
+proof fn chain_adds_up(areas: Areas, parts: [Selection], rows: [Int], count: Int) {
+  require 1 <= count <= parts.size and rows.size == parts.size
+  require every i in 1..parts.size { parts[i - 1].last == parts[i].first }
+  require every i, part in parts {
+    areas.under(part.span()) returns _ and rows[i] == areas.under(part.span())
+  }
+
+  claim rows[..count].sum()
+    == areas.running(parts[count - 1].last.time) - areas.running(parts[0].first.time)
+
+  if count > 1 {
+    chain_adds_up(areas, parts, rows, count - 1)
+    prove parts[count - 2].last.time == parts[count - 1].first.time
+    prove rows[count - 1]
+      == areas.running(parts[count - 1].last.time) - areas.running(parts[count - 1].first.time)
+    prove rows[..count].sum() == rows[..count - 1].sum() + rows[count - 1]
+  }
+}
+
+proof fn bound_scales(value: Int, bound: Int, factor: Int) {
+  require value.abs() <= bound and factor >= 0
+  claim (value * factor).abs() <= bound * factor
+}
+
+proof fn errors_add(one: Exact, other: Exact, near_one: Int, near_other: Int, error: Int) {
+  require one.bottom > 0 and one.is_near(near_one, error)
+  require other.bottom > 0 and other.is_near(near_other, error)
+  claim one.minus(other).is_near(near_one - near_other, 2 * error)
+
+  bound_scales(near_one * step * one.bottom - one.top, error * one.bottom, other.bottom)
+  bound_scales(near_other * step * other.bottom - other.top, error * other.bottom, one.bottom)
 }

@@ -1,5 +1,5 @@
 // How the tilt of the imaging plane shares the image's three axes among the three coils.
-import ./sequence { Corner }
+import ./sequence { Corner, strongest }
 
 pub table Coil | label: Str {
   x            | "X"
@@ -96,8 +96,10 @@ pub fn Mix.only(self, axis: Axis) -> Mix {
   }
 }
 
+pub const highest_level = 3 * strongest * whole_share
+
 // A strength in pT/m, which is a Strength times a Share.
-pub type Level = Int where -3_000_000_000_000 <= it <= 3_000_000_000_000
+pub type Level = Int where -highest_level <= it <= highest_level
 
 pub fn Mix.level(self, corner: Corner) -> Level {
   @readout * corner.readout + @phase * corner.phase + @slice * corner.slice
