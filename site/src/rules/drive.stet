@@ -36,9 +36,19 @@ pub fn Drive.new(sequence: Sequence, tilt: Tilt, coil: Coil, window: WindowLengt
 
 // These three compare whole numbers, so no rounding decides a close call. A limit's `units` are
 // thousandths, which makes them µT/m, or nT/m per µs.
-pub fn is_too_strong(level: Level, limit: Limit) -> Bool { level.abs() > limit.units * 1_000_000 }
+pub fn is_too_strong(level: Level, limit: Limit) -> Bool {
+  // A mT/m is 10⁹ pT/m, and either sign counts.
+  spec allowed = limit.units * 1_000_000_000 / 1000
+  claim result == not (-allowed <= level <= allowed)
+
+  level.abs() > limit.units * 1_000_000
+}
 
 pub fn is_too_steep(segment: Segment, limit: Limit) -> Bool {
+  // A T/m/s is 10⁶ pT/m in each microsecond, and a fall counts as a rise does.
+  spec allowed = (limit.units * 1_000_000 / 1000) * (segment.end - segment.start)
+  claim result == not (segment.from - allowed <= segment.to <= segment.from + allowed)
+
   (segment.to - segment.from).abs() > i128(limit.units * 1000) * segment.length()
 }
 

@@ -8,6 +8,12 @@ test "a coil that just reaches a limit is within it, and a thousandth more is ov
   expect not drive.is_over(:heating, 30) and drive.is_over(:heating, 29.999)
 }
 
+test "a ramp is too steep whether it rises or falls, on either side of zero" {
+  (top_at, height) = (each(100, 900), each(20, -20))
+  drive = Drive(readout_only([(0, 0), (top_at, height), (1000, 0)]), Tilt {}, :x, 500)
+  expect not drive.is_over(:slew, 200) and drive.is_over(:slew, 199.999)
+}
+
 test "two axes that are each within a limit can add up past it on one coil" {
   corners = [
     Corner { time: 0 },

@@ -52,9 +52,18 @@ pub fn Limits.rating(self, coil: Coil) -> Rating {
   }
 }
 
+// Claims look a limit up here, so that they don't share a slip in `rating` or `limit`.
+pub spec fn Limits.entered(self, coil: Coil, check: Check) -> Limit {
+  claim result == @rating(coil).limit(check)
+
+  own = [@x, @y, @z][Int(coil)]
+  [own.strength, own.slew, own.heating][Int(check)]
+}
+
 pub fn Limits.are_shared(self) -> Bool { @x == @y and @y == @z }
 
 pub fn Limits.set(edit self, coils: [Coil], check: Check, limit: Limit) {
+  claim @window == old @window
   claim every coil: Coil {
     every other: Check {
       @rating(coil).limit(other)

@@ -104,3 +104,11 @@ pub type Level = Int where -highest_level <= it <= highest_level
 pub fn Mix.level(self, corner: Corner) -> Level {
   @readout * corner.readout + @phase * corner.phase + @slice * corner.slice
 }
+
+// Each coil plays its own share of each of the three axes, and nothing else.
+pub proof fn coils_play_their_shares(tilt: Tilt, coil: Coil, corner: Corner) {
+  claim tilt.mix(coil).level(corner)
+    == corner.readout * tilt.share(:readout, coil)
+      + corner.phase * tilt.share(:phase, coil)
+      + corner.slice * tilt.share(:slice, coil)
+}

@@ -25,6 +25,15 @@ pub spec fn Segment.stays_between_ends(self) -> Bool {
     and every time in @start..=@end { min(@from, @to) <= @level_at(time) <= max(@from, @to) }
 }
 
+// A level is less than 1 pT/m from the straight line between the corners.
+pub proof fn level_is_on_the_line(segment: Segment, time: Time) {
+  require segment.start <= time <= segment.end
+
+  spec length = segment.end - segment.start
+  spec weighted = segment.from * (segment.end - time) + segment.to * (time - segment.start)
+  claim (segment.level_at(time) * length - weighted).abs() < length
+}
+
 pub proof fn level_is_between_ends(segment: Segment) { claim segment.stays_between_ends() }
 
 // The segments fill one repetition, with no gap or overlap.
