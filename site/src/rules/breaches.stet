@@ -11,19 +11,57 @@ pub data Breach { coil: Coil, check: Check, span: Span, trips_at: Time, peak: F6
 
 // The breaches of all the coils, in the order that they'd trip.
 pub fn find_breaches(drives: [Drive], limits: Limits) -> List<Breach> {
+  claim every drive in drives { reports_all(result, drive, limits) }
+  claim every breach in result {
+    any drive in drives { breach.is_real(drive, limits) }
+  }
+
+  claim every later in 0..result.size {
+    every earlier in 0..later { result[earlier].trips_at <= result[later].trips_at }
+  }
+
   var found = List<Breach>()
-  for drive in drives {
-    rating = limits.rating(drive.coil)
-    found.append(joined(of_strength(drive, rating.strength)))
-    found.append(joined(of_slew(drive, rating.slew)))
-    if of_heating(drive, rating.heating) is some(breach) { found.push(breach) }
+  for at, drive in drives {
+    invariant every done in drives[..at] { reports_all(found, done, limits) }
+    invariant every breach in found {
+      any done in drives { breach.is_real(done, limits) }
+    }
+
+    found.append(of_coil(drive, limits))
   }
 
   found.sorted_by(breach => breach.trips_at)
 }
 
+// Whichever limit this coil is over, there's a breach for it.
+pub spec fn reports_all(breaches: [Breach], drive: Drive, limits: Limits) -> Bool {
+  every check: Check {
+    if drive.is_over(check, limits.entered(drive.coil, check)) {
+      any breach in breaches { breach.coil == drive.coil and breach.check == check }
+    }
+  }
+}
+
+pub spec fn Breach.is_real(self, drive: Drive, limits: Limits) -> Bool {
+  @coil == drive.coil and drive.is_over(@check, limits.entered(@coil, @check))
+}
+
+fn of_coil(drive: Drive, limits: Limits) -> List<Breach> {
+  claim reports_all(result, drive, limits)
+  claim every breach in result { breach.is_real(drive, limits) }
+
+  rating = limits.rating(drive.coil)
+  var found = joined(of_strength(drive, rating.strength))
+  found.append(joined(of_slew(drive, rating.slew)))
+  if of_heating(drive, rating.heating) is some(breach) { found.push(breach) }
+  found
+}
+
 // Each corner that's too strong, out to where the ramps on either side of it cross the limit.
 fn of_strength(drive: Drive, limit: Limit) -> List<Breach> {
+  claim (result.size > 0) == drive.is_over(:strength, limit)
+  claim every breach in result { breach.coil == drive.coil and breach.check == :strength }
+
   segments = drive.waveform.segments
   var found = List<Breach>()
   for i in 1..segments.size {
@@ -53,6 +91,9 @@ fn time_over(top: Int, other: Int, length: Time, limit: Limit) -> Int {
 }
 
 fn of_slew(drive: Drive, limit: Limit) -> List<Breach> {
+  claim (result.size > 0) == drive.is_over(:slew, limit)
+  claim every breach in result { breach.coil == drive.coil and breach.check == :slew }
+
   steep = drive.waveform.segments.filter(segment => is_too_steep(segment, limit))
   steep.map(segment => Breach {
     coil: drive.coil,
@@ -65,6 +106,9 @@ fn of_slew(drive: Drive, limit: Limit) -> List<Breach> {
 }
 
 fn of_heating(drive: Drive, limit: Limit) -> Breach? {
+  claim (result is not none) == drive.is_over(:heating, limit)
+  claim if result is some(breach) { breach.coil == drive.coil and breach.check == :heating }
+
   stops = drive.sweep.stops
   first_hot = try stops.find_where(stop => is_too_hot(stop.heat, drive.window, limit))
 
@@ -94,6 +138,12 @@ fn continues(part: Breach, earlier: Breach) -> Bool {
 
 // Makes one breach of the parts that run into each other. They come in order of time.
 fn joined(parts: [Breach]) -> List<Breach> {
+  claim (result.size > 0) == (parts.size > 0)
+  claim if parts.size > 0 { result[0].begins_as(parts[0]) }
+  claim every breach in result {
+    any part in parts { breach.begins_as(part) }
+  }
+
   var whole = List<Breach>()
   for part in parts {
     if whole.is_empty() or not continues(part, whole[whole.size - 1]) {
@@ -107,4 +157,8 @@ fn joined(parts: [Breach]) -> List<Breach> {
   }
 
   whole
+}
+
+spec fn Breach.begins_as(self, part: Breach) -> Bool {
+  @coil == part.coil and @check == part.check and @trips_at == part.trips_at
 }

@@ -6,7 +6,8 @@ import ./sequence { Time }
 pub data Stop { start: Time, heat: i128 }
 
 // From each stop to the next, the window's heat only rises or only falls.
-pub data Sweep { stops: List<Stop>, hottest: Stop }
+pub type Sweep { pub readonly stops: List<Stop>, pub readonly hottest: Stop }
+  claim @stops.has(@hottest) and every stop in @stops { stop.heat <= @hottest.heat }
 
 // A window holds the same heat a repetition later, so it need only start in the first. It may end
 // in any, which is how those that straddle a seam are found.

@@ -48,6 +48,9 @@ pub type Waveform {
   claim every later in 0..@segments.size {
     every earlier in 0..later { @segments[earlier].end <= @segments[later].start }
   }
+  // It never jumps, even where two repetitions meet.
+  claim @segments[0].from == 0 and @segments[@segments.size - 1].to == 0
+  claim every i in 1..@segments.size { @segments[i - 1].to == @segments[i].from }
 
 // Nothing is resampled. Each segment runs from one of the sequence's own corners to the next.
 pub fn Waveform.new(sequence: Sequence, mix: Mix) -> Waveform {
