@@ -1,5 +1,7 @@
 // Says in words whether the sequence trips an amplifier, and why.
 import ../rules/breaches { Breach }
+import ../rules/drive { drives_of }
+import ../rules/findings { Findings, none_is_over }
 import ../rules/limits { Limits }
 import ../rules/loads { Load }
 import ../rules/sequence { Sequence, Span }
@@ -11,7 +13,40 @@ import ./wording
 // `span` is the place that the verdict is about.
 pub data Verdict { trips: Bool, headline: Text, detail: Text, span: Span }
 
-pub fn all_clear(loads: [Load]) -> Verdict {
+pub fn verdict_on(found: Findings, sequence: Sequence, tilt: Tilt, limits: Limits) -> Verdict {
+  claim result.trips == any load in found.loads { load.is_over }
+  claim result.trips == (found.breaches.size > 0)
+  claim result.says_all_clear() == not result.trips
+  claim if result.trips { result.names(found.breaches[0]) }
+
+  match found.breaches.first() {
+    some(first) => tripped(first, found.loads, sequence, tilt, limits)
+    none => all_clear(found.loads)
+  }
+}
+
+pub spec fn Verdict.says_all_clear(self) -> Bool {
+  @headline == "All three coils stay within their limits"
+}
+
+pub spec fn Verdict.names(self, breach: Breach) -> Bool {
+  @headline.starts_with(
+    "The {breach.coil.label} coil trips on {breach.check.label.lower_ascii()} at "
+  )
+}
+
+// This follows the page's own calls, from what's entered to the words in the banner.
+pub proof fn all_clear_just_when_no_coil_is_over(sequence: Sequence, tilt: Tilt, limits: Limits) {
+  claim if drives_of(sequence, tilt, limits.window) returns drives {
+    if Findings(drives, limits) returns found {
+      if verdict_on(found, sequence, tilt, limits) returns verdict {
+        verdict.says_all_clear() == none_is_over(drives, limits)
+      }
+    }
+  }
+}
+
+fn all_clear(loads: [Load]) -> Verdict {
   closest = loads.min_by(load => -load.ratio) else panic("every coil has its loads")
   what = "{closest.check.label.lower_ascii()} on {closest.coil.label}"
   Verdict {
@@ -23,13 +58,15 @@ pub fn all_clear(loads: [Load]) -> Verdict {
 }
 
 // Explains the first breach, and names whatever else is over.
-pub fn tripped(
+fn tripped(
   first: Breach,
   loads: [Load],
   sequence: Sequence,
   tilt: Tilt,
   limits: Limits,
 ) -> Verdict {
+  claim result.trips and result.names(first) and not result.says_all_clear()
+
   check = first.check
   peak = wording.fixed(first.peak, measure_of(check).places)
   limit = wording.brief(F64(limits.rating(first.coil).limit(check)))

@@ -34,6 +34,14 @@ pub fn Drive.new(sequence: Sequence, tilt: Tilt, coil: Coil, window: WindowLengt
   Drive { coil, window, covered, sweep: slide_window(heat, covered), waveform, heat }
 }
 
+// The three coils, in order.
+pub fn drives_of(sequence: Sequence, tilt: Tilt, window: WindowLength) -> List<Drive> {
+  claim result.size == 3
+  claim every coil: Coil { result[Int(coil)] == Drive(sequence, tilt, coil, window) }
+
+  Coil.all.map(coil => Drive(sequence, tilt, coil, window))
+}
+
 // These three compare whole numbers, so no rounding decides a close call. A limit's `units` are
 // thousandths, which makes them µT/m, or nT/m per µs.
 pub fn is_too_strong(level: Level, limit: Limit) -> Bool {

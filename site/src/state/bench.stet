@@ -2,10 +2,9 @@
 import json { Json }
 import storage
 import ../plot/channel { Channel }
-import ../rules/breaches { find_breaches }
-import ../rules/drive { Drive }
+import ../rules/drive { drives_of }
+import ../rules/findings { Findings }
 import ../rules/limits { Check, Limit, Limits, WindowLength }
-import ../rules/loads { loads_on }
 import ../rules/notation
 import ../rules/samples { Sample }
 import ../rules/sequence { Sequence }
@@ -42,11 +41,10 @@ pub live sequence = @sample?.sequence() else @own else panic("one of the two is 
 live window = @limits.window
 
 // These two have one item for each coil, in order.
-live drives = Coil.all.map(coil => Drive(@sequence, @tilt, coil, @window))
+live drives = drives_of(@sequence, @tilt, @window)
 pub live channels = @drives.map(it => Channel(it))
 
-pub live loads = @drives.flat_map(it => loads_on(it, @limits))
-pub live breaches = find_breaches(@drives, @limits)
+pub live findings = Findings(@drives, @limits)
 
 pub fn choose(chosen: Sample?) { @choice.change(it => it.sample = chosen) }
 

@@ -1,13 +1,10 @@
 // The verdict, across the top of the plots.
 import icons { Icon }
-import ../plot/verdict { all_clear, tripped }
+import ../plot/verdict { verdict_on }
 import ../state/bench
 import ../state/scope
 
-live found = match bench.breaches.first() {
-  some(first) => tripped(first, bench.loads, bench.sequence, bench.tilt, bench.limits)
-  none => all_clear(bench.loads)
-}
+live found = verdict_on(bench.findings, bench.sequence, bench.tilt, bench.limits)
 
 pub view Banner() {
   <div class="banner" class.trips={@found.trips}>

@@ -47,7 +47,7 @@ pub view BreachTable() {
     data_table.column("ratio", "Of limit", width: 90),
     data_table.column("recurs", "Where", sortable: false, width: 290),
   ]
-  live rows = bench.breaches.map(breach => row_of(breach))
+  live rows = bench.findings.breaches.map(breach => row_of(breach))
   live table = data_table.table(
     @rows,
     row => "{row.coil} {row.check} {row.from}",

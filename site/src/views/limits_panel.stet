@@ -57,7 +57,7 @@ view CheckGroup(check: Check, shows_each: Bool) {
         <LimitField label="{check.label} limit" check={check} coils={Coil.all}/>
       }
     </div>
-    for load in bench.loads if load.check == check key load.coil {
+    for load in bench.findings.loads if load.check == check key load.coil {
       <div class="line">
         <Meter load={load}/>
         if shows_each {

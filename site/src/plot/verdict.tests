@@ -1,0 +1,28 @@
+import ../rules/limits { Rating }
+import ../rules/notation
+
+fn verdict_of(text: Str, limits: Limits) -> Verdict {
+  sequence = notation.parse(text).sequence
+  found = Findings(drives_of(sequence, Tilt {}, limits.window), limits)
+  verdict_on(found, sequence, Tilt {}, limits)
+}
+
+test "the verdict names the coil that trips first, though another goes further over" {
+  verdict = verdict_of("1000 0 0 -50\n2000 0 0 0\n2100 80 0 0\n3000 0 0 0", Limits {})
+  expect verdict.headline == "The Z coil trips on strength at 800 µs"
+  expect verdict.detail.ends_with("Also over: X strength, X slew rate.")
+  expect verdict.span == Span { from: 800, to: 1200 }
+}
+
+test "of coils that trip at the same moment, the first is named and the rest are listed" {
+  verdict = verdict_of("100 0 20 30\n1000 0 0 0", Limits {})
+  expect verdict.headline == "The Y coil trips on slew rate at the very start"
+  expect verdict.detail.ends_with("Also over: Z slew rate.")
+}
+
+test "a sequence with no pulses is within the lowest limits" {
+  least = Rating { strength: 0.001, slew: 0.001, heating: 0.001 }
+  verdict = verdict_of("1 0 0 0", Limits { x: least, y: least, z: least, window: 1 })
+  expect verdict.headline == "All three coils stay within their limits"
+  expect verdict.detail == "The closest is strength on X, at 0% of its limit."
+}
