@@ -1,7 +1,9 @@
 // One plot: a measure of one or more coils, on a scale that they share.
+import ../rules/heat { heat_allowance }
 import ../rules/limits { Check, Limits }
 import ../rules/sequence { Time }
 import ../rules/tilt { Coil }
+import ../rules/waveform { millitesla }
 import ./channel { Channel, Measure }
 import ./outline { Column, Frame, columns_of, fine_columns }
 import ./turns { Extent }
@@ -32,9 +34,10 @@ pub fn Lane.new(
   }
 
   frame = Frame { viewport, scale }
+  allowance = if measure == :heating { millitesla(heat_allowance) } else { 0.0 }
   traces = List.filled_by(coils.size, i => {
     limit = measure.check.map(check => F64(limits.rating(coils[i]).limit(check)))
-    stripes = limit.map(it => frame.stripes(curves[i], it)) else ""
+    stripes = limit.map(it => frame.stripes(curves[i], it + allowance)) else ""
     Trace { coil: coils[i], outline: frame.outline(curves[i]), limit, stripes }
   })
 

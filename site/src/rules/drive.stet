@@ -1,6 +1,7 @@
 // All that one physical coil is asked to do after the tilt, and whether that's over a limit.
-import ./heat { Heat }
+import ./heat { Heat, heat_allowance }
 import ./limits { Check, Limit, WindowLength }
+import ./ramp { steady_heat }
 import ./sequence { Sequence, Span, Time }
 import ./sweep { Sweep, slide_window }
 import ./tilt { Coil, Level, Tilt }
@@ -42,7 +43,7 @@ pub fn drives_of(sequence: Sequence, tilt: Tilt, window: WindowLength) -> List<D
   Coil.all.map(coil => Drive(sequence, tilt, coil, window))
 }
 
-// These three compare whole numbers, so no rounding decides a close call. A limit's `units` are
+// These three compare whole numbers, so no float decides a close call. A limit's `units` are
 // thousandths, which makes them µT/m, or nT/m per µs.
 pub fn is_too_strong(level: Level, limit: Limit) -> Bool {
   // A mT/m is 10⁹ pT/m, and either sign counts.
@@ -61,7 +62,7 @@ pub fn is_too_steep(segment: Segment, limit: Limit) -> Bool {
 }
 
 pub fn is_too_hot(heat: i128, window: WindowLength, limit: Limit) -> Bool {
-  level = i128(limit.units * 1_000_000)
+  level = i128(limit.units * 1_000_000 + heat_allowance)
   heat > 3 * level * level * window
 }
 
@@ -72,8 +73,7 @@ pub fn Drive.is_over(self, check: Check, limit: Limit) -> Bool {
     }
     :slew => any segment in @waveform.segments { is_too_steep(segment, limit) }
     :heating => any start in 0..=@waveform.duration - @covered {
-      @heat.window(start, @covered)
-        > 3 * (limit.units * 1_000_000) * (limit.units * 1_000_000) * @window
+      @heat.window(start, @covered) > steady_heat(limit.units * 1_000_000 + 2, @window)
     }
   }
 

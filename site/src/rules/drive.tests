@@ -1,11 +1,34 @@
 import ./sequence { Corner }
-import ./sketches { Sketch, readout_only, sequence_of, trailing_rms, unrolled }
+import ./sketches { Sketch, readout_only, sequence_of, trailing_rms, unrolled, zigzag }
 
 test "a coil that just reaches a limit is within it, and a thousandth more is over" {
   drive = Drive(readout_only([(0, 0), (200, -30), (1200, -30), (1500, 0)]), Tilt {}, :x, 500)
   expect not drive.is_over(:strength, 30) and drive.is_over(:strength, 29.999)
   expect not drive.is_over(:slew, 150) and drive.is_over(:slew, 149.999)
   expect not drive.is_over(:heating, 30) and drive.is_over(:heating, 29.999)
+}
+
+fn just_reaches_ten(lengths: [Int], height: Int) -> Bool {
+  drive = Drive(zigzag(lengths, height), Tilt {}, :x, 3 * lengths.sum())
+  not drive.is_over(:heating, 10) and drive.is_over(:heating, 9.999)
+}
+
+test "a coil that just reaches its heating limit is within it, though its slopes are rounded" {
+  cases: List<List<Int>> = [[70, 230], [1, 7, 1], [1, 9, 1], [7, 9_999_991], [1, 700_000_001, 3]]
+  for lengths in cases {
+    expect just_reaches_ten(lengths, 30) and just_reaches_ten(lengths, -30)
+  }
+}
+
+test "the same goes for a ramp that crosses zero between two microseconds" {
+  // The ramps add 16² / 3, 7 × (16² - 16 × 4 + 4²) / 3 and 4² / 3, which comes to 36 × 4².
+  drive = Drive(readout_only([(0, 0), (1, 16), (8, -4), (9, 0)]), Tilt {}, :x, 36)
+  expect not drive.is_over(:heating, 4) and drive.is_over(:heating, 3.999)
+}
+
+test "the same goes for ramps of any length" (first: u16, others: List<u8>, last: u16) {
+  lengths = [Int(first) + 1] + others.map(it => Int(it) + 1) + [Int(last) + 1]
+  expect just_reaches_ten(lengths, 30) and just_reaches_ten(lengths, -30)
 }
 
 test "a ramp is too steep whether it rises or falls, on either side of zero" {

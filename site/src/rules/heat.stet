@@ -4,8 +4,11 @@ import ./sequence { Span, Time }
 import ./waveform { Segment, Waveform }
 
 // A slope is rounded to a whole pT/m per µs, so that heat is exact from there on. A slower ramp is
-// cut into pieces of a second, which keeps it within 0.001 mT/m of the true line.
-const longest_piece = 1_000_000
+// cut into pieces of just under a second, which keeps it within 0.001 mT/m of the true line.
+const longest_piece = 999_990
+
+// Rounding makes a piece weaker than its ramp, or else stronger by less than this many pT/m.
+pub const heat_allowance = 2
 
 data Piece { start: Time, end: Time, line: Ramp } where start < end
 
@@ -85,21 +88,31 @@ fn piece_from(segment: Segment, start: Time) -> Piece {
       <= 1_000_000
   }
 
-  slope = (segment.to - segment.from) / segment.length()
-  line = Ramp { level: segment.level_at(start), slope }
+  // The slope is rounded toward zero, and the piece pivots where the ramp is weakest. So rounding
+  // makes it cooler, and doesn't push a coil that just reaches its limit over it.
   end = min(segment.end, start + longest_piece)
+  slope = (segment.to - segment.from) / segment.length()
+  pivot = weakest_time(segment).clamp(start, end)
+  line = Ramp { level: segment.level_at(pivot) - slope * (pivot - start), slope }
   prove every time in start..=end {
-    (line.level + slope * (time - start) - segment.level_at(time)).abs() <= time - start
+    (line.level + slope * (time - start) - segment.level_at(time)).abs() <= (time - pivot).abs()
   } by {
     slope_error(
       segment.to - segment.from,
       segment.length(),
-      start - segment.start,
-      time - segment.start,
+      min(pivot, time) - segment.start,
+      max(pivot, time) - segment.start,
     )
   }
 
   Piece { start, end, line }
+}
+
+// The end of a ramp that's nearer to zero, or the last microsecond before it crosses zero.
+fn weakest_time(segment: Segment) -> Time {
+  if segment.from == segment.to { return segment.start }
+  to_zero = i128(segment.length()) * segment.from / (segment.from - segment.to)
+  segment.start + Int(to_zero.clamp(0, segment.length()))
 }
 
 // A rounded slope strays from the true line by at most one unit in each microsecond.

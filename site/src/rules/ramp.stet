@@ -12,6 +12,9 @@ pub spec fn heat_of_line(level: Int, slope: Int, length: Int) -> Int {
   length * (level * level + level * last + last * last)
 }
 
+// The heat of a window whose RMS strength is `level`.
+pub spec fn steady_heat(level: Int, length: Int) -> Int { 3 * level * level * length }
+
 pub fn Ramp.heat(self, length: Int) -> i128 {
   claim result == heat_of_line(@level, @slope, length)
 

@@ -33,6 +33,18 @@ pub fn readout_only(points: [(Int, Int)], repeats: Int = 1) -> Sequence {
   Sequence.from_corners("Read", corners, repeats) else panic("the test's corners are valid")
 }
 
+// Ramps of these lengths, from 0 to `height`, to its negative and so on, and back to 0. Each has a
+// mean square of height² / 3, so a window three times as long as them all has an RMS of height / 3.
+pub fn zigzag(lengths: [Int], height: Int) -> Sequence {
+  var points: List<(Int, Int)> = [(0, 0)]
+  for i, length in lengths {
+    sign = if i == lengths.size - 1 { 0 } else if i % 2 == 0 { 1 } else { -1 }
+    points.push((points[i].0 + length, sign * height))
+  }
+
+  readout_only(points)
+}
+
 // The strength in mT/m at every microsecond of every repetition, and at the very end.
 pub fn unrolled(sequence: Sequence, mix: Mix) -> List<F64> {
   heights = sequence.corners.map(
