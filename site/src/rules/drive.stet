@@ -1,6 +1,7 @@
 // All that one physical coil is asked to do after the tilt, and whether that's over a limit.
-import ./heat { Heat, heat_allowance }
+import ./heat { Heat, heat_allowance, windows_follow }
 import ./limits { Check, Limit, WindowLength }
+import ./nearness { bound_limits_rms, most_stray, stronger_is_hotter }
 import ./ramp { steady_heat }
 import ./sequence { Sequence, Span, Time }
 import ./sweep { Sweep, slide_window }
@@ -17,6 +18,7 @@ pub type Drive {
   pub readonly sweep: Sweep,
   heat: Heat,
 }
+  claim @heat.follows(@waveform)
   claim @covered == min(@window, @waveform.duration)
   claim @sweep.hottest.start + @covered <= @waveform.duration
   claim @sweep.hottest.heat == @heat.window(@sweep.hottest.start, @covered)
@@ -93,6 +95,9 @@ pub fn Drive.is_over(self, check: Check, limit: Limit) -> Bool {
 
 // The heat in the window that ends at this time. The coil was at rest before the sequence began.
 pub fn Drive.heat_at(self, time: Time) -> i128 {
+  spec length = min(time, @covered)
+  claim result == @heat.window(time - length, length)
+
   @heat.edge_at(time).so_far - @heat.edge_at(max(time - @covered, 0)).so_far
 }
 
@@ -100,6 +105,9 @@ pub fn Drive.heat_at(self, time: Time) -> i128 {
 pub fn Drive.rms(self, heat: i128) -> F64 { (F64(heat) / F64(3 * @window)).sqrt() / 1e9 }
 
 pub fn Drive.hottest_window(self) -> Span {
+  claim result.length() == @covered and result.to <= @waveform.duration
+  claim @heat.window(result.from, @covered) == @sweep.hottest.heat
+
   Span { from: @sweep.hottest.start, to: @sweep.hottest.start + @covered }
 }
 
@@ -107,6 +115,8 @@ pub fn Drive.hottest_window(self) -> Span {
 pub data Peak { value: F64, span: Span }
 
 pub fn Drive.peak(self, check: Check) -> Peak {
+  claim if check == :heating { result.span == @hottest_window() }
+
   match check {
     :strength => {
       top = @waveform.segments.min_by(segment => -segment.from.abs())
@@ -120,4 +130,64 @@ pub fn Drive.peak(self, check: Check) -> Peak {
     }
     :heating => Peak { value: @rms(@sweep.hottest.heat), span: @hottest_window() }
   }
+}
+
+// 0.001 mT/m, in pT/m.
+const thousandth = 1_000_000
+
+// Whether the waveform itself has an RMS strength of at most `rms`, in the window from `start`.
+spec fn Drive.rms_is_within(self, start: Int, rms: Int) -> Bool {
+  @waveform.plain_heat(start, @covered) <= steady_heat(rms, @window)
+}
+
+// A coil that's passed has no window that's more than 0.001 mT/m over its limit.
+pub proof fn no_hot_window_is_missed(drive: Drive, limit: Limit, start: Time) {
+  require start + drive.covered <= drive.waveform.duration and not drive.is_over(:heating, limit)
+  claim drive.rms_is_within(start, (limit.units + 1) * thousandth)
+
+  rms_is_near(
+    drive,
+    start,
+    limit.units * thousandth + heat_allowance,
+    (limit.units + 1) * thousandth,
+  )
+}
+
+// If a coil is found to be over, the window that's shown is over too, or within 0.001 mT/m of that.
+pub proof fn no_cool_window_is_blamed(drive: Drive, limit: Limit) {
+  require drive.is_over(:heating, limit)
+  claim not drive.rms_is_within(drive.hottest_window().from, (limit.units - 1) * thousandth)
+
+  spec just_under = (limit.units - 1) * thousandth
+  stronger_is_hotter(just_under, just_under + 1, drive.window)
+  rms_is_near(
+    drive,
+    drive.sweep.hottest.start,
+    just_under + 1,
+    limit.units * thousandth + heat_allowance,
+  )
+}
+
+// No window's RMS strength is more than 0.002 mT/m above that of the one that's shown.
+pub proof fn no_window_is_worse(drive: Drive, start: Time, rms: Int) {
+  require start + drive.covered <= drive.waveform.duration
+  require rms >= 1 and drive.rms_is_within(drive.hottest_window().from, rms)
+  claim drive.rms_is_within(start, rms + 2 * thousandth)
+
+  rms_is_near(drive, drive.sweep.hottest.start, rms, rms + thousandth)
+  rms_is_near(drive, start, rms + thousandth, rms + 2 * thousandth)
+}
+
+proof fn rms_is_near(drive: Drive, start: Time, low: Int, high: Int) {
+  require low >= 1 and low + most_stray <= high
+
+  spec ours = drive.heat.window(start, drive.covered)
+  claim if ours <= steady_heat(low, drive.window) { drive.rms_is_within(start, high) }
+  claim if drive.rms_is_within(start, low) { ours <= steady_heat(high, drive.window) }
+
+  spec plain = drive.waveform.plain_heat(start, drive.covered)
+  windows_follow(drive.heat, drive.waveform, start, drive.covered, low)
+  bound_limits_rms(ours, plain, drive.covered, drive.window, low)
+  bound_limits_rms(plain, ours, drive.covered, drive.window, low)
+  stronger_is_hotter(low + most_stray, high, drive.window)
 }

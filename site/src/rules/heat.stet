@@ -1,11 +1,12 @@
 // A coil's heat over a sliding window, and the hottest window in the whole sequence.
+import ./nearness { bounds_add, is_bounded, microsecond_heat, most_stray, near_lines_are_bounded }
 import ./ramp { Ramp, heat_of_line, heat_splits }
 import ./sequence { Span, Time }
-import ./waveform { Segment, Waveform }
+import ./waveform { Segment, Waveform, divides, level_in_segment }
 
 // A slope is rounded to a whole pT/m per µs, so that heat is exact from there on. A slower ramp is
 // cut into pieces of just under a second, which keeps it within 0.001 mT/m of the true line.
-const longest_piece = 999_990
+const longest_piece = most_stray
 
 // Rounding makes a piece weaker than its ramp, or else stronger by less than this many pT/m.
 pub const heat_allowance = 2
@@ -53,8 +54,23 @@ pub spec fn Heat.until(self, time: Int) -> Int {
     + @pieces.sum(piece => played_heat(piece, time % @period))
 }
 
+// At every microsecond, the pieces are within 0.001 mT/m of the waveform.
+pub spec fn Heat.follows(self, waveform: Waveform) -> Bool {
+  @period == waveform.period
+    and @duration == waveform.duration
+    and every piece in @pieces { piece.follows(waveform) }
+}
+
+spec fn Piece.follows(self, waveform: Waveform) -> Bool {
+  opaque
+
+  every time in @start..=@end {
+    (@line.level + @line.slope * (time - @start) - waveform.plain_level(time)).abs() <= most_stray
+  }
+}
+
 pub fn Heat.new(waveform: Waveform) -> Heat {
-  claim result.period == waveform.period and result.duration == waveform.duration
+  claim result.follows(waveform)
 
   pieces = pieces_of(waveform)
   var before: List<i128> = [0]
@@ -67,10 +83,20 @@ pub fn Heat.new(waveform: Waveform) -> Heat {
 
 fn pieces_of(waveform: Waveform) -> List<Piece> {
   claim fill(result, waveform.period)
+  claim every piece in result { piece.follows(waveform) }
 
   var pieces = List<Piece>(), start: Time = 0
   while start < waveform.period {
-    piece = piece_from(waveform.segments[waveform.index_at(start)], start)
+    index = waveform.index_at(start)
+    piece = piece_from(waveform.segments[index], start)
+    prove every time in start..=piece.end {
+      waveform.plain_level(time) == waveform.segments[index].level_at(time)
+    } by {
+      level_in_segment(waveform, 0, index, time)
+    }
+
+    prove piece.follows(waveform)
+
     pieces.push(piece)
     start = piece.end
   }
@@ -85,7 +111,7 @@ fn piece_from(segment: Segment, start: Time) -> Piece {
   // The piece is never more than 0.001 mT/m from the waveform.
   claim every time in start..=result.end {
     (result.line.level + result.line.slope * (time - start) - segment.level_at(time)).abs()
-      <= 1_000_000
+      <= most_stray
   }
 
   // The slope is rounded toward zero, and the piece pivots where the ramp is weakest. So rounding
@@ -179,12 +205,6 @@ proof fn within_piece(heat: Heat, finished: Int, index: Int, elapsed: Int) {
   }
 }
 
-proof fn divides(quotient: Int, divisor: Int, rest: Int) {
-  require quotient >= 0 and 0 <= rest < divisor
-  claim (quotient * divisor + rest) / divisor == quotient
-  claim (quotient * divisor + rest) % divisor == rest
-}
-
 // Of the first `count` pieces, those before `index` have played in full, and those after it not at
 // all.
 proof fn played_so_far(heat: Heat, index: Int, offset: Int, count: Int) {
@@ -218,4 +238,52 @@ proof fn later_by_repetitions(heat: Heat, time: Int, count: Int) {
   require time >= 0 and count >= 0
   claim heat.until(time + count * heat.period)
     == heat.until(time) + count * heat.pieces.sum(whole_heat)
+}
+
+// In any window, the pieces' heat and the waveform's own each put a bound on the other.
+pub proof fn windows_follow(heat: Heat, waveform: Waveform, start: Int, length: Int, rms: Int) {
+  require heat.follows(waveform) and start >= 0 and length >= 0 and rms >= 1
+  claim is_bounded(heat.window(start, length), waveform.plain_heat(start, length), length, rms)
+  claim is_bounded(waveform.plain_heat(start, length), heat.window(start, length), length, rms)
+
+  if length > 0 {
+    spec last = start + length - 1
+    spec (ours, plain) = (heat.window(start, length - 1), waveform.plain_heat(start, length - 1))
+    spec our_last = heat.window(last, 1)
+    spec plain_last = microsecond_heat(waveform.plain_level(last), waveform.plain_level(last + 1))
+    windows_follow(heat, waveform, start, length - 1, rms)
+    microseconds_follow(heat, waveform, last, rms)
+    bounds_add(ours, plain, length - 1, our_last, plain_last, rms)
+    bounds_add(plain, ours, length - 1, plain_last, our_last, rms)
+  }
+}
+
+proof fn microseconds_follow(heat: Heat, waveform: Waveform, time: Int, rms: Int) {
+  require heat.follows(waveform) and time >= 0 and rms >= 1
+
+  spec (from, to) = (waveform.plain_level(time), waveform.plain_level(time + 1))
+  claim is_bounded(heat.window(time, 1), microsecond_heat(from, to), 1, rms)
+  claim is_bounded(microsecond_heat(from, to), heat.window(time, 1), 1, rms)
+
+  spec (finished, offset) = (time / heat.period, time % heat.period)
+  spec index = heat.pieces.partition_point(piece => piece.end <= offset)
+  spec piece = heat.pieces[index]
+  spec elapsed = offset - piece.start
+  spec (level, slope) = (piece.line.level + piece.line.slope * elapsed, piece.line.slope)
+  prove heat.window(time, 1) == microsecond_heat(level, level + slope) by {
+    within_piece(heat, finished, index, elapsed)
+    within_piece(heat, finished, index, elapsed + 1)
+    heat_splits(piece.line.level, slope, elapsed, 1)
+  }
+
+  prove from == waveform.plain_level(offset) and to == waveform.plain_level(offset + 1) by {
+    level_in_segment(waveform, finished, waveform.index_at(offset), offset + 1)
+    level_in_segment(waveform, 0, waveform.index_at(offset), offset + 1)
+  }
+
+  prove piece.follows(waveform)
+  prove (level - waveform.plain_level(offset)).abs() <= most_stray
+  prove (level + slope - waveform.plain_level(offset + 1)).abs() <= most_stray
+  near_lines_are_bounded(level, level + slope, from, to, rms)
+  near_lines_are_bounded(from, to, level, level + slope, rms)
 }

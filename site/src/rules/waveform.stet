@@ -1,4 +1,5 @@
 // What one coil plays: a run of straight segments, repeated.
+import ./nearness { microsecond_heat }
 import ./sequence { Sequence, Time, longest_time }
 import ./tilt { Level, Mix }
 
@@ -92,4 +93,45 @@ pub fn Waveform.index_at(self, offset: Time) -> Size {
 
 pub fn Waveform.segment_at(self, time: Time) -> Segment { @segments[@index_at(time % @period)] }
 
-pub fn Waveform.level_at(self, time: Time) -> Level { @segment_at(time).level_at(time % @period) }
+pub fn Waveform.level_at(self, time: Time) -> Level {
+  claim result == @plain_level(time)
+
+  proof level_in_segment(self, time / @period, @index_at(time % @period), time % @period)
+  @segment_at(time).level_at(time % @period)
+}
+
+// The level at any time, found the slow way.
+pub spec fn Waveform.plain_level(self, time: Int) -> Int {
+  opaque
+
+  offset = time % @period
+  ramp = @segments.first_where(segment => offset < segment.end) else return 0
+  ramp.from + (ramp.to - ramp.from) * (offset - ramp.start) / (ramp.end - ramp.start)
+}
+
+// A window's heat, added up a microsecond at a time. It knows nothing of pieces or their slopes.
+pub spec fn Waveform.plain_heat(self, start: Int, length: Int) -> Int {
+  if length <= 0 { return 0 }
+  end = start + length
+  @plain_heat(start, length - 1) + microsecond_heat(@plain_level(end - 1), @plain_level(end))
+}
+
+pub proof fn level_in_segment(waveform: Waveform, finished: Int, index: Size, offset: Time) {
+  require finished >= 0 and index < waveform.segments.size
+  require waveform.segments[index].start <= offset <= waveform.segments[index].end
+  claim waveform.plain_level(finished * waveform.period + offset)
+    == waveform.segments[index].level_at(offset)
+
+  level_is_between_ends(waveform.segments[index])
+  if offset == waveform.period {
+    divides(finished + 1, waveform.period, 0)
+  } else {
+    divides(finished, waveform.period, offset)
+  }
+}
+
+pub proof fn divides(quotient: Int, divisor: Int, rest: Int) {
+  require quotient >= 0 and 0 <= rest < divisor
+  claim (quotient * divisor + rest) / divisor == quotient
+  claim (quotient * divisor + rest) % divisor == rest
+}
