@@ -1,5 +1,5 @@
 // Where a coil goes over its limits.
-import ./drive { Drive, is_too_hot, is_too_steep, is_too_strong }
+import ./drive { Drive, is_too_steep, is_too_strong }
 import ./limits { Check, Limit, Limits }
 import ./sequence { Span, Time }
 import ./tilt { Coil }
@@ -109,22 +109,13 @@ fn of_heating(drive: Drive, limit: Limit) -> Breach? {
   claim (result is not none) == drive.is_over(:heating, limit)
   claim if result is some(breach) { breach.coil == drive.coil and breach.check == :heating }
 
-  stops = drive.sweep.stops
-  first_hot = try stops.find_where(stop => is_too_hot(stop.heat, drive.window, limit))
-
-  // The heat only rises on the way to that stop, so halving finds the moment that it goes over.
-  cool = if first_hot == 0 { 0 } else { stops[first_hot - 1].start + drive.covered }
-  hot = stops[first_hot].start + drive.covered
-  delay = (hot - cool).partition_point(
-    elapsed => not is_too_hot(drive.heat_at(cool + elapsed), drive.window, limit)
-  )
-
+  trips_at = try drive.first_overheats(limit)
   peak = drive.peak(:heating)
   Breach {
     coil: drive.coil,
     check: :heating,
     span: peak.span,
-    trips_at: cool + delay,
+    trips_at,
     peak: peak.value,
     peak_at: peak.span.to,
   }

@@ -1,3 +1,4 @@
+import ./drive { is_too_hot }
 import ./limits { Rating }
 import ./sketches { Pause, Sketch, readout_only, sequence_of }
 import ./tilt { Tilt }

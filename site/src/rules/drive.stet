@@ -4,7 +4,7 @@ import ./limits { Check, Limit, WindowLength }
 import ./nearness { bound_limits_rms, most_stray, stronger_is_hotter }
 import ./ramp { steady_heat }
 import ./sequence { Sequence, Span, Time }
-import ./sweep { Sweep, slide_window }
+import ./sweep { Sweep, are_stops, slide_window }
 import ./tilt { Coil, Level, Tilt }
 import ./waveform { Segment, Waveform, level_is_between_ends, millitesla }
 
@@ -20,6 +20,7 @@ pub type Drive {
 }
   claim @heat.follows(@waveform)
   claim @covered == min(@window, @waveform.duration)
+  claim are_stops(@sweep.stops, @heat, @covered)
   claim @sweep.hottest.start + @covered <= @waveform.duration
   claim @sweep.hottest.heat == @heat.window(@sweep.hottest.start, @covered)
   claim every start in 0..=@waveform.duration - @covered {
@@ -64,8 +65,12 @@ pub fn is_too_steep(segment: Segment, limit: Limit) -> Bool {
 }
 
 pub fn is_too_hot(heat: i128, window: WindowLength, limit: Limit) -> Bool {
+  heat > most_heat(window, limit)
+}
+
+fn most_heat(window: WindowLength, limit: Limit) -> i128 {
   level = i128(limit.units * 1_000_000 + heat_allowance)
-  heat > 3 * level * level * window
+  3 * level * level * window
 }
 
 pub fn Drive.is_over(self, check: Check, limit: Limit) -> Bool {
@@ -95,10 +100,29 @@ pub fn Drive.is_over(self, check: Check, limit: Limit) -> Bool {
 
 // The heat in the window that ends at this time. The coil was at rest before the sequence began.
 pub fn Drive.heat_at(self, time: Time) -> i128 {
-  spec length = min(time, @covered)
-  claim result == @heat.window(time - length, length)
+  claim result == @heat.trailing(time, @covered)
 
-  @heat.edge_at(time).so_far - @heat.edge_at(max(time - @covered, 0)).so_far
+  @heat.ending_at(time, @covered)
+}
+
+// Whether the coil is over a limit at one moment. At a corner, it's the ramp that begins there.
+pub spec fn Drive.is_over_at(self, check: Check, limit: Limit, time: Time) -> Bool {
+  match check {
+    :strength => is_too_strong(@waveform.level_at(time), limit)
+    :slew => is_too_steep(@waveform.segment_at(time), limit)
+    :heating => @heat.trailing(time, @covered) > steady_heat(limit.units * 1_000_000 + 2, @window)
+  }
+}
+
+pub fn Drive.first_overheats(self, limit: Limit) -> Time? {
+  claim (result is not none) == @is_over(:heating, limit)
+  claim if result is some(first) {
+    first <= @waveform.duration
+      and @is_over_at(:heating, limit, first)
+      and every time in 0..first { not @is_over_at(:heating, limit, time) }
+  }
+
+  @sweep.first_over(@heat, @covered, most_heat(@window, limit))
 }
 
 // The steady strength, in mT/m, that would give a window this heat.

@@ -1,5 +1,7 @@
 // A coil's heat over a sliding window, and the hottest window in the whole sequence.
-import ./nearness { bounds_add, is_bounded, microsecond_heat, most_stray, near_lines_are_bounded }
+import ./nearness {
+  bounds_add, heat_is_in_range, is_bounded, microsecond_heat, most_stray, near_lines_are_bounded,
+}
 import ./ramp { Ramp, heat_of_line, heat_splits }
 import ./sequence { Span, Time }
 import ./waveform { Segment, Waveform, divides, level_in_segment }
@@ -225,6 +227,29 @@ pub spec fn Heat.window(self, start: Int, length: Int) -> Int {
   @until(start + length) - @until(start)
 }
 
+// The heat in the window that ends at this time. The coil was at rest before the sequence began.
+pub spec fn Heat.trailing(self, end: Int, length: Int) -> Int {
+  if end < length { @window(0, end) } else { @window(end - length, length) }
+}
+
+pub fn Heat.ending_at(self, end: Time, length: Time) -> i128 {
+  claim result == @trailing(end, length)
+
+  @edge_at(end).so_far - @edge_at(max(end - length, 0)).so_far
+}
+
+pub proof fn heat_only_grows(heat: Heat, from: Int, to: Int) {
+  require 0 <= from <= to
+  claim heat.until(from) <= heat.until(to)
+
+  if from < to {
+    spec (level, next) = heat.levels_from(to - 1)
+    heat_only_grows(heat, from, to - 1)
+    one_microsecond(heat, to - 1)
+    heat_is_in_range(level, next)
+  }
+}
+
 pub proof fn windows_repeat(heat: Heat, start: Int, length: Int) {
   require start >= 0 and length >= 0
   claim heat.window(start, length) == heat.window(start % heat.period, length)
@@ -266,24 +291,46 @@ proof fn microseconds_follow(heat: Heat, waveform: Waveform, time: Int, rms: Int
   claim is_bounded(microsecond_heat(from, to), heat.window(time, 1), 1, rms)
 
   spec (finished, offset) = (time / heat.period, time % heat.period)
-  spec index = heat.pieces.partition_point(piece => piece.end <= offset)
-  spec piece = heat.pieces[index]
-  spec elapsed = offset - piece.start
-  spec (level, slope) = (piece.line.level + piece.line.slope * elapsed, piece.line.slope)
-  prove heat.window(time, 1) == microsecond_heat(level, level + slope) by {
-    within_piece(heat, finished, index, elapsed)
-    within_piece(heat, finished, index, elapsed + 1)
-    heat_splits(piece.line.level, slope, elapsed, 1)
-  }
-
+  spec (level, next) = heat.levels_from(time)
+  one_microsecond(heat, time)
   prove from == waveform.plain_level(offset) and to == waveform.plain_level(offset + 1) by {
     level_in_segment(waveform, finished, waveform.index_at(offset), offset + 1)
     level_in_segment(waveform, 0, waveform.index_at(offset), offset + 1)
   }
 
-  prove piece.follows(waveform)
+  prove heat.pieces[heat.index_at(time)].follows(waveform)
   prove (level - waveform.plain_level(offset)).abs() <= most_stray
-  prove (level + slope - waveform.plain_level(offset + 1)).abs() <= most_stray
-  near_lines_are_bounded(level, level + slope, from, to, rms)
-  near_lines_are_bounded(from, to, level, level + slope, rms)
+  prove (next - waveform.plain_level(offset + 1)).abs() <= most_stray
+  near_lines_are_bounded(level, next, from, to, rms)
+  near_lines_are_bounded(from, to, level, next, rms)
+}
+
+spec fn Heat.index_at(self, time: Int) -> Int {
+  require time >= 0
+  claim 0 <= result < @pieces.size and @pieces[result].start <= time % @period < @pieces[result].end
+
+  @pieces.partition_point(piece => piece.end <= time % @period)
+}
+
+// A piece's level at this time, and a microsecond later.
+spec fn Heat.levels_from(self, time: Int) -> (Int, Int) {
+  require time >= 0
+
+  piece = @pieces[@index_at(time)]
+  level = piece.line.level + piece.line.slope * (time % @period - piece.start)
+  (level, level + piece.line.slope)
+}
+
+proof fn one_microsecond(heat: Heat, time: Int) {
+  require time >= 0
+
+  spec levels = heat.levels_from(time)
+  claim heat.window(time, 1) == microsecond_heat(levels.0, levels.1)
+
+  spec index = heat.index_at(time)
+  spec piece = heat.pieces[index]
+  spec elapsed = time % heat.period - piece.start
+  within_piece(heat, time / heat.period, index, elapsed)
+  within_piece(heat, time / heat.period, index, elapsed + 1)
+  heat_splits(piece.line.level, piece.line.slope, elapsed, 1)
 }

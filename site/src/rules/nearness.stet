@@ -66,7 +66,7 @@ pub proof fn stronger_is_hotter(weak: Int, strong: Int, length: Int) {
   order_scales(weak * weak, strong * strong, length)
 }
 
-proof fn heat_is_in_range(from: Int, to: Int) {
+pub proof fn heat_is_in_range(from: Int, to: Int) {
   claim microsecond_heat(from, to) >= 0
   claim if from.abs() <= most_stray and to.abs() <= most_stray {
     microsecond_heat(from, to) <= 3 * most_stray * most_stray

@@ -44,17 +44,21 @@ pub spec fn gain(entering: Ramp, leaving: Ramp, slide: Int) -> Int {
 pub fn steady_slide(entering: Ramp, leaving: Ramp, most: Int) -> Int {
   require most >= 1
   claim 1 <= result <= most
-  claim every slide in 0..=result {
-    is_between(gain(entering, leaving, slide), 0, gain(entering, leaving, result))
+  claim every far in 0..=result {
+    every slide in 0..=far {
+      is_between(gain(entering, leaving, slide), 0, gain(entering, leaving, far))
+    }
   }
 
   difference = Ramp { level: entering.level - leaving.level, slope: entering.slope - leaving.slope }
   sum = Ramp { level: entering.level + leaving.level, slope: entering.slope + leaving.slope }
   whole = max(1, min(time_to_zero(difference, most), time_to_zero(sum, most)))
-  prove every slide in 0..=whole {
-    is_between(gain(entering, leaving, slide), 0, gain(entering, leaving, whole))
+  prove every far in 0..=whole {
+    every slide in 0..=far {
+      is_between(gain(entering, leaving, slide), 0, gain(entering, leaving, far))
+    }
   } by {
-    gain_is_steady(entering, leaving, slide, whole)
+    gain_is_steady(entering, leaving, slide, far)
   }
 
   whole
