@@ -1,5 +1,5 @@
 // All that one physical coil is asked to do after the tilt, and whether that's over a limit.
-import ./heat { Heat, heat_allowance, windows_follow }
+import ./heat { Heat, heat_allowance, heat_only_grows, windows_follow }
 import ./limits { Check, Limit, WindowLength }
 import ./nearness { bound_limits_rms, most_stray, stronger_is_hotter }
 import ./ramp { steady_heat }
@@ -7,6 +7,9 @@ import ./sequence { Sequence, Span, Time }
 import ./sweep { Sweep, are_stops, slide_window }
 import ./tilt { Coil, Level, Tilt }
 import ./waveform { Segment, Waveform, level_is_between_ends, millitesla }
+
+// 0.001 mT/m in pT/m, for the claims.
+const thousandth = 1_000_000
 
 // `covered` is how much of the sequence a window can hold. It's less than `window` only if the
 // sequence is shorter, and then the rest of the window is quiet.
@@ -108,7 +111,8 @@ pub fn Drive.heat_at(self, time: Time) -> i128 {
 // Whether the coil is over a limit at one moment. At a corner, it's the ramp that begins there.
 pub spec fn Drive.is_over_at(self, check: Check, limit: Limit, time: Time) -> Bool {
   match check {
-    :strength => is_too_strong(@waveform.level_at(time), limit)
+    :strength =>
+      @waveform.segment_at(time).is_beyond(time % @waveform.period, limit.units * thousandth)
     :slew => is_too_steep(@waveform.segment_at(time), limit)
     :heating => @heat.trailing(time, @covered) > steady_heat(limit.units * 1_000_000 + 2, @window)
   }
@@ -120,6 +124,18 @@ pub fn Drive.first_overheats(self, limit: Limit) -> Time? {
     first <= @waveform.duration
       and @is_over_at(:heating, limit, first)
       and every time in 0..first { not @is_over_at(:heating, limit, time) }
+  }
+
+  claim if result is none {
+    every time in 0..=@waveform.duration { not @is_over_at(:heating, limit, time) }
+  }
+
+  // A window that's still filling is no hotter than the first full one.
+  prove every time in 0..=@waveform.duration {
+    @heat.trailing(time, @covered) <= @sweep.hottest.heat
+  } by {
+    prove @heat.window(max(time - @covered, 0), @covered) <= @sweep.hottest.heat
+    if time < @covered { heat_only_grows(@heat, time, @covered) }
   }
 
   @sweep.first_over(@heat, @covered, most_heat(@window, limit))
@@ -155,9 +171,6 @@ pub fn Drive.peak(self, check: Check) -> Peak {
     :heating => Peak { value: @rms(@sweep.hottest.heat), span: @hottest_window() }
   }
 }
-
-// 0.001 mT/m, in pT/m.
-const thousandth = 1_000_000
 
 // Whether the waveform itself has an RMS strength of at most `rms`, in the window from `start`.
 spec fn Drive.rms_is_within(self, start: Int, rms: Int) -> Bool {

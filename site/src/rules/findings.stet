@@ -40,6 +40,17 @@ pub fn Findings.new(drives: [Drive], limits: Limits) -> Findings {
     }
   }
 
+  // Nothing is over any limit before the first breach, which is the one that the verdict names.
+  claim every driven in drives {
+    every check: Check {
+      every time in 0..=driven.waveform.duration {
+        if driven.is_over_at(check, limits.entered(driven.coil, check), time) {
+          result.breaches.size > 0 and result.breaches[0].trips_at <= time
+        }
+      }
+    }
+  }
+
   var loads = List<Load>()
   for at, driven in drives {
     invariant every load in loads {

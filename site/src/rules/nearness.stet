@@ -75,7 +75,7 @@ pub proof fn heat_is_in_range(from: Int, to: Int) {
   prove (from + to) * (from + to) >= 0
 }
 
-proof fn order_scales(low: Int, high: Int, factor: Int) {
+pub proof fn order_scales(low: Int, high: Int, factor: Int) {
   require low <= high and factor >= 0
   claim low * factor <= high * factor
 }

@@ -26,13 +26,23 @@ pub spec fn Segment.stays_between_ends(self) -> Bool {
     and every time in @start..=@end { min(@from, @to) <= @level_at(time) <= max(@from, @to) }
 }
 
-// A level is less than 1 pT/m from the straight line between the corners.
+// The level on the straight line between the corners, times the length so that nothing is rounded.
+pub spec fn Segment.scaled_level(self, time: Int) -> Int {
+  @from * (@end - time) + @to * (time - @start)
+}
+
+pub spec fn Segment.is_beyond(self, time: Int, level: Int) -> Bool {
+  opaque
+
+  @scaled_level(time).abs() > level * (@end - @start)
+}
+
+// A level is less than 1 pT/m from that line.
 pub proof fn level_is_on_the_line(segment: Segment, time: Time) {
   require segment.start <= time <= segment.end
 
   spec length = segment.end - segment.start
-  spec weighted = segment.from * (segment.end - time) + segment.to * (time - segment.start)
-  claim (segment.level_at(time) * length - weighted).abs() < length
+  claim (segment.level_at(time) * length - segment.scaled_level(time)).abs() < length
 }
 
 pub proof fn level_is_between_ends(segment: Segment) { claim segment.stays_between_ends() }
@@ -114,6 +124,12 @@ pub spec fn Waveform.plain_heat(self, start: Int, length: Int) -> Int {
   if length <= 0 { return 0 }
   end = start + length
   @plain_heat(start, length - 1) + microsecond_heat(@plain_level(end - 1), @plain_level(end))
+}
+
+pub proof fn is_playing(waveform: Waveform, index: Size, time: Time) {
+  require index < waveform.segments.size
+  require waveform.segments[index].start <= time < waveform.segments[index].end
+  claim time % waveform.period == time and waveform.segment_at(time) == waveform.segments[index]
 }
 
 pub proof fn level_in_segment(waveform: Waveform, finished: Int, index: Size, offset: Time) {
