@@ -50,11 +50,18 @@ test "each mistake is blamed on its own line" {
     ("time read phase slice", "1: A header is"),
     ("repeat 0", "1: Give repeat"),
     ("repeat 2\nrepeat 3", "2: There's already a repeat"),
+    ("period 2 s\nperiod 3 s", "2: There's already a period"),
     ("period 20", "1: Give period"),
     ("period 5 us\n10 0 0 0", "1: The period ends before"),
     ("repeat 3601\n1000000 0 0 0", "1: That many repetitions"),
   )
   expect complaint(text).starts_with(start)
+}
+
+test "the corner after the twenty thousandth is refused" {
+  text = List.filled_by(20_000, i => "{i + 1} 0 0 0\n").join("")
+  expect complaint(text) == "none"
+  expect complaint("{text}20001 0 0 0") == "20001: The text can list up to 20,000 corners."
 }
 
 test "no text makes the reader panic" (text: Text) { _ = complaint(text) }

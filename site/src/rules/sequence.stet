@@ -32,8 +32,20 @@ pub type Sequence {
   }
   claim @period >= 1 and @repeats >= 1 and @period * @repeats <= longest_time
 
-// Returns none if the corners or the count break one of the claims above.
+pub spec fn can_be_played(corners: [Corner], repeats: Int) -> Bool {
+  if corners.size < 2 { return false }
+  last = corners[corners.size - 1]
+  corners[0] == Corner { time: 0 }
+    and last == Corner { time: last.time }
+    and (every i in 1..corners.size { corners[i - 1].time < corners[i].time })
+    and repeats >= 1
+    and last.time * repeats <= longest_time
+}
+
 pub fn Sequence.from_corners(name: Str, corners: [Corner], repeats: Int) -> Sequence? {
+  claim if result is some(made) { made.corners == corners and made.repeats == repeats }
+  claim (result is not none) == can_be_played(corners, repeats)
+
   if corners.size < 2 or corners[0] != (Corner { time: 0 }) { return none }
   for i in 1..corners.size {
     if corners[i - 1].time >= corners[i].time { return none }
