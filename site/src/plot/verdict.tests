@@ -26,3 +26,13 @@ test "a sequence with no pulses is within the lowest limits" {
   expect verdict.headline == "All three coils stay within their limits"
   expect verdict.detail == "The closest is strength on X, at 0% of its limit."
 }
+
+test "a hot window is placed among the repetitions that it reaches into" {
+  (window, place) = each(
+    (100, "lies in repetition 1."),
+    (1200, "straddles repetitions 1 and 2."),
+    (720_000, "spans repetitions 1 to 1,200."),
+  )
+  limits = Limits { x: Rating { heating: 10 }, window }
+  expect verdict_of("repeat 2000\n300 30 0 0\n600 0 0 0", limits).detail.ends_with(place)
+}

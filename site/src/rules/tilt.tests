@@ -17,6 +17,29 @@ test "the plane is turned first, then tilted about X, and then about Y" {
     == [Mix { readout: 1_000_000 }, Mix { slice: -1_000_000 }, Mix { phase: 1_000_000 }]
 }
 
+test "at any tilt, the shares are those of the rotation matrix, to the nearest millionth" (
+  tilt: Tilt,
+) {
+  (z, x, y) = (
+    F64(tilt.in_plane).to_radians(),
+    F64(tilt.about_x).to_radians(),
+    F64(tilt.about_y).to_radians(),
+  )
+  (sx, cx, sy, cy, sz, cz) = (x.sin(), x.cos(), y.sin(), y.cos(), z.sin(), z.cos())
+
+  // This is Ry × Rx × Rz, multiplied out by hand, with a row for each coil.
+  matrix = [
+    [cy * cz + sy * sx * sz, sy * sx * cz - cy * sz, sy * cx],
+    [cx * sz, cx * cz, -sx],
+    [cy * sx * sz - sy * cz, sy * sz + cy * sx * cz, cy * cx],
+  ]
+  for coil in Coil.all {
+    for axis in Axis.all {
+      expect (F64(tilt.share(axis, coil)) - 1e6 * matrix[Int(coil)][Int(axis)]).abs() <= 0.500001
+    }
+  }
+}
+
 test "a tilt moves strength among the coils, and neither adds nor loses any" (
   tilt: Tilt,
   corner: Corner,
