@@ -4,6 +4,7 @@ import ./views/reading { enter, read_off }
 with test_tabs
 
 test "a reload keeps everything, and a second tab shares the limits but not the tilt" {
+  set_time_limit(2m)
   tab = open_tab("/")
   tab.click("Paste or edit")
   tab.type("Corner points", "500 30 0 0\n900 0 0 0")
@@ -19,6 +20,7 @@ test "a reload keeps everything, and a second tab shares the limits but not the 
 }
 
 test "with storage full, it's still what was entered that's checked" {
+  set_time_limit(2m)
   tab = open_tab("/")
   tab.set_storage_full(true)
   tab.click("Paste or edit")

@@ -1,4 +1,4 @@
-import test_tabs { BrowserTab, css }
+import test_tabs { BrowserTab, css, role }
 import ./reading { enter, open_axial }
 
 with test_tabs
@@ -55,4 +55,18 @@ test "each coil and each axis has its own column" {
   enter(tab, "Cursor A", "19.4")
   enter(tab, "Cursor B", "21.8")
   expect rows_in(tab) == ["A to B 2.4 ms −42.000 11.000 29.400 −42.000 29.400 −11.000"]
+}
+
+test "cursors at the same time, or in different repetitions, still add up until they're cleared" {
+  tab = trapezoid_cut_at(["9", "1", "1"])
+  tab.click("Over a limit (0)")
+  tab.click(role(:tab, "Areas"))
+  expect rows_in(tab) == [
+    "B to C 0 0.000 0.000 0.000 0.000 0.000 0.000",
+    "C to A 8 ms 96.000 0.000 0.000 96.000 0.000 0.000",
+    "Whole 8 ms 96.000 0.000 0.000 96.000 0.000 0.000",
+  ]
+
+  tab.click("Clear cursors")
+  expect tab.has_text(css(".areas"), "Click the plots")
 }

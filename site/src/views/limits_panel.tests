@@ -47,6 +47,8 @@ test "each coil can have a limit of its own" {
 
 test "a meter leads to its peak, which stays marked until something changes" {
   tab = open_axial("One trapezoid")
+  tab.click(css(".check-strength .meter.coil-x"))
+  expect tab.texts(css(".marked")) == ["500 µs"]
   tab.click(css(".check-slew .meter.coil-x"))
   expect tab.texts(css(".marked")) == ["300 µs to 500 µs"]
   enter(tab, "Heating window", "1")
@@ -62,4 +64,33 @@ test "a negative pulse is held to its own coil's limit in the plot, the table an
   expect tab.texts(css(".breaches tr:has(.row-link)"))
     == ["460 µs 1.08 ms Y Strength 20.00 mT/m 125% In every repetition"]
   expect tab.is_visible("It reaches 20.00 mT/m, against a limit of 16: 20.00 from read.")
+}
+
+test "each of the nine limits trips its own coil in the verdict, the meters and the table" {
+  set_time_limit(2m)
+  tab = open_axial("One trapezoid")
+  tab.click("Paste or edit")
+  tab.type("Corner points", "400 10 -20 30\n1400 10 -20 30\n1650 0 0 0")
+  tab.click("Plot it")
+  enter(tab, "Heating limit", "30")
+  enter(tab, "Heating window", "0.5")
+  tab.click("Set per coil")
+
+  // The fall is the steeper ramp, and the window fits on the flat top.
+  for (coil, height) in [("X", 10), ("Y", 20), ("Z", 30)] {
+    for (check, peak) in [("Strength", height), ("Slew rate", 4 * height), ("Heating", height)] {
+      enter(tab, "{check} limit of {coil}", "{peak - 1}.999")
+      expect tab.has_text(css(".banner.trips h2"), "The {coil} coil trips on {check.lower_ascii()}")
+      expect tab.texts(css(".meter.over b")) == [coil] and tab.is_visible("Over a limit (1)")
+      expect tab.texts(css(".breaches tr:has(.row-link)"))[0].contains("{coil} {check} {peak}.0")
+
+      enter(tab, "{check} limit of {coil}", "{peak}")
+      expect tab.is_visible("All three coils stay within their limits")
+      expect tab.count(css(".banner.trips, .meter.over")) == 0
+        and tab.is_visible("Over a limit (0)")
+    }
+  }
+
+  tab.click("Use X's for all")
+  expect tab.texts(css(".meter.over b")) == ["Y", "Z", "Y", "Z", "Y", "Z"]
 }
