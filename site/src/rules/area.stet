@@ -91,14 +91,14 @@ pub fn Areas.running(self, time: Time) -> Int {
   offset = time % @waveform.period
   index = @waveform.index_at(offset)
   segment = @waveform.segments[index]
-  whole_repetitions = @before[@before.size - 1] * (time / @waveform.period)
   proof bound_scales(
     @before[@before.size - 1],
     2 * highest_level * @waveform.period,
     time / @waveform.period,
   )
-  prove can_build_up(whole_repetitions, time - offset)
+  prove can_build_up(@before[@before.size - 1] * (time / @waveform.period), time - offset)
     and can_build_up(@before[index], segment.start)
+  whole_repetitions = @before[@before.size - 1] * (time / @waveform.period)
   halves = whole_repetitions + @before[index] + leading_area(segment, offset - segment.start)
   steps = Int((halves + halves_per_step / 2).floor_div(halves_per_step))
   proof bound_scales(steps * halves_per_step - halves, halves_per_step / 2, segment.length())
