@@ -157,7 +157,6 @@ proof fn chain_adds_up(areas: Areas, parts: [Selection], rows: [Int], count: Int
     prove parts[count - 2].last.time == parts[count - 1].first.time
     prove rows[count - 1]
       == areas.running(parts[count - 1].last.time) - areas.running(parts[count - 1].first.time)
-    prove rows[..count].sum() == rows[..count - 1].sum() + rows[count - 1]
   }
 }
 
@@ -170,7 +169,4 @@ proof fn errors_add(one: Exact, other: Exact, near_one: Int, near_other: Int, er
   require one.bottom > 0 and one.is_near(near_one, error)
   require other.bottom > 0 and other.is_near(near_other, error)
   claim one.minus(other).is_near(near_one - near_other, 2 * error)
-
-  bound_scales(near_one * step * one.bottom - one.top, error * one.bottom, other.bottom)
-  bound_scales(near_other * step * other.bottom - other.top, error * other.bottom, one.bottom)
 }

@@ -1,7 +1,6 @@
 // Where a coil goes over its limits.
 import ./drive { Drive, is_too_steep, is_too_strong }
 import ./limits { Check, Limit, Limits }
-import ./nearness { order_scales }
 import ./sequence { Span, Time }
 import ./tilt { Coil, Level }
 import ./waveform { Segment, is_playing, millitesla }
@@ -24,9 +23,6 @@ pub fn find_breaches(drives: [Drive], limits: Limits) -> List<Breach> {
   var found = List<Breach>()
   for at, drive in drives {
     invariant every done in drives[..at] { reports_all(found, done, limits) }
-    invariant every breach in found {
-      any done in drives { breach.is_real(done, limits) }
-    }
 
     found.append(of_coil(drive, limits))
   }
@@ -200,7 +196,6 @@ fn time_over(top: Level, other: Level, length: Time, limit: Limit) -> Int {
   prove every elapsed in 0..length {
     (elapsed < time) == stays_over(top, other, length, elapsed, limit)
   } by {
-    prove stays_over(top, other, length, elapsed, limit) == (fall * elapsed < excess * length)
     falls_in_time(excess, fall, length, time, elapsed)
   }
 
@@ -273,10 +268,6 @@ fn joined(parts: [Breach]) -> List<Breach> {
 
   var whole = List<Breach>()
   for at, part in parts {
-    invariant every done in parts[..at] {
-      any breach in whole { breach.includes(done) }
-    }
-
     invariant every breach in whole {
       any done in parts[..at] { breach.begins_as(done) }
     }

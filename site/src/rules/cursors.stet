@@ -46,12 +46,6 @@ pub fn selections(cursors: [Cursor]) -> List<Selection> {
   }
 
   ordered = cursors.sorted_by(cursor => cursor.time)
-  prove if cursors.size >= 2 {
-    are_outermost(cursors, ordered[0].time, ordered[ordered.size - 1].time)
-  } by {
-    permutation_has_same_items(ordered, cursors)
-  }
-
   var found = List<Selection>()
   for i in 1..ordered.size {
     found.push(Selection { first: ordered[i - 1], last: ordered[i] })

@@ -224,6 +224,8 @@ proof fn rms_is_near(drive: Drive, start: Time, low: Int, high: Int) {
 
   spec plain = drive.waveform.plain_heat(start, drive.covered)
   windows_follow(drive.heat, drive.waveform, start, drive.covered, low)
+
+  // The same argument goes in each direction.
   bound_limits_rms(ours, plain, drive.covered, drive.window, low)
   bound_limits_rms(plain, ours, drive.covered, drive.window, low)
   stronger_is_hotter(low + most_stray, high, drive.window)

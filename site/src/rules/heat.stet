@@ -99,8 +99,6 @@ fn pieces_of(waveform: Waveform) -> List<Piece> {
       level_in_segment(waveform, 0, index, time)
     }
 
-    prove piece.follows(waveform)
-
     pieces.push(piece)
     start = piece.end
   }

@@ -25,13 +25,13 @@ pub proof fn near_lines_are_bounded(from: Int, to: Int, other_from: Int, other_t
     and (to - other_to).abs() <= most_stray
   claim is_bounded(microsecond_heat(from, to), microsecond_heat(other_from, other_to), 1, rms)
 
-  // What the bound has to spare is the sum of two terms, neither of which can be negative.
   spec (gap_from, gap_to) = (from - other_from, to - other_to)
   spec (a, b) = (most_stray * other_from - rms * gap_from, most_stray * other_to - rms * gap_to)
   spec unused = 3 * most_stray * most_stray - microsecond_heat(gap_from, gap_to)
-  prove (rms + most_stray) * (microsecond_heat(other_from, other_to) + 3 * rms * most_stray)
-        * most_stray
-      - rms * microsecond_heat(from, to) * most_stray
+  spec bound = (rms + most_stray) * (microsecond_heat(other_from, other_to) + 3 * rms * most_stray)
+
+  // What the bound has to spare is the sum of two terms, neither of which can be negative.
+  prove (bound - rms * microsecond_heat(from, to)) * most_stray
     == microsecond_heat(a, b) + rms * (rms + most_stray) * unused
   heat_is_in_range(a, b)
   heat_is_in_range(gap_from, gap_to)
@@ -49,21 +49,17 @@ pub proof fn bound_limits_rms(heat: Int, other: Int, length: Int, window: Int, r
   claim if other <= steady_heat(rms, window) { heat <= steady_heat(rms + most_stray, window) }
 
   if other <= steady_heat(rms, window) {
-    order_scales(length, window, rms)
     order_scales(
       other + 3 * rms * most_stray * length,
       3 * rms * (rms + most_stray) * window,
       rms + most_stray,
     )
-    prove rms * heat <= rms * steady_heat(rms + most_stray, window)
   }
 }
 
 pub proof fn stronger_is_hotter(weak: Int, strong: Int, length: Int) {
   require 0 <= weak <= strong and length >= 0
   claim steady_heat(weak, length) <= steady_heat(strong, length)
-
-  order_scales(weak * weak, strong * strong, length)
 }
 
 pub proof fn heat_is_in_range(from: Int, to: Int) {
@@ -71,11 +67,9 @@ pub proof fn heat_is_in_range(from: Int, to: Int) {
   claim if from.abs() <= most_stray and to.abs() <= most_stray {
     microsecond_heat(from, to) <= 3 * most_stray * most_stray
   }
-
-  prove (from + to) * (from + to) >= 0
 }
 
-pub proof fn order_scales(low: Int, high: Int, factor: Int) {
+proof fn order_scales(low: Int, high: Int, factor: Int) {
   require low <= high and factor >= 0
   claim low * factor <= high * factor
 }

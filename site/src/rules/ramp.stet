@@ -96,6 +96,7 @@ proof fn gain_is_steady(entering: Ramp, leaving: Ramp, slide: Int, whole: Int) {
   spec (s, ds) = (entering.level + leaving.level, entering.slope + leaving.slope)
   prove gain(entering, leaving, 0) == 0
   if whole != 1 {
+    // What's gained on each stretch is the integral of the difference times the sum.
     gain_as_product(entering, leaving, 0, slide)
     gain_as_product(entering, leaving, slide, whole)
 

@@ -131,7 +131,6 @@ pub fn Sweep.first_over(self, heat: Heat, length: Time, most: i128) -> Time? {
     if time < length { heat_only_grows(heat, time, min(cool, length)) }
     if first_hot > 0 {
       within_up_to(@stops, heat, length, first_hot - 1, most)
-      prove heat.window(0, length) <= most
       prove has_no_peak(heat, length, @stops[first_hot - 1].start, @stops[first_hot].start)
       prove heat.window(cool - length, length) <= most
       prove if time >= length { heat.window(time - length, length) <= most }

@@ -139,6 +139,8 @@ pub proof fn level_in_segment(waveform: Waveform, finished: Int, index: Size, of
     == waveform.segments[index].level_at(offset)
 
   level_is_between_ends(waveform.segments[index])
+
+  // The end of a repetition is the start of the next, and the coil is at rest at both.
   if offset == waveform.period {
     divides(finished + 1, waveform.period, 0)
   } else {

@@ -65,11 +65,11 @@ proof fn corners_are_enough(breaches: [Breach], drive: Drive, limit: Limit, time
   over_from_either_end(ramp, offset, limit)
   if is_too_strong(ramp.from, limit)
       and stays_over(ramp.from, ramp.to, ramp.length(), offset - ramp.start, limit) {
-    prove index >= 1
+    // The corner at the start of the ramp has the breach.
     prove any breach in breaches { breach.surrounds(segments[index - 1], ramp, limit) }
   } else {
+    // Otherwise it's the one at its end, which can't be the last, since that's at rest.
     prove index + 1 < segments.size and segments[index + 1].from == ramp.to
-    prove any breach in breaches { breach.surrounds(ramp, segments[index + 1], limit) }
   }
 }
 
@@ -81,17 +81,6 @@ proof fn over_from_either_end(ramp: Segment, time: Time, limit: Limit) {
   spec from_end = is_too_strong(ramp.to, limit)
     and stays_over(ramp.to, ramp.from, ramp.length(), ramp.end - time, limit)
   claim ramp.is_beyond(time, limit.units * 1_000_000) == (from_start or from_end)
-
-  spec allowed = limit.units * 1_000_000
-  if max(ramp.from, ramp.to) <= allowed {
-    order_scales(ramp.from, allowed, ramp.end - time)
-    order_scales(ramp.to, allowed, time - ramp.start)
-  }
-
-  if min(ramp.from, ramp.to) >= -allowed {
-    order_scales(-allowed, ramp.from, ramp.end - time)
-    order_scales(-allowed, ramp.to, time - ramp.start)
-  }
 }
 
 proof fn falls_in_time(excess: Int, fall: Int, length: Int, time: Int, elapsed: Int) {
@@ -103,13 +92,4 @@ proof fn falls_in_time(excess: Int, fall: Int, length: Int, time: Int, elapsed: 
   }
 
   claim (elapsed < time) == (fall * elapsed < excess * length)
-
-  if fall <= excess {
-    order_scales(fall, excess, elapsed)
-    order_scales(elapsed, length - 1, excess)
-  } else if elapsed < time {
-    order_scales(elapsed, time - 1, fall)
-  } else {
-    order_scales(time, elapsed, fall)
-  }
 }

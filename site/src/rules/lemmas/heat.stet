@@ -113,8 +113,6 @@ proof fn microseconds_follow(heat: Heat, waveform: Waveform, time: Int, rms: Int
   }
 
   prove heat.pieces[heat.index_at(time)].follows(waveform)
-  prove (level - waveform.plain_level(offset)).abs() <= most_stray
-  prove (next - waveform.plain_level(offset + 1)).abs() <= most_stray
   near_lines_are_bounded(level, next, from, to, rms)
   near_lines_are_bounded(from, to, level, next, rms)
 }
