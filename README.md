@@ -30,7 +30,7 @@ Each line of a sequence is a corner: a time in µs, and then read, phase and sli
 ## Where the brief was silent
 
 - Heating is the RMS strength over the window that ends at each moment, with the coils at rest before the start. It isn't a thermal model of any real amplifier.
-- A coil that just reaches a limit is within it.
+- A coil that just reaches a limit is within it. Heat is worked out on straight pieces whose slopes are rounded, and the rounding goes the coil's way, so one that's less than 0.001 mT/m RMS over may pass too.
 - Every repetition is the same, and starts and ends at 0. A jump is refused, since its slew rate would be infinite.
 - Times are whole microseconds, up to an hour in all. Strengths are within ±1,000 mT/m, and are kept to 0.001 mT/m. The editor says when it will round any. A text can list 20,000 corners, at which size a tilt took about half a second here.
 - With no tilt, read is on X, phase on Y and slice on Z, and columns headed `x y z` are taken as those three axes. The plane is turned in itself, then about X, and then about Y, in whole degrees. Each axis's share of a coil is rounded to a millionth.
@@ -38,25 +38,30 @@ Each line of a sequence is a corner: a time in µs, and then read, phase and sli
 
 ## The rules, and how they're checked
 
-The rules are in site/src/rules. The proofs are about calls that return: that nothing overflows is only tested, at the largest sizes.
+The rules are in site/src/rules, and the verdict is in site/src/plot/verdict.stet. The proofs are about calls that return. Working out an area is proved never to overflow. Elsewhere, any sum or index that isn't proved safe is checked at run time, and it's only tested that those checks never fail.
 
 **Areas come from the original corner points, and adjoining selections add up to the whole.**
-- Proved: a coil's waveform has exactly the sequence's corners. Its running area at any time is the sum of their trapezoids, to the nearest 0.001 mT/m·ms. Two adjoining selections add up to their whole exactly, and each selection between cursors begins where the last one ended.
+- Proved: a sequence accepts any valid corners and keeps them as they are, and a coil's waveform has exactly those corners. Its running area is the sum of their trapezoids, rounded to 0.001 mT/m·ms. A selection's area is off by no more than that rounding at its two ends.
+- Proved: the selections go through every cursor once, from the earliest to the latest, and each begins where the last one ended. Their areas add up to the whole exactly.
 - The price of that is that the same pulse may measure 0.001 more or less in another repetition.
 
 **Limits are checked on each physical coil after tilting.**
-- Proved: each coil is checked on its own mix of the three axes, against its own limits. It's found to be over exactly when some microsecond is too strong, some ramp is too steep, or some window is too hot. Setting one limit changes no other.
-- Only tested: the rotation and the mixing themselves, the units in the comparisons, the peak figures, and the list of breaches with their times, which the verdict is written from.
+- Proved: each of the three coils plays its own shares of the three axes, and is held to the limits entered for it. It's found too strong or too steep exactly when some microsecond or some ramp is, in either direction. Setting one limit changes no other, nor the window.
+- Proved: the verdict is "All three coils stay within their limits" exactly when no coil is found to be over. The meters and the list of breaches agree on which coils are over which limits.
+- Proved: every microsecond that's too strong or too steep lies in a listed breach, or a repetition of one. Each breach trips at a moment when its coil is over, or for strength, at most a microsecond before. Nothing is found to be over before the first breach, whose coil and limit the verdict names.
+- Only tested: the rotation that gives the shares, the peaks and percentages, that a breach lasts no longer than it should, and the rest of the verdict's words, including how its time is written.
 
 **The worst heating window is found across the whole sequence, including windows that straddle two repetitions.**
-- Proved: of all the windows that fit in the sequence, starting at any microsecond of any repetition, none is hotter than the one that's found. Heat is worked out on straight pieces whose slopes are rounded, and each piece is proved to stay within 0.001 mT/m of its ramp.
-- Only tested: that the formula for a ramp's heat is the integral of its square, that the pieces are taken from the right ramps, turning heat into RMS, and the moment at which a coil first overheats.
+- Proved: of all the windows that fit in the sequence, starting at any microsecond of any repetition, none is hotter on the rounded pieces than the one that's found. That's the one that a heating breach lists.
+- Proved, against the waveform's own heat, added up a microsecond at a time: a coil that passes has no window more than 0.001 mT/m RMS over its limit. If a coil trips, the window that's found is over the limit or within 0.001 of it. No window is more than 0.002 hotter than that one.
+- The moment at which a coil first overheats is proved for the rounded pieces alone.
+- Only tested: that a coil exactly at its heating limit passes, that the formula for a ramp's heat is the integral of its square, and the RMS figure that's shown.
 
-Reading the text, zooming, drawing, saving and all the controls are only tested. Generated sequences are compared with a plain model that visits every microsecond, and page tests read the figures and curves back against answers worked out by hand.
+The proofs stop at those plain functions. That the page passes them what was entered and shows what they return is only tested, and so are reading the text, zooming, drawing, the charts over the sliders, saving and all the controls. Generated sequences are compared with a plain model that visits every microsecond, and page tests read the figures and curves back against answers worked out by hand.
 
 ## The code
 
-In site/src, rules/ has the arithmetic and its proofs, plot/ turns that into shapes and words, state/ has the page's vars, and views/ draws them.
+In site/src, rules/ has the arithmetic and its proofs (the longer ones in rules/lemmas/), plot/ turns that into shapes and words, state/ has the page's vars, and views/ draws them.
 
 The page uses Stet's look, data_table, panes, gestures, code_view, uploads, icons, dialog, tabs, toasts, tooltips and shortcuts. It leaves these:
 - extra/zoomable enlarges a finished picture in both directions. These plots zoom in time alone, and are drawn again at each scale, so they use extra/gestures.
