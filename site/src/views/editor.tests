@@ -49,3 +49,14 @@ test "a file is opened unless it isn't text, and even a silent microsecond can b
   expect tab.is_visible("All three coils stay within their limits")
   expect tab.texts(css(".position")) == ["1 µs of 1 µs, repetition 1"]
 }
+
+test "corners can be typed and plotted with only the keyboard" {
+  tab = open_tab("/")
+  tab.press_in("Paste or edit", "enter")
+  tab.type("Corner points", spike)
+  for _ in 0..4 { tab.press("tab") }
+
+  expect tab.is_focused("Plot it") and tab.value("Corner points") == spike
+  tab.press("enter")
+  expect tab.is_visible("4 corners every 10 ms, played 60,000 times")
+}
