@@ -1,5 +1,5 @@
 import test_tabs { css, open_blank_tab, open_tab }
-import ./views/reading { enter, read_off }
+import ./views/reading { enter, open_axial, read_off }
 
 with test_tabs
 
@@ -47,6 +47,24 @@ test "the page opens on a sequence that trips, and its help lists the keys" {
   expect tab.has_text(css("dialog"), "Add a cursor")
   tab.click("Close")
   expect tab.count(css("dialog")) == 0
+}
+
+test "Tab goes through the sidebar, the tables and the editor, and never sticks" {
+  set_time_limit(2m)
+  (opener, last) = each(
+    ("Set per coil", "Add a cursor"),
+    ("Add a cursor", "Remove cursor A"),
+    ("Paste or edit", "Plot it"),
+  )
+  tab = open_axial("One trapezoid")
+  tab.press_in(opener, "enter")
+  var visited = List<Text>()
+  while not visited.has(last) {
+    tab.press("tab")
+    name = tab.name_of(css(":focus"))
+    expect visited.count(it => it == name) < 3
+    visited.push(name)
+  }
 }
 
 test "the page fits a phone" {
