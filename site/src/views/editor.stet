@@ -50,12 +50,20 @@ pub view Editor() {
   <dialog.AlertDialog class="editor" aria-label="Your own sequence" on.close={@is_open = false}>
     <h2>"Your own sequence"</h2>
     <div class="sheet">
-      <CodeField aria-label="Corner points" autofocus value={edit @draft} marks={marks()}/>
+      // The field's own way out is Escape and then Tab, but here Escape closes the dialog.
+      <CodeField
+        aria-label="Corner points"
+        autofocus
+        value={edit @draft}
+        marks={marks()}
+        on.keydown.tab.prevent={Window.focus("open-file")}
+      />
       <Guide/>
     </div>
     <Status/>
     <footer>
       <uploads.FileButton
+        id="open-file"
         accept=".txt,.csv,.tsv"
         multiple={false}
         on.files={for file in value { open_file(file) }}
