@@ -19,6 +19,31 @@ test "a reload keeps everything, and a second tab shares the limits but not the 
   expect other.value("Strength limit of Z") == "25" and other.value("Tilt about Y") == "0"
 }
 
+test "however a person's own sequence is opened, it's checked at just the tilt that they entered" {
+  set_time_limit(2m)
+  is_tilted = each(false, true)
+  way = each("at once", "after a sample", "after a reload", "in a new tab")
+  var tab = open_tab("/")
+  if is_tilted { tab.click("Sagittal") }
+  tab.click("Paste or edit")
+  tab.type("Corner points", "500 30 20 10\n900 0 0 0")
+  tab.click("Plot it")
+  match way {
+    "after a sample" => tab.type("Sequence", "Hot seam")
+    "after a reload" => tab.reload()
+    "in a new tab" => tab = open_tab("/")
+    else => {}
+  }
+
+  if tab.value("Sequence") != "" { tab.type("Sequence", "Yours: Pasted sequence") }
+  expect tab.texts(css(".check-strength .peak"))
+    == if is_tilted and way != "in a new tab" {
+      ["10.00", "20.00", "30.00"]
+    } else {
+      ["30.00", "20.00", "10.00"]
+    }
+}
+
 test "with storage full, it's still what was entered that's checked" {
   set_time_limit(2m)
   tab = open_tab("/")
