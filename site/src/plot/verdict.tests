@@ -36,3 +36,9 @@ test "a hot window is placed among the repetitions that it reaches into" {
   limits = Limits { x: Rating { heating: 10 }, window }
   expect verdict_of("repeat 2000\n300 30 0 0\n600 0 0 0", limits).detail.ends_with(place)
 }
+
+test "a peak that's a little over its limit isn't written as if it were under" {
+  limits = Limits { x: Rating { strength: 39.993 } }
+  expect verdict_of("400 39.994 0 0\n800 0 0 0", limits).detail
+    == "It reaches 39.994 mT/m, against a limit of 39.993: 39.994 from read."
+}
