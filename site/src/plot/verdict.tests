@@ -1,5 +1,7 @@
-import ../rules/limits { Rating }
+import ../rules/limits { Check, Limit, Rating, Thousandths }
 import ../rules/notation
+import ../rules/sketches { Sketch, sequence_of }
+import ../rules/tilt { Coil }
 
 fn verdict_of(text: Str, limits: Limits) -> Verdict {
   sequence = notation.parse(text).sequence
@@ -41,4 +43,34 @@ test "a peak that's a little over its limit isn't written as if it were under" {
   limits = Limits { x: Rating { strength: 39.993 } }
   expect verdict_of("400 39.994 0 0\n800 0 0 0", limits).detail
     == "It reaches 39.994 mT/m, against a limit of 39.993: 39.994 from read."
+}
+
+// The figure is a number, or is written as ">40" if it's a little more than that.
+fn reads_as_over(figure: Str, limit: Limit) -> Bool {
+  number =
+    Thousandths.read(figure.replace(",", "").replace(">", "")) else panic("{figure} isn't a figure")
+  if figure.starts_with(">") { number == limit } else { number > limit }
+}
+
+test "whatever trips, the verdict's figure reads as over the limit" (
+  sketch: Sketch,
+  tilt: Tilt,
+  check: Check,
+) {
+  sequence = sequence_of(sketch)
+  drives = drives_of(sequence, tilt, Limits {}.window)
+  peak = drives[0].peak(check).value
+
+  // This is the highest limit that the coil is clearly over.
+  units = (peak * 1000.0 - 0.01).floor().to_int(1, 100_000_000) else return
+  limit = Limit.units(units)
+  var limits = Limits {}
+  for other in Check.all { limits.set(Coil.all, other, 100_000) }
+
+  limits.set([:x], check, limit)
+  found = Findings(drives, limits)
+  if found.breaches[0].coil != :x or found.breaches[0].check != check { return }
+  detail = verdict_on(found, sequence, tilt, limits).detail
+  figure = (detail.cut_text("reaches ").1 else "").cut(' ').0
+  expect reads_as_over(figure, limit)
 }

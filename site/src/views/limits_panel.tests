@@ -94,3 +94,32 @@ test "each of the nine limits trips its own coil in the verdict, the meters and 
   tab.click("Use X's for all")
   expect tab.texts(css(".meter.over b")) == ["Y", "Z", "Y", "Z", "Y", "Z"]
 }
+
+test "the meters and the table write a peak on its own side of the limit" {
+  set_time_limit(2m)
+  tab = open_axial("One trapezoid")
+  tab.type("Turn in plane", "30")
+
+  // These are 20, 100 and 10.6458, times cos 30°, which is 17.3205, 86.6025 and 9.21954.
+  for (check, limit, is_over, figure) in [
+    ("Strength", "17.32", true, "17.321"),
+    ("Strength", "17.321", false, "17.32"),
+    ("Slew rate", "86.601", true, "86.603"),
+    ("Slew rate", "86.603", false, "86.6"),
+    ("Heating", "9.219", true, "9.22"),
+    ("Heating", "9.22", false, "9.22"),
+  ] {
+    enter(tab, "{check} limit", limit)
+    expect tab.texts(css(".meter.over .peak")) == if is_over { [figure] } else { [] }
+    expect tab.texts(css(".meter.coil-x .peak")).has(figure)
+    expect tab.has_text(css(".breaches"), "{check} {figure} ") == is_over
+  }
+
+  // Y gets 0.5 × cos 1° of the read axis, which makes its strength 9.99848.
+  tab.type("Tilt about X", "1")
+  tab.click("Set per coil")
+  for (limit, figure) in [("9.999", "9.998"), ("9.998", ">9.998")] {
+    enter(tab, "Strength limit of Y", limit)
+    expect tab.texts(css(".check-strength .coil-y .peak")) == [figure]
+  }
+}
