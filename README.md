@@ -31,6 +31,7 @@ Each line of a sequence is a corner: a time in µs, and then read, phase and sli
 
 - Heating is the RMS strength over the window that ends at each moment, with the coils at rest before the start. It isn't a thermal model of any real amplifier.
 - A coil that just reaches a limit is within it. Heat is worked out on straight pieces whose slopes are rounded, and the rounding goes the coil's way, so one that's less than 0.001 mT/m RMS over may pass too.
+- A peak gets more places where rounding would put it on the wrong side of its limit. One that's over by less than 0.0005 is written as in “>40”.
 - Every repetition is the same, and starts and ends at 0. A jump is refused, since its slew rate would be infinite.
 - Times are whole microseconds, up to an hour in all. Strengths are within ±1,000 mT/m, and are kept to 0.001 mT/m. The editor says when it will round any. A text can list 20,000 corners, at which size a tilt took about half a second here.
 - With no tilt, read is on X, phase on Y and slice on Z, and columns headed `x y z` are taken as those three axes. The plane is turned in itself, then about X, and then about Y, in whole degrees. Each axis's share of a coil is rounded to a millionth.

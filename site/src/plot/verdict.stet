@@ -68,13 +68,14 @@ fn tripped(
   claim result.trips and result.names(first) and not result.says_all_clear()
 
   check = first.check
-  peak = wording.fixed(first.peak, measure_of(check).places)
-  limit = wording.brief(F64(limits.rating(first.coil).limit(check)))
-  reach = "reaches {peak} {check.unit}, against a limit of {limit}"
+  limit = limits.rating(first.coil).limit(check)
+  places = wording.places_for(first.peak, measure_of(check).places, limit, true)
+  peak = wording.peak(first.peak, places, limit, true)
+  reach = "reaches {peak} {check.unit}, against a limit of {wording.brief(F64(limit))}"
   var detail = if check == :heating {
     "Its hottest window {reach}, and {placing(first.span, sequence)}."
   } else {
-    "It {reach}: {sources(first, sequence, tilt)}."
+    "It {reach}: {sources(first, sequence, tilt, places)}."
   }
 
   others = loads.filter(load => load.is_over and (load.coil, load.check) != (first.coil, check))
@@ -99,7 +100,7 @@ pub fn placing(window: Span, sequence: Sequence) -> Text {
 
 // What each of the image's axes adds to a peak of strength or slew. One that works against the
 // others is negative.
-fn sources(breach: Breach, sequence: Sequence, tilt: Tilt) -> Text {
+fn sources(breach: Breach, sequence: Sequence, tilt: Tilt, places: Int) -> Text {
   parts = Axis.all.map(axis => {
     alone = Waveform(sequence, tilt.mix(breach.coil).only(axis))
     if breach.check == :slew { return alone.segment_at(breach.peak_at).slew() }
@@ -110,7 +111,7 @@ fn sources(breach: Breach, sequence: Sequence, tilt: Tilt) -> Text {
   Axis.all
     .filter(axis => parts[Int(axis)] != 0.0)
     .map(axis => {
-      amount = wording.fixed(parts[Int(axis)] * direction, measure_of(breach.check).places)
+      amount = wording.fixed(parts[Int(axis)] * direction, places)
       "{amount} from {axis.label.lower_ascii()}"
     })
     .join(", ")

@@ -22,13 +22,15 @@ pub data BreachRow {
 pub BreachRow is fields.Fields
 
 fn row_of(breach: Breach) -> BreachRow {
+  limit = bench.limits.rating(breach.coil).limit(breach.check)
+  peak = wording.peak(breach.peak, measure_of(breach.check).places, limit, true)
   BreachRow {
     from: breach.span.from,
     length: breach.span.length(),
     coil: breach.coil.label,
     check: breach.check.label,
-    peak: "{wording.fixed(breach.peak, measure_of(breach.check).places)} {breach.check.unit}",
-    ratio: breach.peak / F64(bench.limits.rating(breach.coil).limit(breach.check)),
+    peak: "{peak} {breach.check.unit}",
+    ratio: breach.peak / F64(limit),
     recurs: if breach.check == :heating {
       "Worst window {placing(breach.span, bench.sequence)}"
     } else {

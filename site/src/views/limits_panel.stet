@@ -84,6 +84,8 @@ view LimitField(label: Str, check: Check, coils: List<Coil>) {
 }
 
 view Meter(load: Load) {
+  live limit = bench.limits.rating(load.coil).limit(load.check)
+
   <button
     class="plain meter coil-{load.coil.name}"
     class.over={load.is_over}
@@ -98,7 +100,9 @@ view Meter(load: Load) {
         style.width="{(100.0 * min(load.ratio / full_scale, 1.0)).round()}%"
       ></span>
     </span>
-    <span class="peak">{wording.fixed(load.peak.value, measure_of(load.check).places)}</span>
+    <span class="peak">
+      {wording.peak(load.peak.value, measure_of(load.check).places, @limit, load.is_over)}
+    </span>
     <span class="percent">{wording.percent(load.ratio, load.is_over)}</span>
   </button>
 }

@@ -112,13 +112,14 @@ test "the meters and the table write a peak on its own side of the limit" {
     enter(tab, "{check} limit", limit)
     expect tab.texts(css(".meter.over .peak")) == if is_over { [figure] } else { [] }
     expect tab.texts(css(".meter.coil-x .peak")).has(figure)
-    expect tab.has_text(css(".breaches"), "{check} {figure} ") == is_over
+    rows = tab.texts(css(".breaches tr:has(.row-link)"))
+    expect rows.any(row => row.contains("{check} {figure} ")) == is_over
   }
 
-  // Y gets 0.5 × cos 1° of the read axis, which makes its strength 9.99848.
-  tab.type("Tilt about X", "1")
+  // Y's strength is 10 times the cosine of the tilt, which makes these 9.99848 and 9.06308.
   tab.click("Set per coil")
-  for (limit, figure) in [("9.999", "9.998"), ("9.998", ">9.998")] {
+  for (angle, limit, figure) in [("1", "9.999", "9.998"), ("25", "9.063", ">9.063")] {
+    tab.type("Tilt about X", angle)
     enter(tab, "Strength limit of Y", limit)
     expect tab.texts(css(".check-strength .coil-y .peak")) == [figure]
   }
