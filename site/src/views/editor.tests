@@ -68,3 +68,24 @@ test "corners that are pasted on a first visit aren't checked at the samples' ti
   tab.click("Plot it")
   expect tab.texts(css(".banner h2")) == ["The X coil trips on strength at 355 µs"]
 }
+
+test "the browser asks before a reload throws a draft away" {
+  tab = open_tab("/")
+  tab.click("Paste or edit")
+  tab.type("Corner points", spike)
+  tab.reload()
+  expect tab.browser_messages() == ["Leave site?"]
+}
+
+test "a file doesn't replace a draft without asking" {
+  tab = open_tab("/")
+  tab.add_file("other.csv", "text/csv", "1,0,0,0")
+  tab.click("Paste or edit")
+  tab.type("Corner points", spike)
+  tab.type(css("input[type=file]"), "other.csv")
+  tab.click("Keep my text")
+  expect tab.value("Corner points") == spike
+  tab.type(css("input[type=file]"), "other.csv")
+  tab.click("Replace it")
+  expect tab.value("Corner points") == "1,0,0,0"
+}
