@@ -89,3 +89,33 @@ test "a file doesn't replace a draft without asking" {
   tab.click("Replace it")
   expect tab.value("Corner points") == "1,0,0,0"
 }
+
+test "whatever is done next, a draft is kept or the person is asked, and only if it's been edited" {
+  set_time_limit(2m)
+  is_edited = each(true, false)
+  step = each("reload", "escape and reload", "another sample", "another tab saves", "open a file")
+  tab = open_tab("/")
+  tab.add_file("other.csv", "text/csv", "1,0,0,0")
+  tab.click("Paste or edit")
+  if is_edited { tab.type("Corner points", spike) }
+  if step is "escape and reload" | "another sample" { tab.press("escape") }
+  match step {
+    "another sample" => tab.type("Sequence", "Hot seam")
+    "another tab saves" => tab.store(:local, "own sequence", `"1 0 0 0"`)
+    "open a file" => tab.type(css("input[type=file]"), "other.csv")
+    else => tab.reload()
+  }
+
+  was_asked = not tab.browser_messages().is_empty() or tab.count(css("dialog.confirm")) == 1
+  if tab.count(css("dialog")) == 0 { tab.click("Paste or edit") }
+  expect (was_asked or tab.value("Corner points") == spike) == is_edited
+}
+
+test "nothing is asked once a draft has been plotted or canceled" {
+  tab = open_tab("/")
+  tab.click("Paste or edit")
+  tab.type("Corner points", spike)
+  tab.click(each("Plot it", "Cancel"))
+  tab.reload()
+  expect tab.browser_messages().is_empty()
+}
