@@ -35,6 +35,7 @@ Each line of a sequence is a corner: a time in µs, and then read, phase and sli
 - Every repetition is the same, and starts and ends at 0. A jump is refused, since its slew rate would be infinite.
 - Times are whole microseconds, up to an hour in all. Strengths are within ±1,000 mT/m, and are kept to 0.001 mT/m. The editor says when it will round any. A text can list 20,000 corners, at which size a tilt took about half a second here.
 - With no tilt, read is on X, phase on Y and slice on Z, and columns headed `x y z` are taken as those three axes. The plane is turned in itself, then about X, and then about Y, in whole degrees. Each axis's share of a coil is rounded to a millionth.
+- The browser keeps the limits and one sequence of your own, which every tab shares. Each tab keeps its tilt. Text that hasn't been plotted isn't saved, so the page asks before it's left or replaced by a file. Cursors go at a reload, and when the sequence changes.
 - Until you set a tilt in a tab, the samples are shown at one that trips the first of them, and your own sequence has none. That goes for an edited sample too.
 - The table lists each stretch of a repetition that's too strong or too steep. For heating it lists each coil's worst window, and the plots mark the rest.
 

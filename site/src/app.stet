@@ -1,3 +1,4 @@
+import widgets/dialog
 import widgets/shortcuts
 import widgets/toasts
 import widgets/tooltips
@@ -22,6 +23,7 @@ view Page() {
     <aside class="sidebar"><LimitsPanel/> <TiltPanel/></aside>
     <main><Banner/> <Workspace/></main>
     <Editor/>
+    <dialog.ConfirmDialog/>
     <toasts.ToastList/>
     <tooltips.Tooltips/>
   </div>

@@ -1,4 +1,5 @@
 // The dialog in which corner points are pasted, opened from a file or edited.
+import router
 import uploads
 import extra/code_view { CodeField, Mark }
 import widgets/dialog
@@ -16,11 +17,12 @@ var is_open = false
 var draft = ""
 var unedited = ""
 
+live has_edits = @draft != @unedited
 live outcome: Outcome = Outcome.good(parse(@draft)) catch mistake { Outcome.bad(mistake) }
 
 // A draft that was left by Escape is still there. Only Cancel throws one away.
 pub fn open() {
-  if @draft == @unedited {
+  if not @has_edits {
     @draft = bench.sequence_text()
     @unedited = @draft
   }
@@ -30,11 +32,21 @@ pub fn open() {
 
 fn close_and_forget() { (@is_open, @draft, @unedited) = (false, "", "") }
 
+task guard_draft {
+  run while @has_edits
+
+  await router.ask_before_leaving("Leave, and lose the corners that you haven't plotted?")
+}
+
 action open_file(file: File) {
   restart if running
 
   if Files.size(file) <= largest_file and await Files.read_text(file) is some(text) {
-    @draft = text
+    question = "Replace your text with {Files.name(file)}?"
+    if not @has_edits
+        or await dialog.confirm(question, accept: "Replace it", decline: "Keep my text") {
+      @draft = text
+    }
   } else {
     toasts.show("{Files.name(file)} isn't a text file of up to 4 MB.", kind: :warning)
   }

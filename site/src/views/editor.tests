@@ -111,10 +111,12 @@ test "whatever is done next, a draft is kept or the person is asked, and only if
   expect (was_asked or tab.value("Corner points") == spike) == is_edited
 }
 
-test "nothing is asked once a draft has been plotted or canceled" {
+test "nothing is asked at a download, or once a draft has been plotted or canceled" {
   tab = open_tab("/")
   tab.click("Paste or edit")
   tab.type("Corner points", spike)
+  tab.click("Download")
+  expect tab.downloads().map(file => file.text()) == [spike]
   tab.click(each("Plot it", "Cancel"))
   tab.reload()
   expect tab.browser_messages().is_empty()
