@@ -1,5 +1,5 @@
 import test_tabs { css, role }
-import ./reading { height_of_line, open_axial, path, point_along, read_off, value_at_height }
+import ./reading { enter, height_of_line, open_axial, path, point_along, read_off, value_at_height }
 
 with test_tabs
 
@@ -39,4 +39,11 @@ test "a tab gives each coil a lane of its own" {
   tab.click(role(:tab, "Slew rate"))
   expect tab.texts(css("figcaption > b")) == ["X slew rate", "Y slew rate", "Z slew rate"]
   expect read_off(tab, ".plot:nth-of-type(2)", "y", [200.0, 800.0]) == [50.0, -50.0]
+}
+
+test "the curves can be read with only the keyboard" {
+  tab = open_axial("One trapezoid")
+  tab.press("c")
+  enter(tab, "Cursor A", "1")
+  expect tab.texts(css(".readout.coil-x")) == ["X 20.00", "X 0.0", "X 3.37", "X 12.000"]
 }
