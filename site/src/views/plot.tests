@@ -1,4 +1,4 @@
-import test_tabs { css, role }
+import test_tabs { css, open_tab, role }
 import ./reading { enter, height_of_line, open_axial, path, point_along, read_off, value_at_height }
 
 with test_tabs
@@ -46,4 +46,22 @@ test "the curves can be read with only the keyboard" {
   tab.press("c")
   enter(tab, "Cursor A", "1")
   expect tab.texts(css(".readout.coil-x")) == ["X 20.00", "X 0.0", "X 3.37", "X 12.000"]
+}
+
+test "all that the pointer reads at a moment, the newest cursor in view reads too" {
+  set_time_limit(2m)
+  tab = open_tab("/")
+  tab.click("Zoom in")
+  for (letter, share) in [("A", 0.9), ("B", 0.1), ("C", 0.5)] {
+    point_along(tab, ".stage", share)
+    pointed = tab.texts(css(".readout, .hairline"))
+    time = tab.texts(css(".hairline"))[0].cut(' ').0
+    tab.hover("Show me")
+    tab.press_in("Zoom in", "c")
+    enter(tab, "Cursor {letter}", time)
+    expect tab.texts(css(".readout, .hairline")) == pointed
+  }
+
+  enter(tab, "Cursor C", "1000")
+  expect tab.texts(css(".hairline")) == ["{tab.value("Cursor B")} ms"]
 }
