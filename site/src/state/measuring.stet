@@ -15,6 +15,13 @@ pub live placed = @all_placed.filter(cursor => cursor.time <= bench.sequence.dur
 pub live parts = selections(@placed)
 pub live selected = whole_span(@placed)
 
+// The curves are read under the pointer, or without one, at the newest cursor that's in view.
+pub live read_at: Time? = if scope.hovered is none {
+  @placed.last_where(cursor => scope.shown.has(cursor.time))?.time
+} else {
+  scope.hovered
+}
+
 task start_over {
   restart on bench.sequence
 

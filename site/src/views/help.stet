@@ -31,7 +31,7 @@ pub view Help() {
         </p>
         <p>
           <b>"Cursors. "</b>
-          "Click the plots to place one, and drag it to move it. It snaps to a nearby corner unless you hold Alt."
+          "Click the plots to place one, and drag it to move it. It snaps to a nearby corner unless you hold Alt. The figures over each plot are read under the pointer, or else at the newest cursor in view."
         </p>
         <shortcuts.Sheet commands={commands.all}/>
       </div>

@@ -4,7 +4,7 @@ figcaption {
   display: flex;
   align-items: center;
   gap: 0.5rem;
-  height: 1.5rem;
+  height: var(--caption-height);
   margin: 0;
   color: var(--foreground);
   font-size: 0.78rem;
@@ -18,6 +18,12 @@ figcaption > .muted { flex: 1; overflow: hidden; }
 
 @media (width < 900px) {
   .readout { min-width: 0; }
+}
+
+/* On a phone the figures have a line of their own, so that they don't cut the unit short. */
+@media (width < 600px) {
+  figcaption { display: grid; grid-template-columns: repeat(3, 1fr); gap: 0; }
+  figcaption > .muted { grid-column: span 2; }
 }
 
 .paper { position: relative; flex: 1; border-radius: 4px; background: var(--paper); }

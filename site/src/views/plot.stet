@@ -68,9 +68,8 @@ fn reckoning(measure: Measure) -> Text {
   }
 }
 
-// The curve's value under the pointer.
 fn readout(measure: Measure, coil: Coil) -> Text {
-  time = scope.hovered else return ""
+  time = measuring.read_at else return ""
   source = bench.channels[Int(coil)]
   wording.fixed(
     source.value(measure, time) - baseline(source, measure, scope.shown),

@@ -1,4 +1,5 @@
 .stage {
+  --caption-height: 1.5rem;
   position: relative;
   display: flex;
   flex: 1;
@@ -9,7 +10,7 @@
   user-select: none;
 }
 
-.seam, .marked, .hairline { position: absolute; top: 1.5rem; bottom: 0; pointer-events: none; }
+.seam, .marked, .hairline { position: absolute; top: var(--caption-height); bottom: 0; pointer-events: none; }
 .seam { border-left: 1px dashed rgb(255 255 255 / 45%); }
 .marked { border-inline: 1px solid rgb(255 255 255 / 50%); background: rgb(255 255 255 / 7%); }
 .hairline { border-left: 1px solid rgb(255 255 255 / 35%); }
@@ -25,7 +26,7 @@
   white-space: nowrap;
 }
 
-.cursor { position: absolute; top: 1.5rem; bottom: 0; border-left: 1px solid white; cursor: ew-resize; }
+.cursor { position: absolute; top: var(--caption-height); bottom: 0; border-left: 1px solid white; cursor: ew-resize; }
 .cursor::before { content: ""; position: absolute; inset: 0 -7px; }
 
 .cursor b {
@@ -55,4 +56,8 @@
 
 @media (width < 900px) {
   .time-axis span:nth-child(even) { display: none; }
+}
+
+@media (width < 600px) {
+  .stage { --caption-height: 2.5rem; }
 }

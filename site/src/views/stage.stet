@@ -36,7 +36,7 @@ pub view Stage(measure: Measure?) {
         <b>{cursor.letter.label}</b>
       </div>
     }
-    if scope.hovered is some(time) and scope.shown.has(time) {
+    if measuring.read_at is some(time) and scope.shown.has(time) {
       <div class="hairline" style.left="{scope.shown.share_of(time) * 100.0}%">
         <span style.translate="{scope.shown.share_of(time) * -100.0}%">{wording.time(time)}</span>
       </div>
