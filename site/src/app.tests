@@ -1,4 +1,4 @@
-import test_tabs { css, open_blank_tab, open_tab }
+import test_tabs { BrowserTab, css, open_blank_tab, open_tab }
 import ./views/reading { enter, open_axial, read_off }
 
 with test_tabs
@@ -124,4 +124,25 @@ test "the most corners, repeated for an hour, still give up their one spike" {
   expect tab.texts(css(".check-strength .peak")) == ["41.00", "4.00", "2.00"]
   tab.click("Whole sequence")
   expect read_off(tab, ".plot-strength", "x", [500.0]) == [41.0]
+}
+
+test "the arrow keys scroll a table that has the focus, and not the plots" {
+  set_time_limit(2m)
+  tab = open_tab("/")
+  tab.resize(360, 740)
+  for _ in 0..2 { tab.click("Add a cursor") }
+
+  tab.focus(css(".areas"))
+  scroll_to_last_column(tab, ".areas")
+  expect tab.texts(css(".position")) == ["30 ms of 3 min, repetition 1"]
+}
+
+// The browser scrolls smoothly, by its own clock, so this takes more presses on some runs.
+fn scroll_to_last_column(tab: BrowserTab, selector: Str) {
+  for _ in 0..100 {
+    if tab.bounding_box(css("{selector} th:last-child")).x < 320.0 { return }
+    tab.press("right")
+  }
+
+  panic("{selector} didn't scroll")
 }
