@@ -1,4 +1,4 @@
-import test_tabs { BrowserTab, css, open_blank_tab, open_tab }
+import test_tabs { BrowserTab, css, open_blank_tab, open_tab, role }
 import ./views/reading { enter, open_axial, read_off }
 
 with test_tabs
@@ -126,15 +126,22 @@ test "the most corners, repeated for an hour, still give up their one spike" {
   expect read_off(tab, ".plot-strength", "x", [500.0]) == [41.0]
 }
 
-test "the arrow keys scroll a table that has the focus, and not the plots" {
+test "the arrow keys scroll whichever table has the focus, and not the plots" {
   set_time_limit(2m)
   tab = open_tab("/")
   tab.resize(360, 740)
   for _ in 0..2 { tab.click("Add a cursor") }
 
-  tab.focus(css(".areas"))
-  scroll_to_last_column(tab, ".areas")
-  expect tab.texts(css(".position")) == ["30 ms of 3 min, repetition 1"]
+  for (name, selector) in [("Areas", ".areas"), ("Over a limit (62)", ".breaches")] {
+    tab.click(role(:tab, name))
+    tab.focus(css(selector))
+    scroll_to_last_column(tab, selector)
+    expect tab.texts(css(".position")) == ["30 ms of 3 min, repetition 1"]
+  }
+
+  // From a row's button, they still move the plots.
+  tab.press_in("4.15 ms", "right")
+  expect tab.texts(css(".position")) == ["30 ms of 3 min, repetitions 1–2"]
 }
 
 // The browser scrolls smoothly, by its own clock, so this takes more presses on some runs.
