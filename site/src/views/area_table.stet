@@ -11,6 +11,7 @@ import ../rules/tilt { Axis, Coil, Tilt }
 import ../rules/waveform { Waveform }
 import ../state/bench
 import ../state/measuring
+import ./commands { keep_arrows }
 import ./number_field { NumberField }
 
 pub data AreaRow {
@@ -74,7 +75,13 @@ pub view AreaTable() {
         "Click the plots on each side of a pulse to measure its area. More cursors split it into parts."
       </p>
     } else {
-      <data_table.Table table={@table} label="Areas" class="areas" cards={false}/>
+      <data_table.Table
+        table={@table}
+        label="Areas"
+        class="areas"
+        cards={false}
+        on.keydown={keep_arrows(event)}
+      />
     }
   </div>
 }

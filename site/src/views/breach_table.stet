@@ -8,6 +8,7 @@ import ../rules/breaches { Breach }
 import ../rules/sequence { Span, Time }
 import ../state/bench
 import ../state/scope
+import ./commands { keep_arrows }
 
 pub data BreachRow {
   from: Time,
@@ -65,7 +66,13 @@ pub view BreachTable() {
     return
   }
 
-  <data_table.Table table={@table} label="Breaches" class="breaches" cards={false}>
+  <data_table.Table
+    table={@table}
+    label="Breaches"
+    class="breaches"
+    cards={false}
+    on.keydown={keep_arrows(event)}
+  >
     view cell(row, field) {
       match field {
         "from" => {

@@ -29,6 +29,11 @@ pub fn run(chosen: Action) {
   }
 }
 
+// A slider or a table that has the focus needs the arrow keys itself, so they don't move the plots.
+pub fn keep_arrows(event: KeyEvent) {
+  if event.target_is_self and event.key.starts_with("Arrow") { event.stop_propagation() }
+}
+
 fn can_run(chosen: Action) -> Bool {
   match chosen {
     :zoom_in => scope.shown.can_zoom_in()

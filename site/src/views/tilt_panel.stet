@@ -3,6 +3,7 @@ import ../plot/wording
 import ../rules/limits { Thousandths }
 import ../rules/tilt { Axis, Coil, Hinge, Tilt, whole_share }
 import ../state/bench
+import ./commands { keep_arrows }
 import ./number_field { NumberField }
 import ./plane_picture { PlanePicture }
 import ./survey_chart { SurveyChart }
@@ -75,8 +76,6 @@ view HingeControl(hinge: Hinge) {
     </div>
     <div class="slider">
       <SurveyChart hinge={hinge}/>
-      // The arrow keys belong to the slider while it has the focus, and not to the page's
-      // shortcuts.
       <input
         type="range"
         aria-label={hinge.label}
@@ -84,7 +83,7 @@ view HingeControl(hinge: Hinge) {
         max={hinge.reach}
         value={@angle}
         on.input={turn_to(value)}
-        on.keydown={if event.key.starts_with("Arrow") { event.stop_propagation() }}
+        on.keydown={keep_arrows(event)}
       />
     </div>
   </div>
