@@ -121,3 +121,11 @@ test "nothing is asked at a download, or once a draft has been plotted or cancel
   tab.reload()
   expect tab.browser_messages().is_empty()
 }
+
+test "saved corners that can't be read are still there to mend" {
+  tab = open_tab("/")
+  tab.store(:local, "own sequence", `"100 20 0 0"`)
+  tab.click("Paste or edit")
+  expect tab.value("Corner points") == "100 20 0 0"
+  expect tab.is_visible("Line 1: The last corner has to bring every axis back to 0.")
+}
