@@ -1,4 +1,5 @@
-import test_tabs { css, open_tab }
+import json
+import test_tabs { css, open_blank_tab, open_tab }
 
 with test_tabs
 
@@ -128,4 +129,15 @@ test "saved corners that can't be read are still there to mend" {
   tab.click("Paste or edit")
   expect tab.value("Corner points") == "100 20 0 0"
   expect tab.is_visible("Line 1: The last corner has to bring every axis back to 0.")
+}
+
+test "whatever text was saved, the editor gives it back" {
+  set_time_limit(2m)
+  text = each(spike, "# only a comment", "100 x 0 0", "repeat 3601\n1000000 0 0 0")
+  tab = open_blank_tab()
+  tab.store(:local, "own sequence", json.encode(text))
+  tab.visit("/")
+  if tab.texts(css("option")).has("Yours: Spike") { tab.type("Sequence", "Yours: Spike") }
+  tab.click("Paste or edit")
+  expect tab.value("Corner points") == text
 }
