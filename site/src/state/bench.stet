@@ -68,8 +68,10 @@ pub fn open_own(text: Str) {
   choose(none)
 }
 
+// Saved text that can't be read isn't in the list of sequences, so this is the only way to mend it.
 pub fn sequence_text() -> Text {
-  if @sample is none { @saved_text.value } else { notation.write(@sequence) }
+  is_unreadable = @own is none and not @saved_text.value.is_empty()
+  if @sample is none or is_unreadable { @saved_text.value } else { notation.write(@sequence) }
 }
 
 pub fn set_limit(coils: [Coil], check: Check, limit: Limit) {
