@@ -48,6 +48,8 @@ test "each mistake is blamed on its own line" {
     ("10 1e308 0 0", "1: A strength has to be within"),
     ("time_us slice phase read", "1: A header is"),
     ("time read phase slice", "1: A header is"),
+    ("2 20 0 0\n4 0 0 0\ntime_ms x y z", "3: Every time has to be in one unit"),
+    ("time_ms x y z\ntime_us x y z\n2 20 0 0\n4 0 0 0", "2: Every time has to be in one unit"),
     ("repeat 0", "1: Give repeat"),
     ("repeat 2\nrepeat 3", "2: There's already a repeat"),
     ("period 2 s\nperiod 3 s", "2: There's already a period"),
