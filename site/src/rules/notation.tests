@@ -25,6 +25,28 @@ test "any usual separator and time unit gives the same corners" {
     == readout_only([(0, 0), (7, -20), (500, 0), (2000, 0)]).corners
 }
 
+type Unit = us | ms | s
+type Place = Int where 0 <= it <= 2
+
+test "wherever headers are put, each gives the unit of every corner, or the text is refused" (
+  first: (Unit, Place),
+  second: (Unit, Place)?,
+) {
+  headers: List<(Unit, Place)> = if second is some(other) { [first, other] } else { [first] }
+  var lines: List<Text> = ["2 20 0 0", "4 0 0 0"]
+  for (unit, place) in headers { lines.insert(place, "time_{unit.name} x y z") }
+
+  parsed = parse(lines.join("\n")) catch _ {
+    expect lines[0] == "2 20 0 0" or headers.any(it => it.0 != first.0)
+    return
+  }
+
+  for (unit, _) in headers {
+    scale = Int(1000).pow(Int(unit))
+    expect parsed.sequence.corners.map(it => it.time) == [0, 2 * scale, 4 * scale]
+  }
+}
+
 test "strengths that had to be rounded are counted" {
   parsed = parse("10 1.23456 0.007 -0.0004\n20 0 0 0")
   expect parsed.rounded == 2
