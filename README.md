@@ -17,7 +17,7 @@ It's written in Stet, whose pages are experimental, and has been tried only in C
 4. **Tilt the plane.** The chart over each slider shows every coil's load, in steps of 5°.
 5. **Measure.** Click the plots to place up to six cursors, which snap to corners, or press C and type a time. The curves are read under the pointer, or else at the newest cursor in view.
 
-Each line of a sequence is a corner: a time in µs, and then read, phase and slice in mT/m. The first four lines here are optional.
+Each line of a sequence is a corner: a time in µs, and then read, phase and slice in mT/m. The first four lines here are optional, and all the corners' times are in one unit.
 
     name One pulse
     repeat 100

@@ -27,7 +27,7 @@ type Reader {
   name: Text = "Pasted sequence",
   repeats: Given<Int>? = none,
   period: Given<Time>? = none,
-  time_unit: Int = 1,
+  time_unit: Int? = none,  // The first header or corner settles this.
   corners: List<Corner> = [],
   last_corner_line: Size = 1,
   rounded: Int = 0,
@@ -94,7 +94,12 @@ fn Reader.take_header(edit self, cells: [Str]) {
   advice = @mistake("A header is time_us, time_ms or time_s, and then read, phase and slice.")
   axes = cells[1..].join(" ")
   if axes is not ("read phase slice" | "x y z" | "gx gy gz") { fail advice }
-  @time_unit = microseconds_in(cells[0].strip_prefix("time_") else "") else fail advice
+  unit = microseconds_in(cells[0].strip_prefix("time_") else "") else fail advice
+  if @time_unit is some(settled) and settled != unit {
+    fail @mistake("Every time has to be in one unit, so give just one header, above the corners.")
+  }
+
+  @time_unit = unit
 }
 
 table microseconds_in(unit: Str) -> Int? {
@@ -107,8 +112,10 @@ table microseconds_in(unit: Str) -> Int? {
 fn Reader.take_corner(edit self, cells: [Str]) {
   [time, readout, phase, slice] =
     cells else fail @mistake("A corner needs four numbers: time, read, phase and slice.")
+  unit = @time_unit else 1
+  @time_unit = unit
   corner = Corner {
-    time: @time(time, @time_unit),
+    time: @time(time, unit),
     readout: @strength(readout),
     phase: @strength(phase),
     slice: @strength(slice),
