@@ -124,3 +124,12 @@ test "the meters and the table write a peak on its own side of the limit" {
     expect tab.texts(css(".check-strength .coil-y .peak")) == [figure]
   }
 }
+
+test "the coils' own fields don't vanish when an entry happens to make them equal" {
+  tab = open_axial("One trapezoid")
+  tab.click("Set per coil")
+  enter(tab, "Strength limit of Y", "30")
+  tab.reload()
+  enter(tab, "Strength limit of Y", "40")
+  expect tab.count(css(".check input")) == 9 and tab.is_focused("Strength limit of Y")
+}
