@@ -133,3 +133,17 @@ test "the coils' own fields don't vanish when an entry happens to make them equa
   enter(tab, "Strength limit of Y", "40")
   expect tab.count(css(".check input")) == 9 and tab.is_focused("Strength limit of Y")
 }
+
+test "however the coils' own fields came to be shown, only their button puts them away" {
+  set_time_limit(2m)
+  way = each("the button", "a reload", "another tab")
+  tab = open_axial("One trapezoid")
+  setter = if way == "another tab" { open_axial("One trapezoid") } else { tab }
+  setter.click("Set per coil")
+  enter(setter, "Heating limit of Z", "30")
+  if way == "a reload" { tab.reload() }
+  enter(tab, "Heating limit of Z", "24")
+  expect tab.count(css(".check input")) == 9
+  tab.click("Use X's for all")
+  expect tab.count(css(".check input")) == 3
+}
