@@ -17,6 +17,13 @@ pub view LimitsPanel() {
   // Limits that differ are never hidden behind one field.
   live shows_each = @wants_each or not bench.limits.are_shared()
 
+  // Nor do the fields go while they're in use, just because an entry has made them equal.
+  task keep_each {
+    run while not bench.limits.are_shared()
+
+    @wants_each = true
+  }
+
   <section aria-label="Limits">
     <header>
       <h2>"Amplifier limits"</h2>
