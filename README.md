@@ -9,6 +9,16 @@ It's written in Stet, whose pages are experimental, and has been tried only in C
     stet test           # runs the tests, of which the page's need Chromium
     stet release        # writes the site to site/dist
 
+## Questions for the owner
+
+Each of the first four can pass a coil that's over its limit.
+
+1. **Should pasted strengths be kept more finely than 0.001 mT/m?** They're rounded before anything is checked or measured, and the editor says so. On a short ramp that can turn the verdict either way: 1.5004 mT/m in 10 µs is 150.04 T/m/s and passes a limit of 150, and 0.1495 mT/m in 1 µs trips one of 149.6. The alternatives are to keep more digits, or to refuse such a text.
+2. **Should a sequence that's shorter than the heating window be taken to repeat?** The rest of the window counts as quiet. A 10 ms repetition with 8 ms at 30 mT/m passes the starting limits at 80% if its `repeat` line is left out, and trips if it's played twice.
+3. **Should rounding go against the coil?** One that's less than 0.001 mT/m RMS over may pass, so that one exactly at its limit doesn't trip. A tilt's rounded shares can also move a strength by up to 0.00006 mT/m when the axes are within 40.
+4. **Are heating windows of a few microseconds needed?** Windows start on whole microseconds. In a window of 1 µs, a 30 mT/m spike with ramps of 1 µs reads 17.3 mT/m RMS, where the hottest has 22.9. The difference shrinks quickly with a longer window or gentler ramps. The alternative is a least length for the window.
+5. **Should more be kept?** Cursors go at a reload and at any change of sequence. There's one saved sequence, so plotting another replaces it in every tab, as the editor warns. *Use X's for all* and *Clear* can't be undone. Saved limits that can't be read give way to the starting ones, with no notice.
+
 ## Using it
 
 1. **Choose a sample,** or press *Paste or edit* to give your own corner points.
@@ -33,9 +43,9 @@ Each line of a sequence is a corner: a time in µs, and then read, phase and sli
 - A coil that just reaches a limit is within it. Heat is worked out on straight pieces whose slopes are rounded, and the rounding goes the coil's way, so one that's less than 0.001 mT/m RMS over may pass too.
 - A peak gets more places where rounding would put it on the wrong side of its limit. One that's over by less than 0.0005 is written as in “>40”.
 - Every repetition is the same, and starts and ends at 0. A jump is refused, since its slew rate would be infinite.
-- Times are whole microseconds, up to an hour in all. Strengths are within ±1,000 mT/m, and are kept to 0.001 mT/m. The editor says when it will round any. A text can list 20,000 corners, at which size a tilt took about half a second here.
+- Times are whole microseconds, up to an hour in all. Strengths are within ±1,000 mT/m, and are kept to 0.001 mT/m. The editor says when it will round any. A text can list 20,000 corners, at which size a tilt took about half a second here, and the charts over the sliders 12 seconds.
 - With no tilt, read is on X, phase on Y and slice on Z, and columns headed `x y z` are taken as those three axes. The plane is turned in itself, then about X, and then about Y, in whole degrees. Each axis's share of a coil is rounded to a millionth.
-- The browser keeps the limits and one sequence of your own, which every tab shares. Each tab keeps its tilt. Text that hasn't been plotted isn't saved, so the page asks before it's left or replaced by a file. Cursors go at a reload, and when the sequence changes.
+- The browser keeps the limits and one sequence of your own, which every tab shares. Each tab keeps its tilt. Text that hasn't been plotted isn't saved, so the page asks before it's left or replaced by a file.
 - Until you set a tilt in a tab, the samples are shown at one that trips the first of them, and your own sequence has none. That goes for an edited sample too.
 - The table lists each stretch of a repetition that's too strong or too steep. For heating it lists each coil's worst window, and the plots mark the rest.
 
@@ -47,16 +57,17 @@ The rules are in site/src/rules, and the verdict is in site/src/plot/verdict.ste
 - Proved: a sequence accepts any valid corners and keeps them as they are, and a coil's waveform has exactly those corners. Its running area is the sum of their trapezoids, rounded to 0.001 mT/m·ms. A selection's area is off by no more than that rounding at its two ends.
 - Proved: the selections go through every cursor once, from the earliest to the latest, and each begins where the last one ended. Their areas add up to the whole exactly.
 - The price of that is that the same pulse may measure 0.001 more or less in another repetition.
+- Those proofs start from the corners as they were rounded, and from a tilt's rounded shares. So a large area on a tilted coil is good to about six figures: 20,000 mT/m·ms turned by 30° shows as 17,320.500, and not 17,320.508.
 
 **Limits are checked on each physical coil after tilting.**
 - Proved: each of the three coils plays its own shares of the three axes, and is held to the limits entered for it. It's found too strong or too steep exactly when some microsecond or some ramp is, in either direction. Setting one limit changes no other, nor the window.
 - Proved: the verdict is "All three coils stay within their limits" exactly when no coil is found to be over. The meters and the list of breaches agree on which coils are over which limits.
 - Proved: every microsecond that's too strong or too steep lies in a listed breach, or a repetition of one. Each breach trips at a moment when its coil is over, or for strength, at most a microsecond before. Nothing is found to be over before the first breach, whose coil and limit the verdict names.
-- Only tested: the rotation that gives the shares, the peaks and percentages, that a breach lasts no longer than it should, and the rest of the verdict's words, including how its time is written.
+- Only tested: the rotation that gives the shares, the peaks and percentages, that a peak is written on its own side of the limit, that a breach lasts no longer than it should, and the rest of the verdict's words, including how its time is written.
 
 **The worst heating window is found across the whole sequence, including windows that straddle two repetitions.**
-- Proved: of all the windows that fit in the sequence, starting at any microsecond of any repetition, none is hotter on the rounded pieces than the one that's found. That's the one that a heating breach lists.
-- Proved, against the waveform's own heat, added up a microsecond at a time: a coil that passes has no window more than 0.001 mT/m RMS over its limit. If a coil trips, the window that's found is over the limit or within 0.001 of it. No window is more than 0.002 hotter than that one.
+- Proved: of all the windows that fit in the sequence, starting at any whole microsecond of any repetition, none is hotter on the rounded pieces than the one that's found. That's the one that a heating breach lists.
+- Proved, against the waveform's own heat, added up a microsecond at a time: a coil that passes has no such window more than 0.001 mT/m RMS over its limit. If a coil trips, the window that's found is over the limit or within 0.001 of it. None is more than 0.002 hotter than that one.
 - The moment at which a coil first overheats is proved for the rounded pieces alone.
 - Only tested: that a coil exactly at its heating limit passes, that the formula for a ramp's heat is the integral of its square, and the RMS figure that's shown.
 
