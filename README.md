@@ -9,16 +9,6 @@ It's written in Stet, whose pages are experimental, and has been tried only in C
     stet test           # runs the tests, of which the page's need Chromium
     stet release        # writes the site to site/dist
 
-## Questions for the owner
-
-Each of the first four can pass a coil that's over its limit.
-
-1. **Should pasted strengths be kept more finely than 0.001 mT/m?** They're rounded before anything is checked or measured, and the editor says so. On a short ramp that can turn the verdict either way: 1.5004 mT/m in 10 µs is 150.04 T/m/s and passes a limit of 150, and 0.1495 mT/m in 1 µs trips one of 149.6. The alternatives are to keep more digits, or to refuse such a text.
-2. **Should a sequence that's shorter than the heating window be taken to repeat?** The rest of the window counts as quiet. A 10 ms repetition with 8 ms at 30 mT/m passes the starting limits at 80% if its `repeat` line is left out, and trips if it's played twice.
-3. **Should rounding go against the coil?** One that's less than 0.001 mT/m RMS over may pass, so that one exactly at its limit doesn't trip. A tilt's rounded shares can also move a strength by up to 0.00006 mT/m when the axes are within 40.
-4. **Are heating windows of a few microseconds needed?** Windows start on whole microseconds. In a window of 1 µs, a 30 mT/m spike with ramps of 1 µs reads 17.3 mT/m RMS, where the hottest has 22.9. The difference shrinks quickly with a longer window or gentler ramps. The alternative is a least length for the window.
-5. **Should more be kept?** Cursors go at a reload and at any change of sequence. There's one saved sequence, so plotting another replaces it in every tab, as the editor warns. *Use X's for all* and *Clear* can't be undone. Saved limits that can't be read give way to the starting ones, with no notice.
-
 ## Using it
 
 1. **Choose a sample,** or press *Paste or edit* to give your own corner points.
@@ -37,15 +27,19 @@ Each line of a sequence is a corner: a time in µs, and then read, phase and sli
     1200     20    0      0
     1400     0     0      0
 
-## Where the brief was silent
+## Rules that the brief doesn't give
 
 - Heating is the RMS strength over the window that ends at each moment, with the coils at rest before the start. It isn't a thermal model of any real amplifier.
 - A coil that just reaches a limit is within it. Heat is worked out on straight pieces whose slopes are rounded, and the rounding goes the coil's way, so one that's less than 0.001 mT/m RMS over may pass too.
+- A sequence is judged as it's written. If it's shorter than the heating window, the rest of the window counts as quiet.
+- Heating windows start on whole microseconds.
 - A peak gets more places where rounding would put it on the wrong side of its limit. One that's over by less than 0.0005 is written as in “>40”.
 - Every repetition is the same, and starts and ends at 0. A jump is refused, since its slew rate would be infinite.
-- Times are whole microseconds, up to an hour in all. Strengths are within ±1,000 mT/m, and are kept to 0.001 mT/m. The editor says when it will round any. A text can list 20,000 corners, at which size a tilt took about half a second here, and the charts over the sliders 12 seconds.
-- With no tilt, read is on X, phase on Y and slice on Z, and columns headed `x y z` are taken as those three axes. The plane is turned in itself, then about X, and then about Y, in whole degrees. Each axis's share of a coil is rounded to a millionth.
+- Times are whole microseconds, up to an hour in all. A text can list 20,000 corners, at which size a tilt took about half a second here, and the charts over the sliders 12 seconds.
+- Strengths are within ±1,000 mT/m, and are rounded to 0.001 mT/m before anything is checked or measured. The editor says when it will round any. On a short ramp that can turn the verdict either way: 1.5004 mT/m in 10 µs is 150.04 T/m/s and passes a limit of 150, and 0.1495 mT/m in 1 µs trips one of 149.6.
+- With no tilt, read is on X, phase on Y and slice on Z, and columns headed `x y z` are taken as those three axes. The plane is turned in itself, then about X, and then about Y, in whole degrees. Each axis's share of a coil is rounded to a millionth, which can move a strength by up to 0.00006 mT/m when the axes are within 40.
 - The browser keeps the limits and one sequence of your own, which every tab shares. Each tab keeps its tilt. Text that hasn't been plotted isn't saved, so the page asks before it's left or replaced by a file.
+- Nothing more is saved. Cursors go at a reload and at any change of sequence. Plotting a sequence replaces the saved one in every tab, as the editor warns. *Use X's for all* and *Clear* can't be undone. Saved limits that can't be read give way to the starting ones, with no notice.
 - Until you set a tilt in a tab, the samples are shown at one that trips the first of them, and your own sequence has none. That goes for an edited sample too.
 - The table lists each stretch of a repetition that's too strong or too steep. For heating it lists each coil's worst window, and the plots mark the rest.
 
