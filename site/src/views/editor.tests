@@ -70,6 +70,14 @@ test "corners that are pasted on a first visit aren't checked at the samples' ti
   expect tab.texts(css(".banner h2")) == ["The X coil trips on strength at 355 µs"]
 }
 
+test "plotting the opening sample unchanged leaves its verdict and its tilt" {
+  tab = open_tab("/")
+  opening = tab.texts(css(".banner h2, .banner p, .mixes li"))
+  tab.click("Paste or edit")
+  tab.click("Plot it")
+  expect tab.texts(css(".banner h2, .banner p, .mixes li")) == opening
+}
+
 test "the browser asks before a reload throws a draft away" {
   tab = open_tab("/")
   tab.click("Paste or edit")
