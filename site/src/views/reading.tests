@@ -1,5 +1,6 @@
 // Helpers with which page tests work the page, and read back what's drawn.
 import test_tabs { BrowserTab, css, open_tab }
+import ../rules/tilt { Hinge }
 
 // Opens a sample with no tilt, where its figures are easy to work out by hand.
 pub fn open_axial(sample: Str) -> BrowserTab {
@@ -7,6 +8,11 @@ pub fn open_axial(sample: Str) -> BrowserTab {
   tab.type("Sequence", sample)
   tab.click("Axial")
   tab
+}
+
+// The three angles of the tilt, as their fields show them.
+pub fn angles_in(tab: BrowserTab) -> List<Text> {
+  Hinge.all.map(hinge => tab.value("{hinge.label} in degrees"))
 }
 
 fn number(text: Str) -> F64 {

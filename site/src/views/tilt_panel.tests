@@ -1,5 +1,6 @@
-import test_tabs { css, wait }
-import ./reading { enter, height_of_line, open_axial, path, points, read_off }
+import test_tabs { BrowserTab, css, open_tab, wait }
+import ../rules/samples { Sample }
+import ./reading { angles_in, enter, height_of_line, open_axial, path, points, read_off }
 
 with test_tabs
 
@@ -54,4 +55,52 @@ test "the chart over a slider shows the load at each of its angles" {
   limit = 100.0 - height_of_line(tab, ".hinge-about_x .too-much")
   curve = points(tab, ".hinge-about_x .load.coil-y")
   expect [0, 18, 30].map(step => ((100.0 - curve[step].1) / limit).round_to(2)) == [0.0, 1.73, 0.87]
+}
+
+type SequenceStep =
+  | choose(Sample)
+  | choose_own
+  | plot_unchanged
+  | plot_edited
+  | cancel_edit
+  | reload
+  | another_tab_plots
+  | own_goes_from_storage
+
+type SequenceSteps = List<SequenceStep> where it.size <= 6
+
+fn take_step(tab: BrowserTab, step: SequenceStep) {
+  match step {
+    :choose(sample) => tab.type("Sequence", sample.title)
+    :choose_own => for own in tab.texts(css("option[value='']")) { tab.type("Sequence", own) }
+    :plot_unchanged | :plot_edited | :cancel_edit => {
+      tab.click("Paste or edit")
+      if step != :plot_unchanged { tab.type("Corner points", "500 30 20 10\n900 0 0 0") }
+      tab.click(if step == :cancel_edit { "Cancel" } else { "Plot it" })
+    }
+    :reload => tab.reload()
+    :another_tab_plots => tab.store(:local, "own sequence", `"1 0 0 0"`)
+    :own_goes_from_storage => tab.store(:local, "own sequence", none)
+  }
+}
+
+test "choosing, editing or plotting a sequence never changes the tilt" (
+  steps: SequenceSteps,
+  is_tilted: Bool,
+) {
+  set_time_limit(2m)
+  tab = open_tab("/")
+  if is_tilted {
+    for (slider, angle) in [
+      ("Turn in plane", "30"), ("Tilt about X", "-20"), ("Tilt about Y", "5"),
+    ] {
+      tab.type(slider, angle)
+    }
+  }
+
+  angles = angles_in(tab)
+  for step in steps {
+    take_step(tab, step)
+    expect angles_in(tab) == angles
+  }
 }
