@@ -40,7 +40,7 @@ Each line of a sequence is a corner: a time in µs, and then read, phase and sli
 - With no tilt, read is on X, phase on Y and slice on Z, and columns headed `x y z` are taken as those three axes. The plane is turned in itself, then about X, and then about Y, in whole degrees. Each axis's share of a coil is rounded to a millionth, which can move a strength by up to 0.00006 mT/m when the axes are within 40.
 - The browser keeps the limits and one sequence of your own, which every tab shares. Each tab keeps its tilt. Text that hasn't been plotted isn't saved, so the page asks before it's left or replaced by a file.
 - Nothing more is saved. Cursors go at a reload and at any change of sequence. Plotting a sequence replaces the saved one in every tab, as the editor warns. *Use X's for all* and *Clear* can't be undone. Saved limits that can't be read give way to the starting ones, with no notice.
-- Until you set a tilt in a tab, the samples are shown at one that trips the first of them, and your own sequence has none. That goes for an edited sample too.
+- A first visit opens on the Echo-planar train with no tilt. Only the *Imaging plane* controls change a tab's tilt, so choosing, editing or plotting a sequence never does.
 - The table lists each stretch of a repetition that's too strong or too steep. For heating it lists each coil's worst window, and the plots mark the rest.
 
 ## The rules, and how they're checked

@@ -1,5 +1,5 @@
 import test_tabs { BrowserTab, css, open_blank_tab, open_tab, role }
-import ./views/reading { enter, open_axial, read_off }
+import ./views/reading { angles_in, enter, open_axial, open_tilted, read_off }
 
 with test_tabs
 
@@ -60,14 +60,46 @@ test "damaged storage gives a sample and the usual limits" {
   tab = open_blank_tab()
   tab.store(:local, "limits", `{"window": 0}`)
   tab.store(:local, "own sequence", `"nonsense"`)
-  tab.store(:session, "choice", `{"sample": null}`)
+  tab.store(:session, "sample and tilt", `{"sample": null}`)
   tab.visit("/")
   expect tab.value("Heating window") == "20" and tab.value("Sequence") == "echo_planar"
 }
 
-test "the page opens on a sequence that trips, and its help lists the keys" {
+test "a first visit has no tilt, and one that's entered outlasts plotting and a reload" {
+  set_time_limit(2m)
   tab = open_tab("/")
-  expect tab.is_visible("The X coil trips on slew rate at 4.15 ms")
+  expect tab.value("Sequence") == "echo_planar" and angles_in(tab) == ["0", "0", "0"]
+  expect tab.texts(css(".banner h2, .banner p")) == [
+    "All three coils stay within their limits",
+    "The closest is slew rate on X, at 93% of its limit.",
+  ]
+
+  tab.type("Turn in plane", "30")
+  tripped = "The X coil trips on slew rate at 4.15 ms"
+  expect tab.is_visible(tripped) and angles_in(tab) == ["30", "0", "0"]
+  tab.click("Paste or edit")
+  tab.click("Plot it")
+  expect tab.is_visible(tripped) and angles_in(tab) == ["30", "0", "0"]
+  tab.reload()
+  expect tab.is_visible(tripped) and angles_in(tab) == ["30", "0", "0"]
+}
+
+test "a tilt that an earlier version saved for its samples isn't put on a person's own sequence" {
+  tab = open_blank_tab()
+  tab.store(:local, "own sequence", `"400 45 0 0\n1400 45 0 0\n1800 0 0 0"`)
+  tab.store(
+    :session,
+    "choice",
+    `{"sample": null, "tilt": {"in_plane": 30, "about_x": 20}, "is_tilt_entered": false}`,
+  )
+  tab.visit("/")
+  tab.type("Sequence", "Yours: Pasted sequence")
+  expect angles_in(tab) == ["0", "0", "0"]
+  expect tab.texts(css(".banner h2")) == ["The X coil trips on strength at 355 µs"]
+}
+
+test "the help lists the keys" {
+  tab = open_tab("/")
   tab.click("Help")
   expect tab.has_text(css("dialog"), "Add a cursor")
   tab.click("Close")
@@ -93,7 +125,7 @@ test "Tab goes through the sidebar, the tables and the editor, and never sticks"
 }
 
 test "the page fits a phone" {
-  tab = open_tab("/")
+  tab = open_tilted()
   tab.resize(360, 740)
   for button in ["Set per coil", "Add a cursor", "Add a cursor"] {
     tab.click(button)
@@ -103,7 +135,7 @@ test "the page fits a phone" {
 
 test "nothing that's done at random breaks the page" {
   set_time_limit(3m)
-  open_tab("/").run_random_steps(40)
+  open_tilted().run_random_steps(40)
 }
 
 test "the most corners, repeated for an hour, still give up their one spike" {
@@ -128,7 +160,7 @@ test "the most corners, repeated for an hour, still give up their one spike" {
 
 test "the arrow keys scroll whichever table has the focus, and not the plots" {
   set_time_limit(2m)
-  tab = open_tab("/")
+  tab = open_tilted()
   tab.resize(360, 740)
   for _ in 0..2 { tab.click("Add a cursor") }
 

@@ -11,30 +11,16 @@ import ../rules/sequence { Sequence }
 import ../rules/tilt { Coil, Tilt }
 
 // `sample` is none for the person's own sequence.
-data Choice {
-  sample: Sample? = Sample.echo_planar,
-  tilt: Tilt = Tilt {},
-  is_tilt_entered: Bool = true,
-}
-
+data Choice { sample: Sample? = Sample.echo_planar, tilt: Tilt = Tilt {} }
 Choice is Json
-
-// This tilt trips a coil, so that a first visit has something to look into.
-const first_choice = Choice { tilt: Tilt { in_plane: 30, about_x: 20 }, is_tilt_entered: false }
 
 // The limits and a pasted sequence are the same in every tab. What's open and how it's tilted are
 // each tab's own, so that two tabs can be compared.
 live saved_limits = storage.slot("limits", Limits {})
 live saved_text = storage.slot<Text>("own sequence", "")
-live choice = storage.slot("choice", first_choice, area: :session)
+live choice = storage.slot("sample and tilt", Choice {}, area: :session)
 
-// A tilt that the person didn't enter could hide a fault in their own sequence.
-pub live tilt = if @sample is none and not @choice.value.is_tilt_entered {
-  Tilt {}
-} else {
-  @choice.value.tilt
-}
-
+pub live tilt = @choice.value.tilt
 pub live limits = @saved_limits.value
 
 pub live own: Sequence? = some(notation.parse(@saved_text.value).sequence) catch _ { none }
@@ -59,9 +45,7 @@ pub live findings = Findings(@drives, @limits)
 
 pub fn choose(chosen: Sample?) { @choice.change(it => it.sample = chosen) }
 
-pub fn set_tilt(chosen: Tilt) {
-  @choice.change(it => (it.tilt, it.is_tilt_entered) = (chosen, true))
-}
+pub fn set_tilt(chosen: Tilt) { @choice.change(it => it.tilt = chosen) }
 
 pub fn open_own(text: Str) {
   @saved_text.set(text)

@@ -62,7 +62,7 @@ test "corners can be typed and plotted with only the keyboard" {
   expect tab.is_visible("4 corners every 10 ms, played 60,000 times")
 }
 
-test "corners that are pasted on a first visit aren't checked at the samples' tilt" {
+test "corners that are pasted on a first visit are checked with no tilt" {
   tab = open_tab("/")
   tab.click("Paste or edit")
   tab.type("Corner points", "time_us x y z\n400 45 0 0\n1400 45 0 0\n1800 0 0 0")

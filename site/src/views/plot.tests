@@ -1,5 +1,7 @@
-import test_tabs { css, open_tab, role }
-import ./reading { enter, height_of_line, open_axial, path, point_along, read_off, value_at_height }
+import test_tabs { css, role }
+import ./reading {
+  enter, height_of_line, open_axial, open_tilted, path, point_along, read_off, value_at_height,
+}
 
 with test_tabs
 
@@ -50,7 +52,7 @@ test "the curves can be read with only the keyboard" {
 
 test "all that the pointer reads at a moment, the newest cursor in view reads too" {
   set_time_limit(2m)
-  tab = open_tab("/")
+  tab = open_tilted()
   tab.click("Zoom in")
   for (letter, share) in [("A", 0.9), ("B", 0.1), ("C", 0.5)] {
     point_along(tab, ".stage", share)

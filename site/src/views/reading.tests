@@ -10,6 +10,14 @@ pub fn open_axial(sample: Str) -> BrowserTab {
   tab
 }
 
+// Opens the first sample at a tilt that has all three coils playing, and trips two of them.
+pub fn open_tilted() -> BrowserTab {
+  tab = open_tab("/")
+  tab.type("Turn in plane", "30")
+  tab.type("Tilt about X", "20")
+  tab
+}
+
 // The three angles of the tilt, as their fields show them.
 pub fn angles_in(tab: BrowserTab) -> List<Text> {
   Hinge.all.map(hinge => tab.value("{hinge.label} in degrees"))
