@@ -58,7 +58,7 @@ test "the chart over a slider shows the load at each of its angles" {
 }
 
 type SequenceStep =
-  | choose(Sample)
+  | choose_sample
   | choose_own
   | plot_unchanged
   | plot_edited
@@ -67,11 +67,9 @@ type SequenceStep =
   | another_tab_plots
   | own_goes_from_storage
 
-type SequenceSteps = List<SequenceStep> where it.size <= 6
-
-fn take_step(tab: BrowserTab, step: SequenceStep) {
+fn take_step(tab: BrowserTab, step: SequenceStep, sample: Sample) {
   match step {
-    :choose(sample) => tab.type("Sequence", sample.title)
+    :choose_sample => tab.type("Sequence", sample.title)
     :choose_own => for own in tab.texts(css("option[value='']")) { tab.type("Sequence", own) }
     :plot_unchanged | :plot_edited | :cancel_edit => {
       tab.click("Paste or edit")
@@ -84,11 +82,9 @@ fn take_step(tab: BrowserTab, step: SequenceStep) {
   }
 }
 
-test "choosing, editing or plotting a sequence never changes the tilt" (
-  steps: SequenceSteps,
-  is_tilted: Bool,
-) {
-  set_time_limit(2m)
+test "choosing, editing or plotting a sequence never changes the tilt" {
+  set_time_limit(3m)
+  is_tilted = each(false, true)
   tab = open_tab("/")
   if is_tilted {
     for (slider, angle) in [
@@ -98,9 +94,12 @@ test "choosing, editing or plotting a sequence never changes the tilt" (
     }
   }
 
+  // Every step comes both before and after every other.
   angles = angles_in(tab)
-  for step in steps {
-    take_step(tab, step)
-    expect angles_in(tab) == angles
+  for i, first in SequenceStep.all {
+    for step in SequenceStep.all[i..].flat_map(second => [first, second]) {
+      take_step(tab, step, Sample.all[i % Sample.all.size])
+      expect angles_in(tab) == angles
+    }
   }
 }
