@@ -1,5 +1,5 @@
-import test_tabs { BrowserTab, css }
-import ./reading { enter, open_axial }
+import test_tabs { BrowserTab, css, open_tab }
+import ./reading { enter, long_pulse, open_axial, plot_text }
 
 with test_tabs
 
@@ -63,4 +63,42 @@ test "an axis that works against a peak counts as negative" {
     css(".banner"),
     "10.98 mT/m, against a limit of 10: 25.98 from read, −15.00 from phase.",
   )
+}
+
+fn warnings_in(tab: BrowserTab) -> List<Text> { tab.texts(css(".banner .warning")) }
+
+test "one repetition passes, with a warning that more would trip" {
+  set_time_limit(2m)
+  tab = open_tab("/")
+  plot_text(tab, long_pulse)
+  expect verdict_in(tab) == [
+    "All three coils stay within their limits",
+    "The closest is slew rate on X, at 80% of its limit.",
+    "If it kept repeating, the X coil would trip on heating at 14.801 ms.",
+  ]
+  expect tab.texts(css(".check-heating .coil-x .peak")) == ["19.17"]
+  expect tab.count(css(".banner.trips, .meter.over")) == 0 and tab.is_visible("Over a limit (0)")
+  expect tab.texts(css(".position")) == ["10 ms of 10 ms, repetition 1"]
+
+  tab.type("Turn in plane", "90")
+  expect warnings_in(tab)
+    == ["If it kept repeating, the Y coil would trip on heating at 14.801 ms."]
+
+  // However long it plays, it never gets past 30 × √(8.167 / 10), which is 27.11.
+  enter(tab, "Heating limit", "27.2")
+  expect warnings_in(tab).is_empty()
+}
+
+test "a sequence that's longer than the window is warned of its seam, until it really repeats" {
+  set_time_limit(2m)
+  lobes =
+    "250 30 0 0\n8250 30 0 0\n8500 0 0 0\n41500 0 0 0\n41750 30 0 0\n49750 30 0 0\n50000 0 0 0"
+  tab = open_tab("/")
+  plot_text(tab, lobes)
+  expect tab.is_visible("All three coils stay within their limits")
+  expect warnings_in(tab)
+    == ["If it kept repeating, the X coil would trip on heating at 54.801 ms."]
+
+  plot_text(tab, "repeat 2\n{lobes}")
+  expect tab.is_visible("The X coil trips on heating at 54.801 ms") and warnings_in(tab).is_empty()
 }

@@ -18,6 +18,15 @@ pub fn open_tilted() -> BrowserTab {
   tab
 }
 
+// One repetition, which passes the starting limits. Two would overheat the X coil.
+pub const long_pulse = "period 10 ms\n250 30 0 0\n8250 30 0 0\n8500 0 0 0\n"
+
+pub fn plot_text(tab: BrowserTab, text: Str) {
+  tab.click("Paste or edit")
+  tab.type("Corner points", text)
+  tab.click("Plot it")
+}
+
 // The three angles of the tilt, as their fields show them.
 pub fn angles_in(tab: BrowserTab) -> List<Text> {
   Hinge.all.map(hinge => tab.value("{hinge.label} in degrees"))
