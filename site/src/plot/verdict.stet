@@ -10,8 +10,8 @@ import ../rules/waveform { Waveform, millitesla }
 import ./channel { measure_of }
 import ./wording
 
-// `span` is the place that the verdict is about.
-pub data Verdict { trips: Bool, headline: Text, detail: Text, span: Span }
+// `span` is the place that the verdict is about. Only a sequence that passes can have a `warning`.
+pub data Verdict { trips: Bool, headline: Text, detail: Text, span: Span, warning: Text? = none }
 
 pub fn verdict_on(found: Findings, sequence: Sequence, tilt: Tilt, limits: Limits) -> Verdict {
   claim result.trips == any load in found.loads { load.is_over }

@@ -1,12 +1,16 @@
 import ../rules/limits { Check, Limit, Rating, Thousandths }
 import ../rules/notation
-import ../rules/sketches { Sketch, sequence_of }
+import ../rules/sequence { longest_time }
+import ../rules/sketches { Sketch, sequence_of, trailing_rms, unrolled }
 import ../rules/tilt { Coil }
 
 fn verdict_of(text: Str, limits: Limits) -> Verdict {
-  sequence = notation.parse(text).sequence
-  found = Findings(drives_of(sequence, Tilt {}, limits.window), limits)
-  verdict_on(found, sequence, Tilt {}, limits)
+  verdict_at(notation.parse(text).sequence, Tilt {}, limits)
+}
+
+fn verdict_at(sequence: Sequence, tilt: Tilt, limits: Limits) -> Verdict {
+  found = Findings(drives_of(sequence, tilt, limits.window), limits)
+  verdict_on(found, sequence, tilt, limits)
 }
 
 test "the verdict names the coil that trips first, though another goes further over" {
@@ -73,4 +77,63 @@ test "whatever trips, the verdict's figure reads as over the limit" (
   detail = verdict_on(found, sequence, tilt, limits).detail
   figure = (detail.cut_text("reaches ").1 else "").cut(' ').0
   expect reads_as_over(figure, limit)
+}
+
+fn played(sequence: Sequence, repeats: Int) -> Sequence {
+  Sequence.from_corners("", sequence.corners, repeats) else panic("it fits in an hour")
+}
+
+// Heating limits of 95% to 160% of what each coil reaches, so that a sequence may trip as it's
+// written, or only if it goes on, or never.
+type Percent = Int where 95 <= it <= 160
+type SketchWindow = Int where 100 <= it <= 1000
+
+fn near_limits(sequence: Sequence, tilt: Tilt, window: Int, percents: [Percent; 3]) -> Limits {
+  ratings = Coil.all.map(coil => {
+    peak = trailing_rms(unrolled(sequence, tilt.mix(coil)), window).max() else 0.0
+    units = (peak * 10.0 * F64(percents[Int(coil)])).ceil().to_int_clamped() + 1
+    Rating { strength: 100_000, slew: 100_000, heating: Limit.units(units) }
+  })
+
+  Limits { x: ratings[0], y: ratings[1], z: ratings[2], window }
+}
+
+test "a sequence that passes is warned of just what an hour of it would trip on" (
+  sketch: Sketch,
+  tilt: Tilt,
+  window: SketchWindow,
+  percents: [Percent; 3],
+) {
+  sequence = sequence_of(sketch)
+  limits = near_limits(sequence, tilt, window, percents)
+  verdict = verdict_at(sequence, tilt, limits)
+  longer = verdict_at(played(sequence, longest_time / sequence.period), tilt, limits)
+  if verdict.trips or not longer.trips {
+    expect verdict.warning is none
+  } else {
+    forecast = longer.headline.replace("The", "the").replace("trips", "would trip")
+    expect verdict.warning == "If it kept repeating, {forecast}."
+  }
+}
+
+test "a plain all-clear is never given to a sequence that the model overheats by repeating it" (
+  sketch: Sketch,
+  tilt: Tilt,
+  window: SketchWindow,
+  percents: [Percent; 3],
+) {
+  sequence = sequence_of(sketch)
+  limits = near_limits(sequence, tilt, window, percents)
+  verdict = verdict_at(sequence, tilt, limits)
+
+  // This is long enough for a whole window to start anywhere in a repetition.
+  longer = played(sequence, sequence.repeats + window / sequence.period + 2)
+  excesses = Coil.all.map(coil => {
+    peak = trailing_rms(unrolled(longer, tilt.mix(coil)), window).max() else 0.0
+    peak - F64(limits.rating(coil).heating)
+  })
+
+  // The model's floats can't settle a tie.
+  if excesses.any(it => it > 1e-4) { expect verdict.trips or verdict.warning is not none }
+  if excesses.all(it => it < -1e-4) { expect not verdict.trips and verdict.warning is none }
 }
