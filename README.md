@@ -32,6 +32,7 @@ Each line of a sequence is a corner: a time in µs, and then read, phase and sli
 - Heating is the RMS strength over the window that ends at each moment, with the coils at rest before the start. It isn't a thermal model of any real amplifier.
 - A coil that just reaches a limit is within it. Heat is worked out on straight pieces whose slopes are rounded, and the rounding goes the coil's way, so one that's less than 0.001 mT/m RMS over may pass too.
 - A sequence is judged as it's written. If it's shorter than the heating window, the rest of the window counts as quiet.
+- A sequence that passes gets a warning exactly when repeating it for up to an hour would trip a coil, as in "If it kept repeating, the X coil would trip on heating at 14.801 ms." The coil and the time are those of the verdict that it would get with the largest `repeat` that fits in an hour, at the same tilt, limits and window. The headline, meters, table and plots are still about the sequence as it's written.
 - Heating windows start on whole microseconds.
 - A peak gets more places where rounding would put it on the wrong side of its limit. One that's over by less than 0.0005 is written as in “>40”.
 - Every repetition is the same, and starts and ends at 0. A jump is refused, since its slew rate would be infinite.
@@ -64,6 +65,10 @@ The rules are in site/src/rules, and the verdict is in site/src/plot/verdict.ste
 - Proved, against the waveform's own heat, added up a microsecond at a time: a coil that passes has no such window more than 0.001 mT/m RMS over its limit. If a coil trips, the window that's found is over the limit or within 0.001 of it. None is more than 0.002 hotter than that one.
 - The moment at which a coil first overheats is proved for the rounded pieces alone.
 - Only tested: that a coil exactly at its heating limit passes, that the formula for a ramp's heat is the integral of its square, and the RMS figure that's shown.
+
+**A sequence that passes is warned if it would trip by repeating.**
+- Proved: there's a warning exactly when no coil is found to be over, and one is found to be over with the same repetition played as many whole times as fit in an hour. It names the coil and the limit of that hour's first breach. What's proved above about heat holds for that hour too.
+- Only tested: the warning's time, and that it agrees with the verdict on the same corners entered with the larger `repeat`.
 
 The proofs stop at those plain functions. That the page passes them what was entered and shows what they return is only tested, and so are reading the text, zooming, drawing, the charts over the sliders, saving and all the controls. Generated sequences are compared with a plain model that visits every microsecond, and page tests read the figures and curves back against answers worked out by hand.
 

@@ -1,6 +1,6 @@
 // Says in words whether the sequence trips an amplifier, and why.
 import ../rules/breaches { Breach }
-import ../rules/drive { drives_of }
+import ../rules/drive { drives_of, prolong }
 import ../rules/findings { Findings, none_is_over }
 import ../rules/limits { Limits }
 import ../rules/loads { Load }
@@ -13,15 +13,27 @@ import ./wording
 // `span` is the place that the verdict is about. Only a sequence that passes can have a `warning`.
 pub data Verdict { trips: Bool, headline: Text, detail: Text, span: Span, warning: Text? = none }
 
-pub fn verdict_on(found: Findings, sequence: Sequence, tilt: Tilt, limits: Limits) -> Verdict {
+// `prolonged` is what's found in an hour of the sequence. It's only needed if the sequence passes.
+pub fn verdict_on(
+  found: Findings,
+  prolonged: Findings?,
+  sequence: Sequence,
+  tilt: Tilt,
+  limits: Limits,
+) -> Verdict {
   claim result.trips == any load in found.loads { load.is_over }
   claim result.trips == (found.breaches.size > 0)
   claim result.says_all_clear() == not result.trips
   claim if result.trips { result.names(found.breaches[0]) }
+  claim if not result.trips and prolonged is some(hour) and hour.breaches.size > 0 {
+    result.warns_of(hour.breaches[0])
+  } else {
+    result.warning is none
+  }
 
   match found.breaches.first() {
     some(first) => tripped(first, found.loads, sequence, tilt, limits)
-    none => all_clear(found.loads)
+    none => Verdict { ..all_clear(found.loads), warning: warning_of(prolonged) }
   }
 }
 
@@ -35,12 +47,39 @@ pub spec fn Verdict.names(self, breach: Breach) -> Bool {
   )
 }
 
-// This follows the page's own calls, from what's entered to the words in the banner.
-pub proof fn all_clear_just_when_no_coil_is_over(sequence: Sequence, tilt: Tilt, limits: Limits) {
+pub spec fn Verdict.warns_of(self, breach: Breach) -> Bool {
+  check = breach.check.label.lower_ascii()
+  (@warning else "").starts_with(
+    "If it kept repeating, the {breach.coil.label} coil would trip on {check} at "
+  )
+}
+
+// These two follow the page's own calls, from what's entered to the words in the banner.
+pub proof fn all_clear_just_when_no_coil_is_over(
+  sequence: Sequence,
+  tilt: Tilt,
+  limits: Limits,
+  prolonged: Findings?,
+) {
   claim if drives_of(sequence, tilt, limits.window) returns drives {
     if Findings(drives, limits) returns found {
-      if verdict_on(found, sequence, tilt, limits) returns verdict {
+      if verdict_on(found, prolonged, sequence, tilt, limits) returns verdict {
         verdict.says_all_clear() == none_is_over(drives, limits)
+      }
+    }
+  }
+}
+
+pub proof fn warns_just_when_an_hour_would_trip(sequence: Sequence, tilt: Tilt, limits: Limits) {
+  claim if drives_of(sequence, tilt, limits.window) returns drives {
+    if prolong(drives) returns for_an_hour {
+      if Findings(drives, limits) returns found {
+        if Findings(for_an_hour, limits) returns prolonged {
+          if verdict_on(found, prolonged, sequence, tilt, limits) returns verdict {
+            (verdict.warning is not none)
+              == (none_is_over(drives, limits) and not none_is_over(for_an_hour, limits))
+          }
+        }
       }
     }
   }
@@ -57,6 +96,11 @@ fn all_clear(loads: [Load]) -> Verdict {
   }
 }
 
+fn warning_of(prolonged: Findings?) -> Text? {
+  first = try (try prolonged).breaches.first()
+  "If it kept repeating, the {first.coil.label} coil would trip on {cause(first)}."
+}
+
 // Explains the first breach, and names whatever else is over.
 fn tripped(
   first: Breach,
@@ -66,6 +110,7 @@ fn tripped(
   limits: Limits,
 ) -> Verdict {
   claim result.trips and result.names(first) and not result.says_all_clear()
+  claim result.warning is none
 
   check = first.check
   limit = limits.rating(first.coil).limit(check)
@@ -84,9 +129,14 @@ fn tripped(
     detail.add(" Also over: {names.join(", ")}.")
   }
 
-  when = if first.trips_at == 0 { "the very start" } else { wording.time(first.trips_at) }
-  headline = "The {first.coil.label} coil trips on {check.label.lower_ascii()} at {when}"
+  headline = "The {first.coil.label} coil trips on {cause(first)}"
   Verdict { trips: true, headline, detail, span: first.span }
+}
+
+// What a coil trips on and when, as in "slew rate at 4.15 ms".
+fn cause(breach: Breach) -> Text {
+  when = if breach.trips_at == 0 { "the very start" } else { wording.time(breach.trips_at) }
+  "{breach.check.label.lower_ascii()} at {when}"
 }
 
 pub fn placing(window: Span, sequence: Sequence) -> Text {

@@ -9,8 +9,9 @@ fn verdict_of(text: Str, limits: Limits) -> Verdict {
 }
 
 fn verdict_at(sequence: Sequence, tilt: Tilt, limits: Limits) -> Verdict {
-  found = Findings(drives_of(sequence, tilt, limits.window), limits)
-  verdict_on(found, sequence, tilt, limits)
+  drives = drives_of(sequence, tilt, limits.window)
+  prolonged = Findings(prolong(drives), limits)
+  verdict_on(Findings(drives, limits), prolonged, sequence, tilt, limits)
 }
 
 test "the verdict names the coil that trips first, though another goes further over" {
@@ -74,7 +75,7 @@ test "whatever trips, the verdict's figure reads as over the limit" (
   limits.set([:x], check, limit)
   found = Findings(drives, limits)
   if found.breaches[0].coil != :x or found.breaches[0].check != check { return }
-  detail = verdict_on(found, sequence, tilt, limits).detail
+  detail = verdict_at(sequence, tilt, limits).detail
   figure = (detail.cut_text("reaches ").1 else "").cut(' ').0
   expect reads_as_over(figure, limit)
 }
@@ -128,12 +129,41 @@ test "a plain all-clear is never given to a sequence that the model overheats by
 
   // This is long enough for a whole window to start anywhere in a repetition.
   longer = played(sequence, sequence.repeats + window / sequence.period + 2)
-  excesses = Coil.all.map(coil => {
+  too_hot = Coil.all.map(coil => {
     peak = trailing_rms(unrolled(longer, tilt.mix(coil)), window).max() else 0.0
     peak - F64(limits.rating(coil).heating)
   })
 
+  // A sketch can be too steep even for the highest limit, which is 100 mT/m in a microsecond.
+  too_steep = Coil.all.flat_map(coil => {
+    samples = unrolled(sequence, tilt.mix(coil))
+    List.filled_by(samples.size - 1, at => (samples[at + 1] - samples[at]).abs() - 100.0)
+  })
+
   // The model's floats can't settle a tie.
-  if excesses.any(it => it > 1e-4) { expect verdict.trips or verdict.warning is not none }
-  if excesses.all(it => it < -1e-4) { expect not verdict.trips and verdict.warning is none }
+  if (too_hot + too_steep).any(it => it > 1e-4) {
+    expect verdict.trips or verdict.warning is not none
+  }
+
+  if (too_hot + too_steep).all(it => it < -1e-4) {
+    expect not verdict.trips and verdict.warning is none
+  }
+}
+
+test "the warning looks a whole hour ahead, and no further" {
+  // Each repetition lasts 7 minutes, so eight fit. At 30 mT/m, the hour's window reaches 24 after
+  // 38.4 minutes, and 28.98 after the eighth.
+  text = "repeat {each(1, 5)}\n250 30 0 0\n419999750 30 0 0\n420000000 0 0 0"
+  warnings = [Limit.units(24_000), Limit.units(28_980), Limit.units(28_990)].map(
+    heating => verdict_of(text, Limits { x: Rating { heating }, window: longest_time }).warning
+  )
+  expect warnings[0]
+    == "If it kept repeating, the X coil would trip on heating at 38 min 24.001834 s."
+  expect warnings[1] is not none and warnings[2] is none
+}
+
+test "the warning names the coil that would trip first, and not the one that would go furthest over" {
+  text = "250 0 0 30\n8250 0 0 30\n8500 0 0 0\n8750 30 0 0\n9750 30 0 0\n10000 0 0 0"
+  expect verdict_of(text, Limits { x: Rating { heating: 7.5 } }).warning
+    == "If it kept repeating, the Z coil would trip on heating at 14.801 ms."
 }

@@ -1,10 +1,10 @@
 // All that one physical coil is asked to do after the tilt, and whether that's over a limit.
-import ./heat { Heat, heat_allowance, heat_only_grows, windows_follow }
+import ./heat { Heat, heat_allowance, heat_only_grows, still_follows, windows_follow }
 import ./limits { Check, Limit, WindowLength }
 import ./nearness { bound_limits_rms, most_stray, stronger_is_hotter }
 import ./ramp { steady_heat }
 import ./sequence { Sequence, Span, Time }
-import ./sweep { Sweep, are_stops, slide_window }
+import ./sweep { Sweep, are_stops, slide_window, stops_still_hold }
 import ./tilt { Coil, Level, Tilt }
 import ./waveform { Segment, Waveform, level_is_between_ends, millitesla }
 
@@ -41,12 +41,42 @@ pub fn Drive.new(sequence: Sequence, tilt: Tilt, coil: Coil, window: WindowLengt
   Drive { coil, window, covered, sweep: slide_window(heat, covered), waveform, heat }
 }
 
+// What the coil would do if the sequence kept repeating for an hour. The windows that have been
+// tried already aren't tried again, since that would double the time that a tilt takes.
+pub fn Drive.prolonged(self) -> Drive {
+  claim result.prolongs(self)
+
+  waveform = @waveform.prolonged()
+  heat = @heat.lasting(waveform.duration)
+  covered = min(@window, waveform.duration)
+  proof still_follows(@heat, @waveform, waveform)
+  proof stops_still_hold(@sweep.stops, @heat, heat, @covered)
+  sweep = if covered == @covered {
+    @sweep.resumed(heat, covered)
+  } else {
+    slide_window(heat, covered)
+  }
+
+  Drive { coil: @coil, window: @window, covered, sweep, waveform, heat }
+}
+
+pub spec fn Drive.prolongs(self, shorter: Drive) -> Bool {
+  @coil == shorter.coil and @window == shorter.window and @waveform == shorter.waveform.prolonged()
+}
+
 // The three coils, in order.
 pub fn drives_of(sequence: Sequence, tilt: Tilt, window: WindowLength) -> List<Drive> {
   claim result.size == 3
   claim every coil: Coil { result[Int(coil)] == Drive(sequence, tilt, coil, window) }
 
   Coil.all.map(coil => Drive(sequence, tilt, coil, window))
+}
+
+pub fn prolong(drives: [Drive]) -> List<Drive> {
+  claim result.size == drives.size
+  claim every i, drive in drives { result[i].prolongs(drive) }
+
+  drives.map(drive => drive.prolonged())
 }
 
 // These three compare whole numbers, so no float decides a close call. A limit's `units` are

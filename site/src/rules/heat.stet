@@ -85,6 +85,15 @@ pub fn Heat.new(waveform: Waveform) -> Heat {
   Heat { pieces, before, period: waveform.period, duration: waveform.duration }
 }
 
+// The same pieces, played for this long.
+pub fn Heat.lasting(self, duration: Time) -> Heat {
+  require duration >= @period
+  claim result.duration == duration and result.period == @period
+  claim every time: Int { result.until(time) == @until(time) }
+
+  Heat { ..self, duration }
+}
+
 fn pieces_of(waveform: Waveform) -> List<Piece> {
   claim fill(result, waveform.period)
   claim every piece in result { piece.follows(waveform) }

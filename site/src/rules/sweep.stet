@@ -32,22 +32,32 @@ pub spec fn has_no_peak(heat: Heat, length: Time, from: Time, to: Time) -> Bool 
   }
 }
 
+// The hottest stop is a window of the sequence, and no window anywhere in it is hotter.
+pub spec fn Sweep.is_finished(self, heat: Heat, length: Time) -> Bool {
+  @hottest.start + length <= heat.duration
+    and @hottest.heat == heat.window(@hottest.start, length)
+    and are_stops(@stops, heat, length)
+    and every start in 0..=heat.duration - length { heat.window(start, length) <= @hottest.heat }
+}
+
 // A window holds the same heat a repetition later, so it need only start in the first. It may end
 // in any, which is how those that straddle a seam are found.
 pub fn slide_window(heat: Heat, length: Time) -> Sweep {
   require length <= heat.duration
-  claim result.hottest.start + length <= heat.duration
-  claim result.hottest.heat == heat.window(result.hottest.start, length)
-  claim are_stops(result.stops, heat, length)
+  claim result.is_finished(heat, length)
 
-  // No window anywhere in the sequence is hotter.
-  claim every start in 0..=heat.duration - length {
-    heat.window(start, length) <= result.hottest.heat
-  }
+  first = Stop { start: 0, heat: heat.edge_at(length).so_far - heat.edge_at(0).so_far }
+  Sweep { stops: [first], hottest: first }.resumed(heat, length)
+}
+
+// Slides on from the last stop, as far as there's anything new to find.
+pub fn Sweep.resumed(self, heat: Heat, length: Time) -> Sweep {
+  proved require are_stops(@stops, heat, length)
+  claim result.is_finished(heat, length)
 
   last_start = min(heat.period, heat.duration - length)
-  var stop = Stop { start: 0, heat: heat.edge_at(length).so_far - heat.edge_at(0).so_far }
-  var stops: List<Stop> = [stop], hottest = stop
+  var stops = @stops, stop = @stops[@stops.size - 1], hottest = @hottest
+  proof within_up_to(stops, heat, length, stops.size - 1, hottest.heat)
   while stop.start < last_start {
     invariant every start in 0..=stop.start { heat.window(start, length) <= hottest.heat }
     invariant are_stops(stops, heat, length) and stops[stops.size - 1] == stop
@@ -87,6 +97,19 @@ fn next_stop(heat: Heat, length: Time, stop: Stop, last_start: Time) -> Stop {
   Stop {
     start: stop.start + slide,
     heat: stop.heat + front.ahead.heat(slide) - back.ahead.heat(slide),
+  }
+}
+
+// Playing on for longer changes none of the windows that have been tried.
+pub proof fn stops_still_hold(stops: [Stop], heat: Heat, longer: Heat, length: Time) {
+  require are_stops(stops, heat, length) and heat.duration <= longer.duration
+  require every time: Int { longer.until(time) == heat.until(time) }
+  claim are_stops(stops, longer, length)
+
+  prove every i in 1..stops.size {
+    has_no_peak(longer, length, stops[i - 1].start, stops[i].start)
+  } by {
+    prove has_no_peak(heat, length, stops[i - 1].start, stops[i].start)
   }
 }
 

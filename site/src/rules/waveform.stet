@@ -93,6 +93,15 @@ pub spec fn Waveform.plays(self, sequence: Sequence, mix: Mix) -> Bool {
     }
 }
 
+// The same repetition, played as many whole times as fit in an hour.
+pub fn Waveform.prolonged(self) -> Waveform {
+  claim result.segments == @segments and result.period == @period
+  claim (result.duration - @duration) % @period == 0
+  claim @duration <= result.duration <= 60 * 60 * 1_000_000 < result.duration + @period
+
+  Waveform { ..self, duration: @duration + (longest_time - @duration).round_down(@period) }
+}
+
 // Which segment is playing at a time within the repetition. At a corner, it's the one that begins.
 pub fn Waveform.index_at(self, offset: Time) -> Size {
   require offset < @period

@@ -2,7 +2,7 @@
 import json { Json }
 import storage
 import ../plot/channel { Channel }
-import ../rules/drive { drives_of }
+import ../rules/drive { drives_of, prolong }
 import ../rules/findings { Findings }
 import ../rules/limits { Check, Limit, Limits, WindowLength }
 import ../rules/notation
@@ -42,6 +42,15 @@ live drives = drives_of(@sequence, @tilt, @window)
 pub live channels = @drives.map(it => Channel(it))
 
 pub live findings = Findings(@drives, @limits)
+
+// What would be found if a sequence that passes kept repeating.
+live prolonged_drives = prolong(@drives)
+
+pub live prolonged_findings: Findings? = if @findings.breaches.is_empty() {
+  Findings(@prolonged_drives, @limits)
+} else {
+  none
+}
 
 pub fn choose(chosen: Sample?) { @choice.change(it => it.sample = chosen) }
 

@@ -1,4 +1,4 @@
-/* It has room for two lines of detail, so the plots hold still as the verdict changes. */
+/* It has room for two lines of detail, or one and a warning, so the plots hold still as the verdict changes. */
 .banner {
   --tone: var(--within);
   display: flex;
@@ -15,6 +15,7 @@
 [role="status"] { flex: 1; }
 h2 { margin: 0; font-size: 1.05rem; line-height: 1.3; }
 p { margin: 0; font-size: 0.85rem; line-height: 1.3; }
+.warning { display: flex; align-items: center; gap: 0.35rem; font-weight: 600; }
 
 @media (width < 900px) {
   .banner { padding-block: 0.75rem; }

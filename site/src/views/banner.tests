@@ -85,8 +85,9 @@ test "one repetition passes, with a warning that more would trip" {
     == ["If it kept repeating, the Y coil would trip on heating at 14.801 ms."]
 
   // However long it plays, it never gets past 30 × √(8.167 / 10), which is 27.11.
+  plots = tab.bounding_box(css(".stage"))
   enter(tab, "Heating limit", "27.2")
-  expect warnings_in(tab).is_empty()
+  expect warnings_in(tab).is_empty() and tab.bounding_box(css(".stage")) == plots
 }
 
 test "a sequence that's longer than the window is warned of its seam, until it really repeats" {

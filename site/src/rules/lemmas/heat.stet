@@ -79,6 +79,16 @@ proof fn later_by_repetitions(heat: Heat, time: Int, count: Int) {
     == heat.until(time) + count * heat.pieces.sum(whole_heat)
 }
 
+// The pieces follow one repetition, however many times it's played.
+pub proof fn still_follows(heat: Heat, waveform: Waveform, longer: Waveform) {
+  require heat.follows(waveform)
+  require longer.segments == waveform.segments and longer.period == waveform.period
+  claim heat.lasting(longer.duration).follows(longer)
+
+  prove every time: Int { longer.plain_level(time) == waveform.plain_level(time) }
+  prove every piece in heat.pieces { piece.follows(longer) } by { prove piece.follows(waveform) }
+}
+
 // In any window, the pieces' heat and the waveform's own each put a bound on the other.
 pub proof fn windows_follow(heat: Heat, waveform: Waveform, start: Int, length: Int, rms: Int) {
   require heat.follows(waveform) and start >= 0 and length >= 0 and rms >= 1
