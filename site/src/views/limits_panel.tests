@@ -1,5 +1,5 @@
-import test_tabs { css }
-import ./reading { enter, open_axial, path }
+import test_tabs { css, open_blank_tab, open_tab }
+import ./reading { enter, open_axial, path, plot_text }
 
 with test_tabs
 
@@ -146,4 +146,21 @@ test "however the coils' own fields came to be shown, only their button puts the
   expect tab.count(css(".check input")) == 9
   tab.click("Use X's for all")
   expect tab.count(css(".check input")) == 3
+}
+
+// Its heat is 600 (mT/m)²·µs. Its hottest microsecond starts at 0.5 µs, where no window can.
+const spike = "1 30 0 0\n2 0 0 0"
+
+test "a window under 0.1 ms is refused, and one of 0.1 ms is taken" {
+  tab = open_tab("/")
+  plot_text(tab, spike)
+  for entry in ["0.001", "0.099"] {
+    enter(tab, "Heating window", entry)
+    expect tab.value("Heating window") == "20"
+  }
+
+  expect tab.is_visible("Heating window stays at 20. It can be 0.1 to 3600000, in steps of 0.001.")
+  enter(tab, "Heating window", "0.1")
+  expect tab.value("Heating window") == "0.1"
+  expect tab.texts(css(".check-heating .coil-x .peak")) == ["2.45"]
 }
