@@ -1,3 +1,4 @@
+import json
 import test_tabs { css, open_blank_tab, open_tab }
 import ./reading { enter, open_axial, path, plot_text }
 
@@ -163,4 +164,35 @@ test "a window under 0.1 ms is refused, and one of 0.1 ms is taken" {
   enter(tab, "Heating window", "0.1")
   expect tab.value("Heating window") == "0.1"
   expect tab.texts(css(".check-heating .coil-x .peak")) == ["2.45"]
+}
+
+test "however a window was saved, the heat is judged over at least 0.1 ms, and no limit is lost" {
+  set_time_limit(2m)
+  is_open_already = each(false, true)
+  tab = open_blank_tab()
+  tab.store(:local, "own sequence", json.encode(spike))
+  tab.visit("/")
+  tab.type("Sequence", "Yours: Pasted sequence")
+  for (saved, in_use, rms) in [
+    (1, "0.1", "2.45"),
+    (600, "0.6", "1.00"),
+    (50, "0.1", "2.45"),
+    (101, "0.101", "2.44"),
+    (100, "0.1", "2.45"),
+    (99, "0.1", "2.45"),
+  ] {
+    ratings = `"x": {"strength": 33}, "y": {"slew": 77}, "z": {"heating": 5.5}`
+    tab.store(:local, "limits", "\{{ratings}, \"window\": {saved}}", is_heard: is_open_already)
+    if not is_open_already { tab.reload() }
+
+    // Saving another limit mustn't bring the short window back.
+    for strength in ["40", "41"] {
+      expect tab.value("Heating window") == in_use
+      expect tab.texts(css(".check-heating .coil-x .peak")) == [rms]
+      expect tab.value("Strength limit of X") == "33"
+        and tab.value("Strength limit of Y") == strength
+      expect tab.value("Slew rate limit of Y") == "77" and tab.value("Heating limit of Z") == "5.5"
+      enter(tab, "Strength limit of Y", "41")
+    }
+  }
 }
