@@ -17,6 +17,10 @@ pub type Limit = Thousandths where 0.001 <= it <= 100_000
 // The length of the heating window.
 pub type WindowLength = Time where it >= 1
 
+// No amplifier is rated over less than 0.1 ms. The arithmetic takes any window, but the page doesn't.
+pub const shortest_rated_window = 100
+pub type RatedWindow = WindowLength where it >= shortest_rated_window
+
 pub data Rating { strength: Limit = 40, slew: Limit = 150, heating: Limit = 24 }
 
 pub fn Rating.limit(self, check: Check) -> Limit {
@@ -58,6 +62,14 @@ pub spec fn Limits.entered(self, coil: Coil, check: Check) -> Limit {
 
   own = [@x, @y, @z][Int(coil)]
   [own.strength, own.slew, own.heating][Int(check)]
+}
+
+// Saved limits may have a window that's too short, since earlier versions took any.
+pub fn Limits.with_rated_window(self) -> Limits {
+  claim result.window == if @window < 100 { 100 } else { @window }
+  claim (result.x, result.y, result.z) == (@x, @y, @z)
+
+  Limits { ..self, window: max(@window, shortest_rated_window) }
 }
 
 pub fn Limits.are_shared(self) -> Bool { @x == @y and @y == @z }

@@ -4,7 +4,7 @@ import storage
 import ../plot/channel { Channel }
 import ../rules/drive { drives_of, prolong }
 import ../rules/findings { Findings }
-import ../rules/limits { Check, Limit, Limits, WindowLength }
+import ../rules/limits { Check, Limit, Limits, RatedWindow }
 import ../rules/notation
 import ../rules/samples { Sample }
 import ../rules/sequence { Sequence }
@@ -21,7 +21,7 @@ live saved_text = storage.slot<Text>("own sequence", "")
 live choice = storage.slot("sample and tilt", Choice {}, area: :session)
 
 pub live tilt = @choice.value.tilt
-pub live limits = @saved_limits.value
+pub live limits = @saved_limits.value.with_rated_window()
 
 pub live own: Sequence? = some(notation.parse(@saved_text.value).sequence) catch _ { none }
 
@@ -35,7 +35,7 @@ pub live sample: Sample? = if @own is none {
 pub live sequence = @sample?.sequence() else @own else panic("one of the two is open")
 
 // This has its own value so that a change to any other limit doesn't slide the window again.
-live window = @limits.window
+live window: RatedWindow = @limits.window
 
 // These two have one item for each coil, in order.
 live drives = drives_of(@sequence, @tilt, @window)
@@ -71,6 +71,6 @@ pub fn set_limit(coils: [Coil], check: Check, limit: Limit) {
   @saved_limits.change(it => it.set(coils, check, limit))
 }
 
-pub fn set_window(length: WindowLength) { @saved_limits.change(it => it.window = length) }
+pub fn set_window(length: RatedWindow) { @saved_limits.change(it => it.window = length) }
 
 pub fn share_limits() { @saved_limits.change(it => (it.y, it.z) = (it.x, it.x)) }

@@ -1,7 +1,7 @@
 // The limits, each with a meter for how near every coil comes to it.
 import ../plot/channel { measure_of }
 import ../plot/wording
-import ../rules/limits { Check, Thousandths }
+import ../rules/limits { Check, Thousandths, shortest_rated_window }
 import ../rules/loads { Load }
 import ../rules/tilt { Coil }
 import ../state/bench
@@ -48,7 +48,7 @@ pub view LimitsPanel() {
         label="Heating window"
         unit="ms"
         number={Thousandths.units(bench.limits.window)}
-        least={0.001}
+        least={Thousandths.units(shortest_rated_window)}
         most={3_600_000}
         on.enter={bench.set_window(value.units)}
       />

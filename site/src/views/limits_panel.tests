@@ -192,7 +192,7 @@ test "however a window was saved, the heat is judged over at least 0.1 ms, and n
       expect tab.value("Strength limit of X") == "33"
         and tab.value("Strength limit of Y") == strength
       expect tab.value("Slew rate limit of Y") == "77" and tab.value("Heating limit of Z") == "5.5"
-      enter(tab, "Strength limit of Y", "41")
+      if strength == "40" { enter(tab, "Strength limit of Y", "41") }
     }
   }
 }
