@@ -1,0 +1,50 @@
+import test_tabs { BrowserTab, css, open_tab }
+import ./reading { enter, long_pulse, open_axial, plot_text }
+
+with test_tabs
+
+fn rows_in(tab: BrowserTab) -> List<Text> { tab.texts(css(".breaches tr:has(.row-link)")) }
+
+test "a heating row begins when its coil first overheats, and leads to its worst window" {
+  tab = open_tab("/")
+  plot_text(tab, "repeat 1000\n{long_pulse}")
+  enter(tab, "Heating window", "1000")
+  expect rows_in(tab) == [
+    "783.167 ms — X Heating 27.11 mT/m rms 113% Worst window, 0 to 1 s, spans repetitions 1 to 100",
+  ]
+  tab.click("783.167 ms")
+  expect tab.texts(css(".marked")) == ["0 to 1 s"]
+  expect tab.attribute("783.167 ms", "aria-current") == "true"
+}
+
+test "a heating row is sorted by when it begins, and as if it lasted no time" {
+  tab = open_tab("/")
+  plot_text(tab, "repeat 2\n{long_pulse}9000 0 0 0\n9050 0 10 0\n9150 0 0 0")
+  expect tab.is_visible("The Y coil trips on slew rate at 9 ms")
+  expect rows_in(tab) == [
+    "9 ms 50 µs Y Slew rate 200.0 T/m/s 133% In every repetition",
+    "14.801 ms — X Heating 27.11 mT/m rms 113% Worst window, 0 to 20 ms, straddles repetitions 1 and 2",
+  ]
+
+  tab.click("Lasts")
+  expect tab.texts(css(".breaches .row-link")) == ["14.801 ms", "9 ms"]
+}
+
+test "all of a heating row can be read in a window 1,440 pixels wide" {
+  tab = open_axial("Hot seam")
+  tab.resize(1440, 900)
+  enter(tab, "Heating window", "15")
+  expect rows_in(tab) == [
+    "51.234 ms — Z Heating 31.88 mT/m rms 133% Worst window, 42.5 ms to 57.5 ms, straddles repetitions 1 and 2",
+  ]
+  expect is_all_readable(tab)
+  tab.click("51.234 ms")
+  expect tab.texts(css(".marked")) == ["42.5 ms to 57.5 ms"]
+}
+
+fn is_all_readable(tab: BrowserTab) -> Bool {
+  not tab.overflows_horizontally(css(".breaches"))
+    and [1, 2, 3, 4, 5, 6, 7].all(
+      n => not tab.overflows_horizontally(css(".breaches tr:has(.row-link) > :nth-child({n})"))
+    )
+}
