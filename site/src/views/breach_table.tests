@@ -1,4 +1,5 @@
 import test_tabs { BrowserTab, css, open_tab }
+import ../rules/samples { Sample }
 import ./reading { enter, long_pulse, open_axial, plot_text }
 
 with test_tabs
@@ -47,4 +48,22 @@ fn is_all_readable(tab: BrowserTab) -> Bool {
     and [1, 2, 3, 4, 5, 6, 7].all(
       n => not tab.overflows_horizontally(css(".breaches tr:has(.row-link) > :nth-child({n})"))
     )
+}
+
+test "whatever trips, the table's first row begins at the time in the verdict's headline" {
+  set_time_limit(3m)
+  tab = open_tab("/")
+  tab.type("Turn in plane", each("0", "40"))
+  var checks = Set<Text>()
+  for (check, limit) in [("Heating", "6"), ("Slew rate", "80"), ("Strength", "9")] {
+    enter(tab, "{check} limit", limit)
+    for sample in Sample.all {
+      tab.type("Sequence", sample.title)
+      (cause, some(time)) = tab.texts(css(".banner h2"))[0].cut_text(" at ") else continue
+      expect tab.texts(css(".breaches .row-link"))[0] == time.replace("the very start", "0")
+      checks.add(cause.cut_text(" on ").1 else "")
+    }
+  }
+
+  expect checks.size == 3
 }
