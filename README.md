@@ -43,7 +43,8 @@ Each line of a sequence is a corner: a time in µs, and then read, phase and sli
 - The browser keeps the limits and one sequence of your own, which every tab shares. Each tab keeps its tilt. Text that hasn't been plotted isn't saved, so the page asks before it's left or replaced by a file.
 - Nothing more is saved. Cursors go at a reload and at any change of sequence. Plotting a sequence replaces the saved one in every tab, as the editor warns. *Use X's for all* and *Clear* can't be undone. Saved limits that can't be read give way to the starting ones, with no notice.
 - A first visit opens on the Echo-planar train with no tilt. Only the *Imaging plane* controls change a tab's tilt, so choosing, editing or plotting a sequence never does.
-- The table lists each stretch of a repetition that's too strong or too steep. For heating it lists each coil's worst window, and the plots mark the rest.
+- The table lists each stretch of a repetition that's too strong or too steep. For heating it has a row for each coil, and the plots mark the rest. That row begins when the coil first overheats, and lasts “—”, which sorts as zero. It gives the worst window's times under *Where*, and it and *Show me* go to that window.
+- If a coil trips and the table is sorted by *Begins*, its first row begins at the time in the verdict's headline.
 
 ## The rules, and how they're checked
 

@@ -48,8 +48,9 @@ test "a window that straddles two repetitions is found and shown" {
     "The Z coil trips on heating at 51.234 ms",
     "Its hottest window reaches 31.88 mT/m rms, against a limit of 24, and straddles repetitions 1 and 2.",
   ]
-  expect tab.texts(css(".breaches tr:has(.row-link)"))
-    == ["42.5 ms 15 ms Z Heating 31.88 mT/m rms 133% Worst window straddles repetitions 1 and 2"]
+  expect tab.texts(css(".breaches tr:has(.row-link)")) == [
+    "51.234 ms — Z Heating 31.88 mT/m rms 133% Worst window, 42.5 ms to 57.5 ms, straddles repetitions 1 and 2",
+  ]
   tab.click("Show me")
   expect tab.texts(css(".marked")) == ["42.5 ms to 57.5 ms"] and tab.count(css(".seam")) == 1
 }

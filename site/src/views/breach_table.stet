@@ -10,9 +10,12 @@ import ../state/bench
 import ../state/scope
 import ./commands { keep_arrows }
 
+// Pressing a row goes to its `span`. For heating that's only the worst window, and not how long the
+// coil is over, so its `length` is 0.
 pub data BreachRow {
   from: Time,
   length: Time,
+  span: Span,
   coil: Text,
   check: Text,
   peak: Text,
@@ -26,14 +29,15 @@ fn row_of(breach: Breach) -> BreachRow {
   limit = bench.limits.rating(breach.coil).limit(breach.check)
   peak = wording.peak(breach.peak, measure_of(breach.check).places, limit, true)
   BreachRow {
-    from: breach.span.from,
-    length: breach.span.length(),
+    from: breach.trips_at,
+    length: if breach.check == :heating { 0 } else { breach.span.length() },
+    span: breach.span,
     coil: breach.coil.label,
     check: breach.check.label,
     peak: "{peak} {breach.check.unit}",
     ratio: breach.peak / F64(limit),
     recurs: if breach.check == :heating {
-      "Worst window {placing(breach.span, bench.sequence)}"
+      "Worst window, {wording.stretch(breach.span)}, {placing(breach.span, bench.sequence)}"
     } else {
       "In every repetition"
     },
@@ -75,18 +79,17 @@ pub view BreachTable() {
   >
     view cell(row, field) {
       match field {
-        "from" => {
-          span = Span { from: row.from, to: row.from + row.length }
-          <button
-            class="link row-link"
-            aria-current={scope.marked == span}
-            on.click={scope.inspect(span)}
-          >
-            {wording.time(row.from)}
-          </button>
-        }
+        "from" => <button
+          class="link row-link"
+          aria-current={scope.marked == row.span}
+          on.click={scope.inspect(row.span)}
+        >
+          {wording.time(row.from)}
+        </button>
+        "length" if row.length == 0 => "—"
         "length" => "{wording.time(row.length)}"
         "ratio" => <b class="over">{wording.percent(row.ratio, true)}</b>
+        "recurs" => <span class="place">{row.recurs}</span>
         else => "{@table.cell_text(row, field)}"
       }
     }

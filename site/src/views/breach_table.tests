@@ -67,3 +67,15 @@ test "whatever trips, the table's first row begins at the time in the verdict's 
 
   expect checks.size == 3
 }
+
+test "so can a heating row whose times are minutes long" {
+  tab = open_tab("/")
+  tab.resize(1440, 900)
+  plot_text(
+    tab,
+    "repeat 2\n1200123456 0 0 0\n1200123706 30 0 0\n1799999750 30 0 0\n1800000000 0 0 0",
+  )
+  enter(tab, "Heating window", "900000.001")
+  expect tab.is_visible("Over a limit (1)")
+  expect is_all_readable(tab)
+}
