@@ -57,6 +57,31 @@ test "the chart over a slider shows the load at each of its angles" {
   expect [0, 18, 30].map(step => ((100.0 - curve[step].1) / limit).round_to(2)) == [0.0, 1.73, 0.87]
 }
 
+// X's load at 0°, as a share of its limit, once the chart over Turn in plane has settled.
+fn settled_load_on_x(tab: BrowserTab) -> F64 {
+  wait(1s)
+  expect tab.count(css(".hinge .stale")) == 0
+  limit = 100.0 - height_of_line(tab, ".hinge-in_plane .too-much")
+  ((100.0 - points(tab, ".hinge-in_plane .load.coil-x")[36].1) / limit).round_to(2)
+}
+
+test "the charts follow the limits, the sequence and the window, with no angle touched" {
+  set_time_limit(2m)
+  tab = open_tab("/")
+  tab.type("Sequence", "One trapezoid")
+  expect settled_load_on_x(tab) == 0.67
+  enter(tab, "Slew rate limit", "50")
+  expect settled_load_on_x(tab) == 2.0
+  tab.type("Sequence", "Diffusion lobes")
+  expect settled_load_on_x(tab) == 2.8
+
+  // A window of 1 ms fits on top of a lobe of 30 mT/m.
+  enter(tab, "Heating limit", "10")
+  expect settled_load_on_x(tab) == 2.8
+  enter(tab, "Heating window", "1")
+  expect settled_load_on_x(tab) == 3.0
+}
+
 type SequenceStep =
   | choose_sample
   | choose_own
