@@ -1,5 +1,5 @@
-import test_tabs { BrowserTab, css }
-import ./reading { open_axial, path, point_along, read_off }
+import test_tabs { BrowserTab, css, open_tab }
+import ./reading { enter, long_pulse, open_axial, path, plot_text, point_along, read_off }
 
 with test_tabs
 
@@ -63,4 +63,13 @@ test "the strip marks a fault of microseconds in every repetition, and the part 
   (strip, thumb) = (tab.bounding_box(css(".overview")), tab.bounding_box(css(".thumb")))
   expect (thumb.x - strip.x - strip.width / 30.0).abs() < 1.0
   expect (thumb.width - strip.width / 6.0).abs() < 1.0
+}
+
+test "the strip marks heating too, from when the coil overheats to the end" {
+  tab = open_tab("/")
+  plot_text(tab, "repeat 1000\n{long_pulse}")
+  enter(tab, "Heating window", "1000")
+
+  // The strip's 1,000 stand for 10 s, and 783.167 ms is in the column that begins at 75.
+  expect path(tab, ".overview .stripes").replace(".0", "") == "M75,0H1000V100H75Z"
 }
