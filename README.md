@@ -9,6 +9,10 @@ It's written in Stet, whose pages are experimental, and has been tried only in C
     stet test           # runs the tests, of which the page's need Chromium
     stet release        # writes the site to site/dist
 
+## A question for the owner
+
+**Should the warning repeat one repetition, or the whole of a sequence that already has a `repeat` line?** It adds single repetitions for as long as they fit in the hour. So 40 repetitions of a minute are tried as 60, though the whole 40 fit only once. The two differ only if a coil would trip in that last stretch, and then this way warns.
+
 ## Using it
 
 1. **Choose a sample,** or press *Paste or edit* to give your own corner points.
@@ -72,7 +76,11 @@ The rules are in site/src/rules, and the verdict is in site/src/plot/verdict.ste
 - Proved: there's a warning exactly when no coil is found to be over, and one is found to be over with the same repetition played as many whole times as fit in an hour. It names the coil and the limit of that hour's first breach. What's proved above about heat holds for that hour too.
 - Only tested: the warning's time, and that it agrees with the verdict on the same corners entered with the larger `repeat`.
 
-The proofs stop at those plain functions. That the page passes them what was entered and shows what they return is only tested, and so are reading the text, zooming, drawing, the charts over the sliders, saving and all the controls. Generated sequences are compared with a plain model that visits every microsecond, and page tests read the figures and curves back against answers worked out by hand.
+**The heating window is at least 0.1 ms.**
+- Proved: saved limits with a shorter window get 0.1 ms, and nothing else in them changes. The proofs and tests of the arithmetic still cover windows down to 1 µs.
+- Only tested: that a shorter entry is refused.
+
+The proofs stop at those plain functions. That the page passes them what was entered and shows what they return is only tested, and so are reading the text, zooming, drawing, the table's rows and their order, the charts over the sliders, saving, that a sequence never changes the tilt, and all the controls. Generated sequences are compared with a plain model that visits every microsecond, and page tests read the figures and curves back against answers worked out by hand.
 
 ## The code
 
