@@ -85,7 +85,6 @@ pub proof fn still_follows(heat: Heat, waveform: Waveform, longer: Waveform) {
   require longer.segments == waveform.segments and longer.period == waveform.period
   claim heat.lasting(longer.duration).follows(longer)
 
-  prove every time: Int { longer.plain_level(time) == waveform.plain_level(time) }
   prove every piece in heat.pieces { piece.follows(longer) } by { prove piece.follows(waveform) }
 }
 
