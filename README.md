@@ -38,7 +38,7 @@ Each line of a sequence is a corner: a time in µs, and then read, phase and sli
 - A sequence is judged as it's written. If it's shorter than the heating window, the rest of the window counts as quiet.
 - A sequence that passes gets a warning exactly when repeating it for up to an hour would trip a coil, as in "If it kept repeating, the X coil would trip on heating at 14.801 ms." The coil and the time are those of the verdict that it would get with the largest `repeat` that fits in an hour, at the same tilt, limits and window. The headline, meters, table and plots are still about the sequence as it's written.
 - The heating window is from 0.1 ms to an hour, and any other entry is refused. Limits that were saved with a shorter one open with 0.1 ms, and keep their other values.
-- Heating windows start on whole microseconds. One that starts between two can be hotter, if a ramp of a few microseconds lies at each of its edges.
+- Heating windows start on whole microseconds. One that starts between two can be a little hotter, most of all where ramps of a few microseconds lie at its edges.
 - A peak gets more places where rounding would put it on the wrong side of its limit. One that's over by less than 0.0005 is written as in “>40”.
 - Every repetition is the same, and starts and ends at 0. A jump is refused, since its slew rate would be infinite.
 - Times are whole microseconds, up to an hour in all. A text can list 20,000 corners, at which size a tilt took about half a second here, and the charts over the sliders 12 seconds.
