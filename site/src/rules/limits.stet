@@ -17,7 +17,8 @@ pub type Limit = Thousandths where 0.001 <= it <= 100_000
 // The length of the heating window.
 pub type WindowLength = Time where it >= 1
 
-// No amplifier is rated over less than 0.1 ms. The arithmetic takes any window, but the page doesn't.
+// No amplifier is rated over less than 0.1 ms. The arithmetic takes any window, but the page
+// doesn't.
 pub const shortest_rated_window = 100
 pub type RatedWindow = WindowLength where it >= shortest_rated_window
 
