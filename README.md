@@ -9,9 +9,11 @@ It's written in Stet, whose pages are experimental, and has been tried only in C
     stet test           # runs the tests, of which the page's need Chromium
     stet release        # writes the site to site/dist
 
-## A question for the owner
+## Questions for the owner
 
-**Should the warning repeat one repetition, or the whole of a sequence that already has a `repeat` line?** It adds single repetitions for as long as they fit in the hour. So 40 repetitions of a minute are tried as 60, though the whole 40 fit only once. The two differ only if a coil would trip in that last stretch, and then this way warns.
+**May a text with two steps list more than 20,000 corners?** Corners times steps would allow 25,000, but each step is held to the old rules, and 20,000 corners is one of them. So it's refused.
+
+**Should a plain strength be rounded as exactly as a table's value is?** Texts without tables are read as before, through a float, so a plain number that lies just on a half can go toward zero: 0.5005 is read as 0.500, and in a table as 0.501. Plain numbers are read that way beside tables too.
 
 ## Using it
 
@@ -31,24 +33,44 @@ Each line of a sequence is a corner: a time in µs, and then read, phase and sli
     1200     20    0      0
     1400     0     0      0
 
+A table, above the corners, changes a strength from one repetition to the next. A corner's strength may then be `pe`, `-pe` or a multiple such as `0.5*pe`.
+
+    table pe -20 to 30 in 3        # evenly spaced, with both ends
+    table dx 30 0 -21.2            # or listed
+    200      dx    pe     0
+    700      dx    pe     -0.5*pe
+    900      0     0      0
+
 ## Rules that the brief doesn't give
 
 - Heating is the RMS strength over the window that ends at each moment, with the coils at rest before the start. It isn't a thermal model of any real amplifier.
 - A coil that just reaches a limit is within it. Heat is worked out on straight pieces whose slopes are rounded, and the rounding goes the coil's way, so one that's less than 0.001 mT/m RMS over may pass too.
 - A sequence is judged as it's written. If it's shorter than the heating window, the rest of the window counts as quiet.
-- A sequence that passes gets a warning exactly when repeating it for up to an hour would trip a coil, as in "If it kept repeating, the X coil would trip on heating at 14.801 ms." The coil and the time are those of the verdict that it would get with the largest `repeat` that fits in an hour, at the same tilt, limits and window. The headline, meters, table and plots are still about the sequence as it's written.
+- A sequence that passes gets a warning exactly when repeating it for up to an hour would trip a coil, as in "If it kept repeating, the X coil would trip on heating at 14.801 ms." The coil and the time are those of the verdict that it would get with the largest `repeat` that fits in an hour, at the same tilt, limits and window. So it adds single repetitions, or with tables, whole passes. The headline, meters, table and plots are still about the sequence as it's written.
 - The heating window is from 0.1 ms to an hour, and any other entry is refused. Limits that were saved with a shorter one open with 0.1 ms, and keep their other values.
 - Heating windows start on whole microseconds. One that starts between two can be a little hotter, most of all where ramps of a few microseconds lie at its edges.
 - A peak gets more places where rounding would put it on the wrong side of its limit. One that's over by less than 0.0005 is written as in “>40”.
-- Every repetition is the same, and starts and ends at 0. A jump is refused, since its slew rate would be infinite.
+- Without tables, every repetition is the same. Each starts and ends at 0. A jump is refused, since its slew rate would be infinite.
 - Times are whole microseconds, up to an hour in all. A text can list 20,000 corners, at which size a tilt took about half a second here, and the charts over the sliders 12 seconds.
 - Strengths are within ±1,000 mT/m, and are rounded to 0.001 mT/m before anything is checked or measured. The editor says when it will round any. On a short ramp that can turn the verdict either way: 1.5004 mT/m in 10 µs is 150.04 T/m/s and passes a limit of 150, and 0.1495 mT/m in 1 µs trips one of 149.6.
 - With no tilt, read is on X, phase on Y and slice on Z, and columns headed `x y z` are taken as those three axes. The plane is turned in itself, then about X, and then about Y, in whole degrees. Each axis's share of a coil is rounded to a millionth, which can move a strength by up to 0.00006 mT/m when the axes are within 40.
 - The browser keeps the limits and one sequence of your own, which every tab shares. Each tab keeps its tilt. Text that hasn't been plotted isn't saved, so the page asks before it's left or replaced by a file.
 - Nothing more is saved. Cursors go at a reload and at any change of sequence. Plotting a sequence replaces the saved one in every tab, as the editor warns. *Use X's for all* and *Clear* can't be undone. Saved limits that can't be read give way to the starting ones, with no notice.
 - A first visit opens on the Echo-planar train with no tilt. Only the *Imaging plane* controls change a tab's tilt, so choosing, editing or plotting a sequence never does.
-- The table lists each stretch of a repetition that's too strong or too steep. For heating it has a row for each coil, and the plots mark the rest. That row begins when the coil first overheats, and lasts “—”, which sorts as zero. It gives the worst window's times under *Where*, and it and *Show me* go to that window.
+- The table of breaches lists each stretch of a repetition that's too strong or too steep. For heating it has a row for each coil, and the plots mark the rest. That row begins when the coil first overheats, and lasts “—”, which sorts as zero. It gives the worst window's times under *Where*, and it and *Show me* go to that window.
 - If a coil trips and the table is sorted by *Begins*, its first row begins at the time in the verdict's headline.
+
+### Tables and steps
+
+- A table's name is letters alone, of any alphabet, and case doesn't matter. Its cells are separated as a corner's are, though spaces will always do on either side of the name, as in `table dx 30, 0, -21.2`.
+- All tables have the same number of steps, from 2 to 4,096, and step together. Each step is one repetition, and `repeat` counts passes through all the steps. Repetitions are numbered on through the passes, and steps start again from 1.
+- A table's values are rounded to 0.001 mT/m, and then so is each multiple, with halves going away from zero. The editor counts each corner's strength that either rounding changes, in each step. A table's own values may be beyond ±1,000 mT/m, so long as no corner's strength is.
+- Listed corners times steps may be up to 50,000, and all the passes have to fit in an hour.
+- These are refused, at their line: a name that's unknown, defined twice or never used; a table of the wrong length, or below a corner; the first corner too many; and a corner that breaks a rule in any step. If even one pass is over an hour, the first table is blamed.
+- Every step is tilted, checked, plotted and measured, and heating windows run across steps and passes. *One repetition*, the seams and the running area's origin go by single repetitions.
+- The headline and the warning end with the step. A seam belongs to the later step, and the very end to the last. Step numbers have commas from 1,000 up, as repetitions do.
+- A stretch that's too strong or too steep ends with its repetition. With the steps laid over each other, stretches of one coil and limit that overlap, directly or through others, share a row. Those that only touch don't. That goes by the whole microseconds that the page shows for them.
+- A row's *Begins* and *Lasts* are those of its first stretch to be played. *Peak* and *Of limit* are those of its worst, or the earliest of a tie, and pressing the row goes there. *Where* lists up to four runs of steps, and counts the rest. The verdict and *Show me* are about the first stretch.
 
 ## The rules, and how they're checked
 
