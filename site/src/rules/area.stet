@@ -8,7 +8,7 @@ import ./waveform { Segment, Waveform }
 // answer is in steps of 0.001 mT/m·ms, which is the last digit that the page shows.
 const halves_per_step = 2_000_000_000
 
-// `before` has the area from the start of a repetition to each corner.
+// `before` has the area from the start of a pass to each corner.
 pub type Areas { pub readonly waveform: Waveform, before: List<i128> }
   claim @before.size == @waveform.segments.size + 1
   claim every i, area in @before { area == @waveform.segments[..i].sum(trapezoid) }
@@ -98,8 +98,8 @@ pub fn Areas.running(self, time: Time) -> Int {
   )
   prove can_build_up(@before[@before.size - 1] * (time / @waveform.period), time - offset)
     and can_build_up(@before[index], segment.start)
-  whole_repetitions = @before[@before.size - 1] * (time / @waveform.period)
-  halves = whole_repetitions + @before[index] + leading_area(segment, offset - segment.start)
+  whole_passes = @before[@before.size - 1] * (time / @waveform.period)
+  halves = whole_passes + @before[index] + leading_area(segment, offset - segment.start)
   steps = Int((halves + halves_per_step / 2).floor_div(halves_per_step))
   proof bound_scales(steps * halves_per_step - halves, halves_per_step / 2, segment.length())
   steps

@@ -7,8 +7,9 @@ import ./waveform { Segment, is_playing, millitesla }
 
 part lemmas/breaches
 
-// For strength and slew, a breach is a stretch of the first repetition, and comes again in each of
-// the others. For heating it's the hottest window, which may be well after the coil first trips.
+// For strength and slew, a breach is a stretch of one repetition in the first pass, and comes again
+// in each of the other passes. For heating it's the hottest window, which may be well after the
+// coil first trips.
 pub data Breach { coil: Coil, check: Check, span: Span, trips_at: Time, peak: F64, peak_at: Time }
 
 // The breaches of all the coils, in the order that they'd trip.
@@ -102,8 +103,8 @@ fn of_check(drive: Drive, check: Check, limit: Limit) -> List<Breach> {
   claim are_right(result, drive, check, limit)
 
   match check {
-    :strength => joined(of_strength(drive, limit))
-    :slew => joined(of_slew(drive, limit))
+    :strength => joined(of_strength(drive, limit), drive.repetition)
+    :slew => joined(of_slew(drive, limit), drive.repetition)
     :heating => of_heating(drive, limit)
   }
 }
@@ -249,14 +250,15 @@ fn of_heating(drive: Drive, limit: Limit) -> List<Breach> {
   [worst]
 }
 
-// Steep ramps that touch are one breach. Strong stretches that only touch aren't, since the
-// strength is back within the limit where they meet.
-fn continues(part: Breach, earlier: Breach) -> Bool {
-  part.span.from < earlier.span.to or (part.check == :slew and part.span.from == earlier.span.to)
+// Steep ramps that touch are one breach, unless they meet at a seam. Strong stretches that only
+// touch aren't, since the strength is back within the limit where they meet.
+fn continues(part: Breach, earlier: Breach, repetition: Time) -> Bool {
+  if part.span.from != earlier.span.to { return part.span.from < earlier.span.to }
+  part.check == :slew and part.span.from % repetition != 0
 }
 
 // Makes one breach of the parts that run into each other. They come in order of time.
-fn joined(parts: [Breach]) -> List<Breach> {
+fn joined(parts: [Breach], repetition: Time) -> List<Breach> {
   proved require are_in_order(parts)
   claim every part in parts {
     any breach in result { breach.includes(part) }
@@ -272,7 +274,7 @@ fn joined(parts: [Breach]) -> List<Breach> {
       any done in parts[..at] { breach.begins_as(done) }
     }
 
-    if whole.is_empty() or not continues(part, whole[whole.size - 1]) {
+    if whole.is_empty() or not continues(part, whole[whole.size - 1], repetition) {
       whole.push(part)
       continue
     }

@@ -1,5 +1,6 @@
 import ./drive { is_too_hot }
 import ./limits { Rating }
+import ./sequence { Sequence }
 import ./sketches { Pause, Sketch, readout_only, sequence_of }
 import ./tilt { Tilt }
 
@@ -25,6 +26,14 @@ test "steep ramps that touch are one breach" {
   found = on_x([(0, 0), (100, 20), (200, -10), (300, -10), (350, 0)], Rating {})
   expect found.map(b => (b.span.from, b.span.to, b.peak, b.peak_at))
     == [(0, 200, 300.0, 100), (300, 350, 200.0, 300)]
+}
+
+test "steep ramps that meet at a seam between two steps are two breaches" {
+  step = readout_only([(0, 0), (100, 30), (900, 30), (1000, 0)]).corners
+  sequence = Sequence.from_steps("", [step, step], 3) else panic("the steps are valid")
+  found = find_breaches([Drive(sequence, Tilt {}, :x, 100_000)], Limits {})
+  expect found.map(b => (b.span.from, b.span.to))
+    == [(0, 100), (900, 1000), (1000, 1100), (1900, 2000)]
 }
 
 test "a long window trips once enough repetitions have gone into it" {

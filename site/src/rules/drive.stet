@@ -12,16 +12,18 @@ import ./waveform { Segment, Waveform, level_is_between_ends, millitesla }
 const thousandth = 1_000_000
 
 // `covered` is how much of the sequence a window can hold. It's less than `window` only if the
-// sequence is shorter, and then the rest of the window is quiet.
+// sequence is shorter, and then the rest of the window is quiet. `repetition` is how long one
+// repetition lasts.
 pub type Drive {
   pub readonly coil: Coil,
   pub readonly waveform: Waveform,
+  pub readonly repetition: Time,
   pub readonly window: WindowLength,
   pub readonly covered: Time,
   pub readonly sweep: Sweep,
   heat: Heat,
 }
-  claim @heat.follows(@waveform)
+  claim @heat.follows(@waveform) and @repetition >= 1
   claim @covered == min(@window, @waveform.duration)
   claim are_stops(@sweep.stops, @heat, @covered)
   claim @sweep.hottest.start + @covered <= @waveform.duration
@@ -31,14 +33,15 @@ pub type Drive {
   }
 
 pub fn Drive.new(sequence: Sequence, tilt: Tilt, coil: Coil, window: WindowLength) -> Drive {
-  claim result.coil == coil and result.window == window
+  claim result.coil == coil and result.window == window and result.repetition == sequence.period
   claim result.waveform.plays(sequence, tilt.mix(coil))
   claim result.heat == Heat(result.waveform)
 
   waveform = Waveform(sequence, tilt.mix(coil))
   heat = Heat(waveform)
   covered = min(window, waveform.duration)
-  Drive { coil, window, covered, sweep: slide_window(heat, covered), waveform, heat }
+  sweep = slide_window(heat, covered)
+  Drive { coil, repetition: sequence.period, window, covered, sweep, waveform, heat }
 }
 
 // What the coil would do if the sequence kept repeating for an hour. The windows that have been
@@ -57,7 +60,7 @@ pub fn Drive.prolonged(self) -> Drive {
     slide_window(heat, covered)
   }
 
-  Drive { coil: @coil, window: @window, covered, sweep, waveform, heat }
+  Drive { coil: @coil, repetition: @repetition, window: @window, covered, sweep, waveform, heat }
 }
 
 pub spec fn Drive.prolongs(self, shorter: Drive) -> Bool {

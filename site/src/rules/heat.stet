@@ -17,7 +17,7 @@ pub const heat_allowance = 2
 
 data Piece { start: Time, end: Time, line: Ramp } where start < end
 
-// `before` has the heat from the start of a repetition to the start of each piece, and to its end.
+// `before` has the heat from the start of a pass to the start of each piece, and to its end.
 pub type Heat {
   pieces: List<Piece>,
   before: List<i128>,
@@ -50,7 +50,7 @@ spec fn played_heat(piece: Piece, offset: Int) -> Int {
   heat_of_line(piece.line.level, piece.line.slope, min(offset, piece.end) - piece.start)
 }
 
-// All the heat so far: that of each finished repetition, and what has played of the present one.
+// All the heat so far: that of each finished pass, and what has played of the present one.
 pub spec fn Heat.until(self, time: Int) -> Int {
   opaque
 

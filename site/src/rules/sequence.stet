@@ -17,20 +17,24 @@ pub data Corner { time: Time, readout: Strength = 0, phase: Strength = 0, slice:
 
 pub fn Corner.is_at_rest(self) -> Bool { @readout == 0 and @phase == 0 and @slice == 0 }
 
-// The corners are those of one repetition. It begins and ends at rest, so that no gradient jumps
-// where two repetitions meet.
+// Each step is one repetition, which lasts for `period`. The corners are those of one pass through
+// all the steps, and `repeats` counts the passes. A sequence without tables has just one step.
+// Every repetition begins and ends at rest, so that no gradient jumps where two of them meet.
 pub type Sequence {
   pub readonly name: Text,
   pub readonly corners: List<Corner>,
   pub readonly period: Time,
+  pub readonly steps: Int,
+  pub readonly pass: Time,
   pub readonly repeats: Int,
 }
   claim @corners.size >= 2 and @corners[0] == Corner { time: 0 }
-  claim @corners[@corners.size - 1] == Corner { time: @period }
+  claim @corners[@corners.size - 1] == Corner { time: @pass }
   claim every later in 0..@corners.size {
     every earlier in 0..later { @corners[earlier].time < @corners[later].time }
   }
-  claim @period >= 1 and @repeats >= 1 and @period * @repeats <= longest_time
+  claim @period >= 1 and @steps >= 1 and @pass == @period * @steps
+  claim @repeats >= 1 and @pass * @repeats <= longest_time
 
 pub spec fn can_be_played(corners: [Corner], repeats: Int) -> Bool {
   if corners.size < 2 { return false }
@@ -43,7 +47,10 @@ pub spec fn can_be_played(corners: [Corner], repeats: Int) -> Bool {
 }
 
 pub fn Sequence.from_corners(name: Str, corners: [Corner], repeats: Int) -> Sequence? {
-  claim if result is some(made) { made.corners == corners and made.repeats == repeats }
+  claim if result is some(made) {
+    made.corners == corners and made.repeats == repeats and made.steps == 1
+  }
+
   claim (result is not none) == can_be_played(corners, repeats)
 
   if corners.size < 2 or corners[0] != (Corner { time: 0 }) { return none }
@@ -53,10 +60,33 @@ pub fn Sequence.from_corners(name: Str, corners: [Corner], repeats: Int) -> Sequ
 
   last = corners[corners.size - 1]
   if not last.is_at_rest() or not (1 <= repeats <= longest_time / last.time) { return none }
-  Sequence { name, corners, period: last.time, repeats }
+  Sequence { name, corners, period: last.time, steps: 1, pass: last.time, repeats }
 }
 
-pub fn Sequence.duration(self) -> Time { @period * @repeats }
+// Writes the steps out one after another. Each has to be a repetition that could be played alone,
+// with its corners at the same times as the others'.
+pub fn Sequence.from_steps(name: Str, steps: [List<Corner>], repeats: Int) -> Sequence? {
+  first = try steps.first()
+  period = (try first.last()).time
+  if period > longest_time / steps.size { return none }
+
+  var corners: List<Corner> = [Corner { time: 0 }]
+  for finished, step in steps {
+    if not is_timed_as(step, first) or step[0] != (Corner { time: 0 }) { return none }
+    if not step[step.size - 1].is_at_rest() { return none }
+    for corner in step[1..] {
+      corners.push(Corner { ..corner, time: try Time.of(finished * period + corner.time) })
+    }
+  }
+
+  Sequence { ..try Sequence.from_corners(name, corners, repeats), period, steps: steps.size }
+}
+
+fn is_timed_as(step: [Corner], other: [Corner]) -> Bool {
+  step.map(corner => corner.time) == other.map(corner => corner.time)
+}
+
+pub fn Sequence.duration(self) -> Time { @pass * @repeats }
 
 // A stretch of time, counted from the start of the sequence.
 pub data Span { from: Time, to: Time } where from <= to
@@ -65,12 +95,12 @@ pub fn Span.length(self) -> Time { @to - @from }
 
 // The first and the last repetition that a span reaches into, counting from 1.
 pub fn Sequence.repetitions_of(self, span: Span) -> (Int, Int) {
-  first = min(span.from / @period + 1, @repeats)
+  first = min(span.from / @period + 1, @steps * @repeats)
   (first, max(first, span.to.ceil_div(@period)))
 }
 
 pub fn Sequence.nearest_corner(self, time: Time) -> Time {
-  offset = time % @period
+  offset = time % @pass
   next = @corners.partition_point(corner => corner.time <= offset)
   (before, after) = (@corners[next - 1].time, @corners[next].time)
   time - offset + if offset - before <= after - offset { before } else { after }

@@ -27,6 +27,39 @@ pub fn sequence_of(sketch: Sketch) -> Sequence {
   Sequence.from_corners("Sketch", corners, sketch.repeats) else panic("a sketch is valid")
 }
 
+// In each step, the sketch's read and phase heights are scaled by these many tenths.
+pub type Tenths = Int where -10 <= it <= 10
+pub data Scales { readout: Tenths, phase: Tenths }
+pub type StepCount = Int where 2 <= it <= 6
+pub data SteppedSketch { sketch: Sketch, scales: [Scales; 6], count: StepCount }
+
+pub fn steps_of(stepped: SteppedSketch) -> List<List<Corner>> {
+  corners = sequence_of(stepped.sketch).corners
+  stepped.scales[..stepped.count].map(scales => corners.map(corner => Corner {
+    ..corner,
+    readout: corner.readout * scales.readout / 10,
+    phase: corner.phase * scales.phase / 10,
+  }))
+}
+
+pub fn in_steps(stepped: SteppedSketch) -> Sequence {
+  Sequence.from_steps("Sketch", steps_of(stepped), stepped.sketch.repeats)
+    else panic("a sketch is valid")
+}
+
+// The same steps as one long repetition, as a person would write them out.
+pub fn by_hand(stepped: SteppedSketch) -> Sequence {
+  var corners: List<Corner> = [Corner { time: 0 }]
+  for step in steps_of(stepped) {
+    for i in 1..step.size {
+      time = corners[corners.size - 1].time + step[i].time - step[i - 1].time
+      corners.push(Corner { ..step[i], time })
+    }
+  }
+
+  Sequence.from_corners("Sketch", corners, stepped.sketch.repeats) else panic("a sketch is valid")
+}
+
 // A sequence on the read axis alone, from pairs of microseconds and mT/m.
 pub fn readout_only(points: [(Int, Int)], repeats: Int = 1) -> Sequence {
   corners = points.map(((time, height)) => Corner { time, readout: height * 1000 })

@@ -40,7 +40,7 @@ pub spec fn Sweep.is_finished(self, heat: Heat, length: Time) -> Bool {
     and every start in 0..=heat.duration - length { heat.window(start, length) <= @hottest.heat }
 }
 
-// A window holds the same heat a repetition later, so it need only start in the first. It may end
+// A window holds the same heat a pass later, so it need only start in the first. It may end
 // in any, which is how those that straddle a seam are found.
 pub fn slide_window(heat: Heat, length: Time) -> Sweep {
   require length <= heat.duration

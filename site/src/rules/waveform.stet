@@ -47,7 +47,8 @@ pub proof fn level_is_on_the_line(segment: Segment, time: Time) {
 
 pub proof fn level_is_between_ends(segment: Segment) { claim segment.stays_between_ends() }
 
-// The segments fill one repetition, with no gap or overlap.
+// The segments fill one pass through the sequence's steps, with no gap or overlap. So this `period`
+// is a whole pass, which is one repetition only if the sequence has no tables.
 pub type Waveform {
   pub readonly segments: List<Segment>,
   pub readonly period: Time,
@@ -59,7 +60,7 @@ pub type Waveform {
   claim every later in 0..@segments.size {
     every earlier in 0..later { @segments[earlier].end <= @segments[later].start }
   }
-  // It never jumps, even where two repetitions meet.
+  // It never jumps, even where two passes meet.
   claim @segments[0].from == 0 and @segments[@segments.size - 1].to == 0
   claim every i in 1..@segments.size { @segments[i - 1].to == @segments[i].from }
 
@@ -78,12 +79,12 @@ pub fn Waveform.new(sequence: Sequence, mix: Mix) -> Waveform {
     })
   }
 
-  Waveform { segments, period: sequence.period, duration: sequence.duration() }
+  Waveform { segments, period: sequence.pass, duration: sequence.duration() }
 }
 
 pub spec fn Waveform.plays(self, sequence: Sequence, mix: Mix) -> Bool {
-  @period == sequence.period
-    and @duration == sequence.period * sequence.repeats
+  @period == sequence.pass
+    and @duration == sequence.pass * sequence.repeats
     and @segments.size == sequence.corners.size - 1
     and every i, segment in @segments {
       segment.start == sequence.corners[i].time
@@ -93,7 +94,7 @@ pub spec fn Waveform.plays(self, sequence: Sequence, mix: Mix) -> Bool {
     }
 }
 
-// The same repetition, played as many whole times as fit in an hour.
+// The same pass, played as many whole times as fit in an hour.
 pub fn Waveform.prolonged(self) -> Waveform {
   claim result.segments == @segments and result.period == @period
   claim (result.duration - @duration) % @period == 0
@@ -102,7 +103,7 @@ pub fn Waveform.prolonged(self) -> Waveform {
   Waveform { ..self, duration: @duration + (longest_time - @duration).round_down(@period) }
 }
 
-// Which segment is playing at a time within the repetition. At a corner, it's the one that begins.
+// Which segment is playing at a time within the pass. At a corner, it's the one that begins.
 pub fn Waveform.index_at(self, offset: Time) -> Size {
   require offset < @period
   claim result < @segments.size and @segments[result].start <= offset < @segments[result].end
@@ -149,7 +150,7 @@ pub proof fn level_in_segment(waveform: Waveform, finished: Int, index: Size, of
 
   level_is_between_ends(waveform.segments[index])
 
-  // The end of a repetition is the start of the next, and the coil is at rest at both.
+  // The end of a pass is the start of the next, and the coil is at rest at both.
   if offset == waveform.period {
     divides(finished + 1, waveform.period, 0)
   } else {
