@@ -3,20 +3,25 @@
 //     name One pulse
 //     repeat 100
 //     period 5 ms
+//     table pe -20 to 30 in 6
 //     time_us  read  phase  slice
-//     200      20    0      0
-//     1200     20    0      0
+//     200      20    pe     0
+//     1200     20    pe     0
 //     1400     0     0      0
+import unicode
+import ./exact { Exact, read_exact }
 import ./limits { Thousandths }
 import ./sequence { Corner, Sequence, Strength, Time, longest_time, strongest }
+import ./tables { Table }
 
 // With more corners than this, the page would stall at each change of tilt.
 pub const most_corners = 20_000
+const most_corners_in_all_steps = 50_000
 
 // Lines count from 1.
 pub data Mistake { line: Size, message: Text }
 
-// `rounded` counts the strengths that had digits finer than 0.001 mT/m.
+// `rounded` counts the strengths that had digits finer than 0.001 mT/m, in all the steps.
 pub data Parsed { sequence: Sequence, rounded: Int }
 
 // A value, and the line to blame for it.
@@ -27,8 +32,9 @@ type Reader {
   name: Text = "Pasted sequence",
   repeats: Given<Int>? = none,
   period: Given<Time>? = none,
-  time_unit: Int? = none,  // The first header or corner settles this.
-  corners: List<Corner> = [],
+  time_unit: Int? = none,                   // The first header or corner settles this.
+  tables: Map<Text, Given<Table>> = Map(),  // By their names in lower case.
+  steps: List<List<Corner>> = [[]],         // The corners so far, as each step plays them.
   last_corner_line: Size = 1,
   rounded: Int = 0,
 }
@@ -54,6 +60,8 @@ fn Reader.take_line(edit self, line: Str) {
     "name" => if not rest.is_empty() { @name = rest.first_bytes(60) }
     "repeat" => @take_repeats(rest)
     "period" => @take_period(rest)
+    word if word.starts_with("table") and table_cells(word)[0] == "table" =>
+      @take_table(table_cells(line)[1..])
     word if word.starts_with("time") => @take_header(cells_of(line.lower_ascii()))
     else => @take_corner(cells_of(line))
   }
@@ -70,6 +78,13 @@ fn cells_of(line: Str) -> List<Str> {
   }
 
   cells.map(cell => cell.trim())
+}
+
+// The name may have spaces round it even if the values have commas, as in "table dx 30, 0".
+fn table_cells(line: Str) -> List<Text> {
+  cells = cells_of(line).map(cell => "{cell}")
+  head = cells[0].words().list().map(word => "{word}")
+  if head.size <= 2 { head + cells[1..] } else { head[..2] + [head[2..].join(" ")] + cells[1..] }
 }
 
 fn Reader.take_repeats(edit self, text: Str) {
@@ -109,36 +124,124 @@ table microseconds_in(unit: Str) -> Int? {
   else         => none
 }
 
+fn Reader.take_table(edit self, cells: [Text]) {
+  if not @steps[0].is_empty() { fail @mistake("A table has to be above the corners.") }
+  name = cells.first() else ""
+  if not is_name(name) {
+    fail @mistake("Give a table a name of letters alone, as in “table pe 30 0 -30”.")
+  }
+
+  if @tables.has(unicode.fold_simple(name)) {
+    fail @mistake("There's already a table named {quoted(name)}.")
+  }
+
+  given = @table_of(cells[1..]) else fail @mistake("A table has to have from 2 to 4,096 steps.")
+  if @tables.size == 0 { @steps = List.filled(given.steps, List<Corner>()) }
+  if given.steps != @steps.size {
+    fail @mistake("Every table has to have {@steps.size.with_commas()} steps, as the first does.")
+  }
+
+  @tables[unicode.fold_simple(name)] = Given { value: given, line: @line }
+}
+
+fn is_name(text: Str) -> Bool {
+  not text.is_empty() and text.chars.all(it => unicode.is_letter(it))
+}
+
+// This is none if there are too few steps, or too many.
+fn Reader.table_of(self, cells: [Text]) -> Table? {
+  if not cells.any(cell => cell.lower_ascii() is "to" | "in") {
+    return tables.listed(cells.map(cell => @exact(cell)))
+  }
+
+  advice = @mistake("Give evenly spaced values as in “table pe -20 to 30 in 6”.")
+  [from, to_word, to, in_word, count] = cells else fail advice
+  if to_word.lower_ascii() != "to" or in_word.lower_ascii() != "in" { fail advice }
+  tables.spaced(@exact(from), @exact(to), count.to_int() else fail advice)
+}
+
+// A corner's strength on one axis.
+type Cell = fixed(Strength) | stepped(List<Strength>)
+
+fn Cell.in_step(self, index: Int) -> Strength {
+  match self {
+    :fixed(strength) => strength
+    :stepped(strengths) => strengths[index]
+  }
+}
+
 fn Reader.take_corner(edit self, cells: [Str]) {
   [time, readout, phase, slice] =
     cells else fail @mistake("A corner needs four numbers: time, read, phase and slice.")
   unit = @time_unit else 1
   @time_unit = unit
-  corner = Corner {
-    time: @time(time, unit),
-    readout: @strength(readout),
-    phase: @strength(phase),
-    slice: @strength(slice),
-  }
-
-  if @corners.last() is some(previous) and corner.time <= previous.time {
+  at = @time(time, unit)
+  (on_readout, on_phase, on_slice) = (@cell(readout), @cell(phase), @cell(slice))
+  if @steps[0].last() is some(previous) and at <= previous.time {
     fail @mistake("Each corner has to be later than the last. Even a jump takes at least 1 µs.")
   }
 
-  if corner.time == 0 and not corner.is_at_rest() {
-    fail @mistake("Every axis has to start from 0, or its slew rate would be infinite.")
+  for index, edit step in @steps {
+    step.push(Corner {
+      time: at,
+      readout: on_readout.in_step(index),
+      phase: on_phase.in_step(index),
+      slice: on_slice.in_step(index),
+    })
   }
 
-  if @corners.size == most_corners {
+  @last_corner_line = @line
+  if at == 0 {
+    @check_at_rest("Every axis has to start from 0, or its slew rate would be infinite.")
+  }
+
+  if @steps[0].size > most_corners {
     fail @mistake("The text can list up to {most_corners.with_commas()} corners.")
   }
 
-  @corners.push(corner)
-  @last_corner_line = @line
+  if @steps[0].size * @steps.size > most_corners_in_all_steps {
+    fail @mistake("Corners times steps can be up to {most_corners_in_all_steps.with_commas()}.")
+  }
 }
 
+// Fails with this rule unless the latest corner is at rest in every step.
+fn Reader.check_at_rest(self, rule: Str) {
+  index = @steps.find_where(step => not step[step.size - 1].is_at_rest()) else return
+  fail Mistake { line: @last_corner_line, message: @broken(rule, index + 1) }
+}
+
+fn Reader.broken(self, rule: Str, step: Int) -> Text {
+  if @steps.size == 1 { rule } else { "{rule} Step {step.with_commas()} breaks that rule." }
+}
+
+// A number, or a table's name, which may have a minus sign or a factor before it.
+fn Reader.cell(edit self, text: Str) -> Cell {
+  if @tables.size == 0 { return :fixed(@strength(text)) }
+  (factor, name) = factor_and_name(text.replace("−", "-"))
+  if not is_name(name) { return :fixed(@strength(text)) }
+
+  (exact, unknown) = (@exact(factor), @mistake("There's no table named {quoted(name)}."))
+  edit given = @tables.get(unicode.fold_simple(name)) else fail unknown
+  multiple = given.value.times(exact) catch e { fail @mistake(@broken(strength_rule, e.step)) }
+  @rounded += multiple.rounded
+  :stepped(multiple.strengths)
+}
+
+fn factor_and_name(text: Str) -> (Text, Text) {
+  if text.cut('*') is (factor, some(name)) { return (factor.trim(), name.trim()) }
+  if text.strip_prefix("-") is some(name) { ("-1", name) } else { ("1", text) }
+}
+
+fn quoted(text: Str) -> Text { "“{text.first_bytes(24)}”" }
+
+fn Reader.not_a_number(self, text: Str) -> Mistake { @mistake("{quoted(text)} isn't a number.") }
+
 fn Reader.number(self, text: Str) -> F64 {
-  text.replace("−", "-").to_float() else fail @mistake("“{text.first_bytes(24)}” isn't a number.")
+  text.replace("−", "-").to_float() else fail @not_a_number(text)
+}
+
+fn Reader.exact(self, text: Str) -> Exact {
+  read_exact(text.replace("−", "-")) else fail @not_a_number(text)
 }
 
 fn Reader.time(self, text: Str, unit: Int) -> Time {
@@ -152,11 +255,12 @@ fn Reader.time(self, text: Str, unit: Int) -> Time {
   whole
 }
 
+const strength_rule = "A strength has to be within ±1,000 mT/m."
+
 fn Reader.strength(edit self, text: Str) -> Strength {
   exact = @number(text) * 1000.0
-  if not is_whole(exact) { @rounded += 1 }
-  exact.round().to_int(-strongest, strongest)
-    else fail @mistake("A strength has to be within ±1,000 mT/m.")
+  if not is_whole(exact) { @rounded += @steps.size }
+  exact.round().to_int(-strongest, strongest) else fail @mistake(strength_rule)
 }
 
 // This allows for the error in a float such as 0.007 × 1000.
@@ -164,36 +268,44 @@ fn is_whole(number: F64) -> Bool { (number - number.round()).abs() < 1e-5 }
 
 // Adds the corners at rest that the text may leave out, at the start and at the end of the period.
 fn Reader.finish(self) -> Sequence {
-  last = @corners.last() else Corner { time: 0 }
+  last = @steps[0].last() else Corner { time: 0 }
   if last.time == 0 {
     fail @mistake("There has to be at least one corner after time 0.")
   }
 
-  if not last.is_at_rest() {
-    fail Mistake {
-      line: @last_corner_line,
-      message: "The last corner has to bring every axis back to 0.",
+  @check_at_rest("The last corner has to bring every axis back to 0.")
+  period = @period else Given { value: last.time, line: @line }
+  if period.value < last.time {
+    fail Mistake { line: period.line, message: "The period ends before the last corner." }
+  }
+
+  for name, given in @tables {
+    if not given.value.is_used() {
+      fail Mistake { line: given.line, message: "No corner uses the table {quoted(name)}." }
+    }
+
+    if period.value * given.value.steps > longest_time {
+      fail Mistake { line: given.line, message: "That many steps would take over an hour." }
     }
   }
 
-  var corners = copy @corners
-  if corners[0].time > 0 { corners.insert(0, Corner { time: 0 }) }
-  if @period is some(period) and period.value != last.time {
-    if period.value < last.time {
-      fail Mistake { line: period.line, message: "The period ends before the last corner." }
-    }
-
-    corners.push(Corner { time: period.value })
+  var steps = copy @steps
+  for edit corners in steps {
+    if corners[0].time > 0 { corners.insert(0, Corner { time: 0 }) }
+    if period.value > last.time { corners.push(Corner { time: period.value }) }
   }
 
   repeats = @repeats else Given { value: 1, line: @line }
-  Sequence.from_corners(@name, corners, repeats.value) else fail Mistake {
+  Sequence.from_steps(@name, steps, repeats.value) else fail Mistake {
     line: repeats.line,
     message: "That many repetitions would take over an hour.",
   }
 }
 
+// A sequence doesn't keep its tables, so one with steps is only ever shown as its own text.
 pub fn write(sequence: Sequence) -> Text {
+  require sequence.steps == 1
+
   var text = "name {sequence.name}\nrepeat {sequence.repeats}\n"
   text.add(row(["time_us", "read", "phase", "slice"]))
   for corner in sequence.corners {

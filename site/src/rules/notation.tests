@@ -1,4 +1,4 @@
-import ./sketches { Sketch, readout_only, sequence_of }
+import ./sketches { Sketch, SteppedSketch, in_steps, readout_only, sequence_of, six_steps }
 
 fn complaint(text: Str) -> Text {
   _ = parse(text) catch mistake { return "{mistake.line}: {mistake.message}" }
@@ -89,3 +89,135 @@ test "the corner after the twenty thousandth is refused" {
 }
 
 test "no text makes the reader panic" (text: Text) { _ = complaint(text) }
+
+// The first corner after time 0, in each step.
+fn first_corners(text: Str) -> List<(Int, Int, Int)> {
+  sequence = parse(text).sequence
+  corners = sequence.corners.filter(it => it.time % sequence.period == sequence.corners[1].time)
+  corners.map(it => (it.readout, it.phase, it.slice))
+}
+
+test "a table may be spaced or listed, with any usual separator and in either case" {
+  line = each(
+    "table pe -20 to 10 in 4",
+    "TABLE\tPe\t−20\tTo\t1e1\tIN\t4 # spaced",
+    "table,pe,-20,to,10,in,4",
+    "table pe -20 -10 0 10",
+    "Table;PE;-20;-10;0;10",
+    "table, pe, -20, -10, 0, 10",
+    "table pe -20, -10, 0, 10",
+  )
+  corner = each("100 pe -PE 0.5*pe", "100; 1*Pe; −pe; 5e-1 * pe")
+  expect first_corners("{line}\n{corner}\n200 0 0 0")
+    == [(-20_000, 20_000, -10_000), (-10_000, 10_000, -5000), (0, 0, 0), (10_000, -10_000, 5000)]
+  expect parse("{line}\n{corner}\n200 0 0 0").rounded == 0
+}
+
+test "any letters make a name, even those of a keyword or a number" {
+  (name, use) = each(("to", "TO"), ("table", "table"), ("inf", "inf"), ("e", "E"), ("Δφ", "δΦ"))
+  expect first_corners("table {name} 1 2\n100 {use} 1e1 0\n200 0 0 0")
+    == [(1000, 10_000, 0), (2000, 10_000, 0)]
+}
+
+test "a table's values are rounded, and then its multiples, with halves going away from zero" {
+  thirds = "table a 0 to 1 in 4\n1000 0.5*a -0.5*A a\n2000 0 0 0"
+  expect first_corners(thirds) == [(0, 0, 0), (167, -167, 333), (334, -334, 667), (500, -500, 1000)]
+  expect parse(thirds).rounded == 6
+
+  // As floats, 0.5005 × 1,000 and 0.145 × 100 are both just short of a half.
+  expect first_corners("table a 0.5005 -0.5005\ntable b 0.1 -0.1\n1 a 0.145*b 0\n2 0 0 0")
+    == [(501, 15, 0), (-501, -15, 0)]
+
+  // The ends of a range aren't rounded before it's divided.
+  expect first_corners("table a 0 to 0.0008 in 3\n1 a 0 0\n2 0 0 0").map(it => it.0) == [0, 0, 1]
+}
+
+test "the editor hears of any rounding, whether of a table, a multiple or a plain strength" {
+  (values, cells, count) = each(
+    ("1 2.0004", "a 0 0", 1),
+    ("1 2.001", "0.5*a 0 0", 1),
+    ("1 2", "a 0.0004 0", 2),
+    ("1 2.002", "0.5*a 0.007 0", 0),
+  )
+  expect parse("table a {values}\n1 {cells}\n2 0 0 0").rounded == count
+}
+
+test "only a corner's strength has to be within 1,000 mT/m, and not a table's value" {
+  expect first_corners("table a -2000 2000\n1 0.5*a 0 0\n2 0 0 0").map(it => it.0)
+    == [-1_000_000, 1_000_000]
+}
+
+test "tables and multiples read as the steps that they stand for" (stepped: SteppedSketch) {
+  scales = stepped.scales[..stepped.count]
+  var text = "name Sketch\nrepeat {stepped.sketch.repeats}\n"
+  text.add("table r {scales.map(it => "{it.readout}e-1").join(" ")}\n")
+  text.add("table p {scales.map(it => "{it.phase}e-1").join(" ")}\n")
+  for it in sequence_of(stepped.sketch).corners {
+    text.add("{it.time} {it.readout / 1000}*r {it.phase / 1000}*P {it.slice / 1000}\n")
+  }
+
+  expect parse(text) == Parsed { sequence: in_steps(stepped), rounded: 0 }
+}
+
+test "each mistake with a table is blamed on its own line" {
+  (part, changed, start) = each(
+    ("200 0 pe", "200 0 px", "3: There's no table named “px”."),
+    ("900 0 0", "900 0 pe", "5: The last corner has to bring every axis back to 0. Step 1 breaks"),
+    ("200 0 pe", "200 0 40*pe", "3: A strength has to be within ±1,000 mT/m. Step 6 breaks"),
+    ("in 6", "in 1", "2: A table has to have from 2 to 4,096 steps."),
+    ("in 6", "in 4097", "2: A table has to have from 2 to 4,096 steps."),
+    ("in 6", "in 4096", "none"),
+    ("in 6", "in 6\ntable PE 1 2 3 4 5 6", "3: There's already a table named “PE”."),
+    ("in 6", "in 6\ntable q 1 2 3 4 5 6", "3: No corner uses the table “q”."),
+    ("in 6", "in 6\ntable q 1 2 3", "3: Every table has to have 6 steps"),
+    ("in 6\n200 0", "in 6\ntable q 1 2 3\n200 q", "3: Every table has to have 6 steps"),
+    ("900 0 0 0", "900 0 0 0\nrepeat 300001", "6: That many repetitions"),
+    ("period 2 ms", "period 601 s", "2: That many steps would take over an hour."),
+    ("period 2 ms", "period 600 s", "none"),
+    ("period 2 ms", "period 800 us", "1: The period ends before"),
+    (
+      "in 6",
+      "in 6\ntable q 0 0 0 0 0 1\n0 0 0 q",
+      "4: Every axis has to start from 0, or its slew rate would be infinite. Step 6",
+    ),
+    ("900 0 0 0", "900 0 0 0\ntable q 1 2 3 4 5 6", "6: A table has to be above the corners."),
+    ("table pe", "table p2", "2: Give a table a name"),
+    (" pe -20 to 30 in 6", "", "2: Give a table a name"),
+    (" -20 to 30 in 6", "", "2: A table has to have from 2"),
+    ("-20 to 30 in 6", "7", "2: A table has to have from 2"),
+    ("-20 to 30 in 6", "1,5 2,5", "2: “5 2” isn't a number."),
+    ("-20 to 30 in 6", "1 2,5", "2: “1 2” isn't a number."),
+    (" pe -20 to 30 in 6", ";pe;1,5;2", "2: “1,5” isn't a number."),
+    ("in 6", "in 6.5", "2: Give evenly spaced"),
+    (" in 6", "", "2: Give evenly spaced"),
+    ("to 30 in", "in 30 to", "2: Give evenly spaced"),
+    ("200 0 pe", "200 0 pe*2", "3: “pe*2” isn't a number."),
+    ("200 0 pe", "200 0 pe*pe", "3: “pe” isn't a number."),
+    ("200 0 pe", "200 0 1e300*pe", "3: A strength has to be within"),
+    ("200 0 pe", "pe 0 pe", "3: “pe” isn't a number."),
+    ("table", "tablet", "2: A corner needs four numbers"),
+  )
+  expect complaint(six_steps.replace(part, changed)).starts_with(start)
+}
+
+test "the passes may last for just an hour" {
+  expect parse("repeat 300000\n{six_steps}").sequence.duration() == longest_time
+}
+
+test "listed corners times steps may be 50,000, and listed corners still 20,000" {
+  (steps, most, message) = each(
+    (1000, 50, "Corners times steps can be up to 50,000."),
+    (4096, 12, "Corners times steps can be up to 50,000."),
+    (2, 20_000, "The text can list up to 20,000 corners."),
+  )
+  corners = List.filled_by(most, i => "{i + 1} 0*a 0 0\n").join("")
+  text = "period 30 ms\ntable a 0 to 1 in {steps}\n{corners}"
+  expect complaint(text) == "none"
+  expect complaint("{text}{most + 1} 0 0 0") == "{most + 3}: {message}"
+}
+
+test "no table or strength makes the reader panic" (values: Text, cell: Text) {
+  _ = complaint("table{values}")
+  _ = complaint("table a {values}\n1 a 0 0\n2 0 0 0")
+  _ = complaint("table a 1 2\n1 {cell} {cell}*a 0\n2 0 0 0")
+}

@@ -30,8 +30,8 @@ pub fn sequence_of(sketch: Sketch) -> Sequence {
 // In each step, the sketch's read and phase heights are scaled by these many tenths.
 pub type Tenths = Int where -10 <= it <= 10
 pub data Scales { readout: Tenths, phase: Tenths }
-pub type StepCount = Int where 2 <= it <= 6
-pub data SteppedSketch { sketch: Sketch, scales: [Scales; 6], count: StepCount }
+pub type FewSteps = Int where 2 <= it <= 6
+pub data SteppedSketch { sketch: Sketch, scales: [Scales; 6], count: FewSteps }
 
 pub fn steps_of(stepped: SteppedSketch) -> List<List<Corner>> {
   corners = sequence_of(stepped.sketch).corners
@@ -59,6 +59,9 @@ pub fn by_hand(stepped: SteppedSketch) -> Sequence {
 
   Sequence.from_corners("Sketch", corners, stepped.sketch.repeats) else panic("a sketch is valid")
 }
+
+// Six steps of one pulse on the phase axis.
+pub const six_steps = "period 2 ms\ntable pe -20 to 30 in 6\n200 0 pe 0\n700 0 pe 0\n900 0 0 0"
 
 // A sequence on the read axis alone, from pairs of microseconds and mT/m.
 pub fn readout_only(points: [(Int, Int)], repeats: Int = 1) -> Sequence {
