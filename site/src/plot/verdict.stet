@@ -4,7 +4,7 @@ import ../rules/drive { drives_of, prolong }
 import ../rules/findings { Findings, none_is_over }
 import ../rules/limits { Limits }
 import ../rules/loads { Load }
-import ../rules/sequence { Sequence, Span }
+import ../rules/sequence { Sequence, Span, Time, longest_time }
 import ../rules/tilt { Axis, Tilt }
 import ../rules/waveform { Waveform, millitesla }
 import ./channel { measure_of }
@@ -33,7 +33,7 @@ pub fn verdict_on(
 
   match found.breaches.first() {
     some(first) => tripped(first, found.loads, sequence, tilt, limits)
-    none => Verdict { ..all_clear(found.loads), warning: warning_of(prolonged) }
+    none => Verdict { ..all_clear(found.loads), warning: warning_of(prolonged, sequence) }
   }
 }
 
@@ -96,9 +96,10 @@ fn all_clear(loads: [Load]) -> Verdict {
   }
 }
 
-fn warning_of(prolonged: Findings?) -> Text? {
+fn warning_of(prolonged: Findings?, sequence: Sequence) -> Text? {
   first = try (try prolonged).breaches.first()
-  "If it kept repeating, the {first.coil.label} coil would trip on {cause(first)}."
+  end = Int(longest_time).round_down(sequence.pass)
+  "If it kept repeating, the {first.coil.label} coil would trip on {cause(first, sequence, end)}."
 }
 
 // Explains the first breach, and names whatever else is over.
@@ -129,14 +130,16 @@ fn tripped(
     detail.add(" Also over: {names.join(", ")}.")
   }
 
-  headline = "The {first.coil.label} coil trips on {cause(first)}"
+  headline = "The {first.coil.label} coil trips on {cause(first, sequence, sequence.duration())}"
   Verdict { trips: true, headline, detail, span: first.span }
 }
 
-// What a coil trips on and when, as in "slew rate at 4.15 ms".
-fn cause(breach: Breach) -> Text {
+// What a coil trips on and when, as in "slew rate at 4.15 ms", if the sequence plays until `end`.
+fn cause(breach: Breach, sequence: Sequence, end: Time) -> Text {
   when = if breach.trips_at == 0 { "the very start" } else { wording.time(breach.trips_at) }
-  "{breach.check.label.lower_ascii()} at {when}"
+  step = sequence.step_at(breach.trips_at, end)
+  in_step = if sequence.steps > 1 { ", in step {step.with_commas()}" } else { "" }
+  "{breach.check.label.lower_ascii()} at {when}{in_step}"
 }
 
 pub fn placing(window: Span, sequence: Sequence) -> Text {

@@ -1,7 +1,9 @@
+import ../rules/area { Areas }
 import ../rules/limits { Check, Limit, Rating, Thousandths }
 import ../rules/notation
-import ../rules/sequence { longest_time }
-import ../rules/sketches { Sketch, sequence_of, trailing_rms, unrolled }
+import ../rules/sketches {
+  Sketch, SteppedSketch, by_hand, in_steps, sequence_of, trailing_rms, unrolled,
+}
 import ../rules/tilt { Coil }
 
 fn verdict_of(text: Str, limits: Limits) -> Verdict {
@@ -166,4 +168,83 @@ test "the warning names the coil that would trip first, and not the one that wou
   text = "250 0 0 30\n8250 0 0 30\n8500 0 0 0\n8750 30 0 0\n9750 30 0 0\n10000 0 0 0"
   expect verdict_of(text, Limits { x: Rating { heating: 7.5 } }).warning
     == "If it kept repeating, the Z coil would trip on heating at 14.801 ms."
+}
+
+// The step at the time of the first breach, found by counting repetitions.
+fn step_of_first(found: Findings, sequence: Sequence, duration: Int) -> Int {
+  repetition = min(found.breaches[0].trips_at, duration - 1) / sequence.period
+  repetition % sequence.steps + 1
+}
+
+test "steps have the meters, areas, verdict and warning of the same steps written out by hand" (
+  stepped: SteppedSketch,
+  tilt: Tilt,
+  window: SketchWindow,
+  percents: [Percent; 3],
+  lowered: Check?,
+) {
+  (sequence, plain) = (in_steps(stepped), by_hand(stepped))
+  var limits = near_limits(plain, tilt, window, percents)
+  if lowered is some(check) {
+    limits.set(Coil.all, check, Limit.units(if check == :slew { 3_000_000 } else { 20_000 }))
+  }
+
+  (drives, plain_drives) = (drives_of(sequence, tilt, window), drives_of(plain, tilt, window))
+  found = Findings(drives, limits)
+  expect found.loads == Findings(plain_drives, limits).loads
+  for i, drive in drives {
+    expect Areas(drive.waveform) == Areas(plain_drives[i].waveform)
+  }
+
+  (verdict, expected) = (verdict_at(sequence, tilt, limits), verdict_at(plain, tilt, limits))
+  if expected.trips {
+    step = step_of_first(found, sequence, sequence.duration())
+    expect verdict.headline == "{expected.headline}, in step {step}" and verdict.warning is none
+  } else if expected.warning is some(warning) {
+    hour = prolong(plain_drives)
+    step = step_of_first(Findings(hour, limits), sequence, hour[0].waveform.duration)
+    expect verdict
+      == Verdict { ..expected, warning: "{warning[..warning.size - 1]}, in step {step}." }
+  } else {
+    expect verdict == expected
+  }
+}
+
+test "a trip at a seam is in the later step" {
+  expect verdict_of("table a 0 to 30 in 2\n100 a 0 0\n1000 0 0 0", Limits {}).headline
+    == "The X coil trips on slew rate at 1 ms, in step 2"
+}
+
+// Each step is a triangle of 2 µs, whose halves each add 300 (mT/m)²·µs to the window.
+const triangles = "table a 30 30 30\n1 a 0 0\n2 0 0 0"
+
+fn heating_only(heating: Limit, window: Int) -> Limits {
+  Limits { x: Rating { slew: 100_000, heating }, window }
+}
+
+test "a trip at the very end is in the last step, unless another pass follows" {
+  // The window may hold 4² × 100, which is more than five halves and less than six.
+  expect verdict_of(triangles, heating_only(4, 100)).headline
+    == "The X coil trips on heating at 6 µs, in step 3"
+  expect verdict_of("repeat 2\n{triangles}", heating_only(4, 100)).headline
+    == "The X coil trips on heating at 6 µs, in step 1"
+
+  // With room for eleven halves, it's at the end of a second pass, and the hour goes on after that.
+  expect verdict_of(triangles, heating_only(5.9, 100)).warning
+    == "If it kept repeating, the X coil would trip on heating at 12 µs, in step 1."
+}
+
+test "the warning adds only whole passes, and the end of the last one is in its last step" {
+  // Two passes take 48 minutes, and a fifth step would fit in the hour. Each step ends with a
+  // triangle, and the window may hold 0.002² × 3,600,000,000. That's 7.7 halves at 75 mT/m, and 8.8
+  // at 70.
+  roomy = Rating { strength: 100, slew: 100_000, heating: 0.002 }
+  warnings = [75, 70].map(height => {
+    text = "table a {height} {height}\n719999998 0 0 0\n719999999 a 0 0\n720000000 0 0 0"
+    verdict_of(text, Limits { x: roomy, window: longest_time }).warning
+  })
+
+  expect warnings[0]
+    == "If it kept repeating, the X coil would trip on heating at 48 min, in step 2."
+  expect warnings[1] is none
 }

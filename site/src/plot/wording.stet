@@ -19,9 +19,15 @@ pub fn stretch(span: Span) -> Text {
 }
 
 pub fn summary(sequence: Sequence) -> Text {
-  corners = "{sequence.corners.size.with_commas()} corners"
-  if sequence.repeats == 1 { return "{corners} in {time(sequence.period)}, played once" }
-  "{corners} every {time(sequence.period)}, played {sequence.repeats.with_commas()} times"
+  // Two steps that meet share a corner.
+  corners = "{((sequence.corners.size - 1) / sequence.steps + 1).with_commas()} corners"
+  period = time(sequence.period)
+  played = if sequence.repeats == 1 { "once" } else { "{sequence.repeats.with_commas()} times" }
+  if sequence.steps > 1 {
+    return "{corners} every {period}, in {sequence.steps.with_commas()} steps, played {played}"
+  }
+
+  "{corners} {if sequence.repeats == 1 { "in" } else { "every" }} {period}, played {played}"
 }
 
 // A length of time to three figures.

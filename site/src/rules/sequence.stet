@@ -99,6 +99,19 @@ pub fn Sequence.repetitions_of(self, span: Span) -> (Int, Int) {
   (first, max(first, span.to.ceil_div(@period)))
 }
 
+// The step that's playing at a time, counting from 1, if the passes go on until `end`. A seam
+// belongs to the later step, and the very end to the last.
+pub fn Sequence.step_at(self, time: Time, end: Time) -> Int {
+  claim 1 <= result <= @steps
+  claim if time == end {
+    result == @steps
+  } else {
+    (result - 1) * @period <= time % @pass < result * @period
+  }
+
+  if time == end { @steps } else { time % @pass / @period + 1 }
+}
+
 pub fn Sequence.nearest_corner(self, time: Time) -> Time {
   offset = time % @pass
   next = @corners.partition_point(corner => corner.time <= offset)

@@ -1,15 +1,23 @@
-import test_tabs { BrowserTab, css, role }
-import ./reading { enter, open_axial }
+import test_tabs { BrowserTab, css, open_tab, role }
+import ../rules/sketches { six_steps }
+import ./reading { enter, open_axial, plot_text }
 
 with test_tabs
 
 fn rows_in(tab: BrowserTab) -> List<Text> { tab.texts(css(".areas tbody tr")) }
 
-fn trapezoid_cut_at(times: [Str]) -> BrowserTab {
-  tab = open_axial("One trapezoid")
+fn trapezoid_cut_at(times: [Str]) -> BrowserTab { cut_at(open_axial("One trapezoid"), times) }
+
+fn text_cut_at(text: Str, times: [Str]) -> BrowserTab {
+  tab = open_tab("/")
+  plot_text(tab, text)
+  cut_at(tab, times)
+}
+
+fn cut_at(take tab: BrowserTab, times: [Str]) -> BrowserTab {
   for i, time in times {
     tab.click("Add a cursor")
-    enter(tab, "Cursor {"ABC"[i..i + 1]}", time)
+    enter(tab, "Cursor {"ABCD"[i..i + 1]}", time)
   }
 
   tab
@@ -69,4 +77,25 @@ test "cursors at the same time, or in different repetitions, still add up until 
 
   tab.click("Clear cursors")
   expect tab.has_text(css(".areas"), "Click the plots")
+}
+
+test "each step has its own area, and they add up" {
+  set_time_limit(2m)
+  expect rows_in(text_cut_at(six_steps, ["0", "2", "10", "12"])) == [
+    "A to B 2 ms 0.000 −14.000 0.000 0.000 −14.000 0.000",
+    "B to C 8 ms 0.000 14.000 0.000 0.000 14.000 0.000",
+    "C to D 2 ms 0.000 21.000 0.000 0.000 21.000 0.000",
+    "Whole 12 ms 0.000 21.000 0.000 0.000 21.000 0.000",
+  ]
+}
+
+test "a step's areas are those of its rounded values and multiples" {
+  set_time_limit(2m)
+  tab = text_cut_at("table a 0 to 1 in 4\n1000 0.5*a -0.5*A a\n2000 0 0 0", ["2", "4", "6"])
+  expect rows_in(tab)[..2] == [
+    "A to B 2 ms 0.167 −0.167 0.333 0.167 −0.167 0.333",
+    "B to C 2 ms 0.334 −0.334 0.667 0.334 −0.334 0.667",
+  ]
+  tab.click("Paste or edit")
+  expect tab.has_text(css(".editor"), "6 strengths will be rounded to 0.001 mT/m.")
 }

@@ -1,4 +1,5 @@
 import test_tabs { BrowserTab, css, open_tab }
+import ../rules/sketches { six_steps }
 import ./reading { enter, long_pulse, open_axial, plot_text }
 
 with test_tabs
@@ -103,4 +104,35 @@ test "a sequence that's longer than the window is warned of its seam, until it r
 
   plot_text(tab, "repeat 2\n{lobes}")
   expect tab.is_visible("The X coil trips on heating at 54.801 ms") and warnings_in(tab).is_empty()
+}
+
+test "a stepped sequence that passes is metered over all of its steps" {
+  set_time_limit(2m)
+  tab = open_tab("/")
+  plot_text(tab, six_steps)
+  expect tab.is_visible("5 corners every 2 ms, in 6 steps, played once")
+  expect tab.is_visible("All three coils stay within their limits") and warnings_in(tab).is_empty()
+  expect tab.texts(css(".meter.coil-y .peak")) == ["30.00", "150.0", "7.76"]
+
+  plot_text(tab, "repeat 300000\n{six_steps}")
+  expect tab.is_visible("5 corners every 2 ms, in 6 steps, played 300,000 times")
+  expect tab.texts(css(".position")) == ["2 ms of 60 min, repetition 1, step 1"]
+}
+
+test "a heating window runs from the last step into the first of the next pass" {
+  set_time_limit(2m)
+  lobes = "period 10 ms\ntable d 30 0 0 30\n250 d 0 0\n8250 d 0 0\n8500 0 0 0"
+  tab = open_tab("/")
+  plot_text(tab, lobes)
+  enter(tab, "Heating window", "18.5")
+  expect tab.is_visible("All three coils stay within their limits")
+  expect tab.texts(css(".check-heating .coil-x .peak")) == ["19.93"]
+  expect warnings_in(tab)
+    == ["If it kept repeating, the X coil would trip on heating at 43.841 ms, in step 1."]
+
+  plot_text(tab, "repeat 2\n{lobes}")
+  expect tab.is_visible("The X coil trips on heating at 43.841 ms, in step 1")
+  expect tab.texts(css(".breaches tr:has(.row-link)")) == [
+    "43.841 ms — X Heating 28.19 mT/m rms 117% Worst window, 30 ms to 48.5 ms, straddles repetitions 4 and 5",
+  ]
 }

@@ -42,7 +42,10 @@ pub view ScopePanel() {
 
 fn position() -> Text {
   (first, last) = bench.sequence.repetitions_of(scope.shown.span())
-  which = if first == last {
+  which = if first == last and bench.sequence.steps > 1 {
+    step = bench.sequence.step_at(scope.shown.span().from, bench.sequence.duration())
+    "repetition {first.with_commas()}, step {step.with_commas()}"
+  } else if first == last {
     "repetition {first.with_commas()}"
   } else {
     "repetitions {first.with_commas()}–{last.with_commas()}"

@@ -1,4 +1,5 @@
 import test_tabs { BrowserTab, css, open_tab }
+import ../rules/sketches { six_steps }
 import ./reading { enter, long_pulse, open_axial, path, plot_text, point_along, read_off }
 
 with test_tabs
@@ -72,4 +73,25 @@ test "the strip marks heating too, from when the coil overheats to the end" {
 
   // The strip's 1,000 stand for 10 s, and 783.167 ms is in the column that begins at 75.
   expect path(tab, ".overview .stripes").replace(".0", "") == "M75,0H1000V100H75Z"
+}
+
+test "one repetition, the seams and the area's origin go by single steps, on through the passes" {
+  set_time_limit(2m)
+  tab = open_tab("/")
+  plot_text(tab, "repeat 2\n{six_steps}")
+  expect position_in(tab) == "2 ms of 24 ms, repetition 1, step 1"
+  tab.click("Whole sequence")
+  expect position_in(tab) == "24 ms of 24 ms, repetitions 1–12" and tab.count(css(".seam")) == 11
+
+  // The strip puts 15 ms in the middle of the view.
+  tab.click("Zoom in")
+  point_along(tab, ".overview", 15.0 / 24.0)
+  tab.pointer_down()
+  tab.pointer_up()
+  tab.click("One repetition")
+  expect position_in(tab) == "2 ms of 24 ms, repetition 8, step 2"
+  expect tab.texts(css(".time-axis span")) == ["14 ms", "14.5 ms", "15 ms", "15.5 ms", "16 ms"]
+  expect read_off(tab, ".plot-strength", "y", [200.0]) == [-10.0]
+  expect read_off(tab, ".plot-area", "y", [0.0, 900.0]) == [0.0, -7.0]
+  expect tab.has_text(css(".plot-area figcaption"), "since repetition 8 began")
 }

@@ -1,5 +1,6 @@
-import test_tabs { BrowserTab, css }
-import ./reading { open_axial, point_along, points }
+import test_tabs { BrowserTab, css, open_tab }
+import ../rules/sketches { six_steps }
+import ./reading { open_axial, plot_text, point_along, points }
 
 with test_tabs
 
@@ -62,4 +63,17 @@ test "an interrupted touch puts the cursor back, and a pinch zooms" {
   tab.finger_up()
   expect tab.texts(css(".position")) == ["1 ms of 10 ms, repetition 1"]
   expect tab.count(css(".measuring li")) == 2
+}
+
+test "clicks snap to the corners of any step, in any pass" {
+  tab = open_tab("/")
+  plot_text(tab, "repeat 2\n{six_steps}")
+  tab.click("Whole sequence")
+  for time in [2.23, 22.67] {
+    point_along(tab, ".stage", time / 24.0)
+    tab.pointer_down()
+    tab.pointer_up()
+  }
+
+  expect tab.value("Cursor A") == "2.2" and tab.value("Cursor B") == "22.7"
 }
