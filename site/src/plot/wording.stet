@@ -30,6 +30,30 @@ pub fn summary(sequence: Sequence) -> Text {
   "{corners} {if sequence.repeats == 1 { "in" } else { "every" }} {period}, played {played}"
 }
 
+const most_runs = 4
+
+// Steps that are in order, as in "Steps 1, 5–6, worst 6".
+pub fn step_list(steps: [Int], worst: Int) -> Text {
+  if steps is [only] { return "Step {only.with_commas()}" }
+  var runs = List<(Int, Int)>(), more = 0
+  for step in steps {
+    if runs.last()?.1 == step - 1 {
+      runs[runs.size - 1].1 = step
+    } else if runs.size < most_runs {
+      runs.push((step, step))
+    } else {
+      more += 1
+    }
+  }
+
+  listed = runs.map(((first, last)) => {
+    if first == last { first.with_commas() } else { "{first.with_commas()}–{last.with_commas()}" }
+  })
+
+  rest = if more == 0 { "" } else { " and {more.with_commas()} more" }
+  "Steps {listed.join(", ")}{rest}, worst {worst.with_commas()}"
+}
+
 // A length of time to three figures.
 pub fn rough_time(microseconds: F64) -> Text {
   exact = microseconds.round().to_int_clamped(1, longest_time)

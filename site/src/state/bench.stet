@@ -6,6 +6,7 @@ import ../rules/drive { drives_of, prolong }
 import ../rules/findings { Findings }
 import ../rules/limits { Check, Limit, Limits, RatedWindow }
 import ../rules/notation
+import ../rules/rows { rows_of }
 import ../rules/samples { Sample }
 import ../rules/sequence { Sequence }
 import ../rules/tilt { Coil, Tilt }
@@ -42,6 +43,7 @@ live drives = drives_of(@sequence, @tilt, @window)
 pub live channels = @drives.map(it => Channel(it))
 
 pub live findings = Findings(@drives, @limits)
+pub live breach_rows = rows_of(@findings.breaches, @sequence)
 
 // What would be found if a sequence that passes kept repeating.
 live prolonged_drives = prolong(@drives)

@@ -4,14 +4,14 @@ import extra/data_table
 import ../plot/channel { measure_of }
 import ../plot/verdict { placing }
 import ../plot/wording
-import ../rules/breaches { Breach }
+import ../rules/rows { Row, step_of }
 import ../rules/sequence { Span, Time }
 import ../state/bench
 import ../state/scope
 import ./commands { keep_arrows }
 
-// Pressing a row goes to its `span`. For heating that's only the worst window, and not how long the
-// coil is over, so its `length` is 0.
+// Pressing a row goes to its `span`, which is its worst stretch. For heating that's only the worst
+// window, and not how long the coil is over, so its `length` is 0.
 pub data BreachRow {
   from: Time,
   length: Time,
@@ -25,19 +25,22 @@ pub data BreachRow {
 
 pub BreachRow is fields.Fields
 
-fn row_of(breach: Breach) -> BreachRow {
-  limit = bench.limits.rating(breach.coil).limit(breach.check)
-  peak = wording.peak(breach.peak, measure_of(breach.check).places, limit, true)
+fn row_of(row: Row) -> BreachRow {
+  (first, worst, period) = (row.first(), row.worst(), bench.sequence.period)
+  limit = bench.limits.rating(worst.coil).limit(worst.check)
+  peak = wording.peak(worst.peak, measure_of(worst.check).places, limit, true)
   BreachRow {
-    from: breach.trips_at,
-    length: if breach.check == :heating { 0 } else { breach.span.length() },
-    span: breach.span,
-    coil: breach.coil.label,
-    check: breach.check.label,
-    peak: "{peak} {breach.check.unit}",
-    ratio: breach.peak / F64(limit),
-    recurs: if breach.check == :heating {
-      "Worst window, {wording.stretch(breach.span)}, {placing(breach.span, bench.sequence)}"
+    from: first.trips_at,
+    length: if worst.check == :heating { 0 } else { first.span.length() },
+    span: worst.span,
+    coil: worst.coil.label,
+    check: worst.check.label,
+    peak: "{peak} {worst.check.unit}",
+    ratio: worst.peak / F64(limit),
+    recurs: if worst.check == :heating {
+      "Worst window, {wording.stretch(worst.span)}, {placing(worst.span, bench.sequence)}"
+    } else if bench.sequence.steps > 1 {
+      wording.step_list(row.steps(period), step_of(worst, period))
     } else {
       "In every repetition"
     },
@@ -54,7 +57,7 @@ pub view BreachTable() {
     data_table.column("ratio", "Of limit", width: 90),
     data_table.column("recurs", "Where", sortable: false, width: 290),
   ]
-  live rows = bench.findings.breaches.map(breach => row_of(breach))
+  live rows = bench.breach_rows.map(row => row_of(row))
   live table = data_table.table(
     @rows,
     row => "{row.coil} {row.check} {row.from}",

@@ -1,5 +1,6 @@
 import test_tabs { BrowserTab, css, open_tab }
 import ../rules/samples { Sample }
+import ../rules/sketches { six_steps }
 import ./reading { enter, long_pulse, open_axial, plot_text }
 
 with test_tabs
@@ -78,4 +79,41 @@ test "so can a heating row whose times are minutes long" {
   enter(tab, "Heating window", "900000.001")
   expect tab.is_visible("Over a limit (1)")
   expect is_all_readable(tab)
+}
+
+test "steps share a row, which begins with the first stretch and leads to the worst" {
+  set_time_limit(2m)
+  tab = open_tab("/")
+  plot_text(tab, six_steps)
+  enter(tab, "Strength limit", "15")
+  expect tab.texts(css(".banner h2, .banner p")) == [
+    "The Y coil trips on strength at 150 µs, in step 1",
+    "It reaches 20.00 mT/m, against a limit of 15: 20.00 from phase.",
+  ]
+  expect rows_in(tab) == ["150 µs 600 µs Y Strength 30.00 mT/m 200% Steps 1, 5–6, worst 6"]
+  expect tab.is_visible("Over a limit (1)")
+  tab.click("150 µs")
+  expect tab.texts(css(".marked")) == ["10.1 ms to 10.8 ms"]
+  tab.click("Show me")
+  expect tab.texts(css(".marked")) == ["150 µs to 750 µs"]
+
+  enter(tab, "Strength limit", "25")
+  expect rows_in(tab) == ["10.166 ms 568 µs Y Strength 30.00 mT/m 120% Step 6"]
+
+  enter(tab, "Strength limit", "15")
+  plot_text(tab, six_steps.replace("-20 to 30 in 6", "20 0 30 0 -30 0 20 0 20 20"))
+  expect rows_in(tab)
+    == ["150 µs 600 µs Y Strength 30.00 mT/m 200% Steps 1, 3, 5, 7 and 2 more, worst 3"]
+}
+
+test "a steep stretch ends with its repetition, and each coil has its own rows" {
+  tab = open_tab("/")
+  plot_text(tab, "table dx 30 0 21.213\ntable dy 0 30 21.213\n100 dx dy 0\n900 dx dy 0\n1000 0 0 0")
+  expect tab.is_visible("The X coil trips on slew rate at the very start, in step 1")
+  expect rows_in(tab) == [
+    "0 100 µs X Slew rate 300.0 T/m/s 200% Steps 1, 3, worst 1",
+    "900 µs 100 µs X Slew rate 300.0 T/m/s 200% Steps 1, 3, worst 1",
+    "1 ms 100 µs Y Slew rate 300.0 T/m/s 200% Steps 2–3, worst 2",
+    "1.9 ms 100 µs Y Slew rate 300.0 T/m/s 200% Steps 2–3, worst 2",
+  ]
 }

@@ -34,7 +34,7 @@ view Tables() {
           if dock == :areas {
             "Areas"
           } else {
-            "Over a limit ({bench.findings.breaches.size.with_commas()})"
+            "Over a limit ({bench.breach_rows.size.with_commas()})"
           }
         }
       </tabs.Tabs>
