@@ -1,5 +1,7 @@
-import test_tabs { BrowserTab, css, open_blank_tab, open_tab, role }
-import ./views/reading { angles_in, enter, open_axial, open_tilted, read_off }
+import test_tabs { BrowserTab, css, open_blank_tab, open_tab, role, wait }
+import ./views/reading {
+  angles_in, enter, height_of_line, open_axial, open_tilted, points, read_off,
+}
 
 with test_tabs
 
@@ -184,4 +186,64 @@ fn scroll_to_last_column(tab: BrowserTab, selector: Str) {
   }
 
   panic("{selector} didn't scroll")
+}
+
+test "the gradient echo trips in its last steps when it's turned, and its table stays a table" {
+  set_time_limit(3m)
+  tab = open_axial("Gradient echo")
+  expect tab.texts(css(".banner h2, .banner p")) == [
+    "All three coils stay within their limits",
+    "The closest is slew rate on Y, at 80% of its limit.",
+  ]
+
+  tab.type("Turn in plane", "-30")
+  expect tab.is_visible("The Y coil trips on slew rate at 2.0094 s, in step 252")
+  expect tab.texts(css(".breaches tr:has(.row-link)")) == [
+    "2.0094 s 200 µs Y Slew rate 153.9 T/m/s 103% Steps 252–256, worst 256",
+    "2.0098 s 200 µs Y Slew rate 153.9 T/m/s 103% Steps 252–256, worst 256",
+  ]
+
+  // The chart has a point for every 5° from −180°.
+  wait(1s)
+  limit = 100.0 - height_of_line(tab, ".hinge-in_plane .too-much")
+  expect ((100.0 - points(tab, ".hinge-in_plane .load.coil-y")[30].1) / limit).round_to(2) == 1.03
+
+  shown = css(".about span:first-child, .banner h2, .banner p, .meter, .breaches tr")
+  answers = tab.texts(shown)
+  expect answers[0] == "14 corners every 8 ms, in 256 steps, played 4 times"
+  tab.click("Paste or edit")
+  text = tab.value("Corner points")
+  expect text.lines().has("table pe -24 to 24 in 256") and text.lines().size == 4 + 12
+  tab.click("Plot it")
+  tab.reload()
+  expect tab.value("Sequence") == "" and tab.texts(shown) == answers
+  tab.click("Paste or edit")
+  tab.click("Download")
+  expect tab.downloads().map(file => file.text()) == [text]
+}
+
+test "the echo-planar train can have as many steps as fit in 50,000 corners, and no more" {
+  set_time_limit(3m)
+  tab = open_tab("/")
+  tab.click("Paste or edit")
+  var text =
+    tab.value("Corner points").replace("repeat 6000", "repeat 400\ntable pe -8 to 8 in 289")
+  expect text.split_text(" -8.000 ").list().size == 3
+  text = text.replace(" -8.000 ", " pe ")
+  tab.add_file("290.txt", "text/plain", text.replace("in 289", "in 290"))
+  tab.add_file("289.txt", "text/plain", text)
+  tab.type(css("input[type=file]"), "290.txt")
+  expect tab.is_visible("Line 177: Corners times steps can be up to 50,000.")
+  expect tab.is_disabled("Plot it")
+
+  tab.type(css("input[type=file]"), "289.txt")
+  tab.click("Replace it")
+  tab.click("Plot it")
+  expect tab.is_visible("173 corners every 30 ms, in 289 steps, played 400 times")
+  expect tab.is_visible("All three coils stay within their limits")
+  expect tab.texts(css(".check-slew .coil-y .peak")) == ["133.3"]
+  tab.type("Turn in plane", "30")
+  expect tab.is_visible("The X coil trips on slew rate at 4.15 ms, in step 1")
+  expect tab.texts(css(".breaches tr:has(.row-link)"))[0]
+    == "4.15 ms 50 µs X Slew rate 181.2 T/m/s 121% Steps 1–289, worst 1"
 }

@@ -1,4 +1,5 @@
 // Made-up sequences, each of which shows a different way to trip an amplifier.
+import ./notation
 import ./sequence { Corner, Sequence }
 import ./tilt { Axis }
 
@@ -8,6 +9,7 @@ pub table Sample | title: Str          | story: Str {
   hot_seam       | "Hot seam"          | "Each spoiler runs into the next repetition's first lobe, which no one repetition shows."
   spiral         | "Spiral readout"    | "Read and phase take turns, so turning the plane hardly changes the load."
   staircase      | "Staircase soak"    | "Slow steps on each axis in turn. One of them has ramps of only 60 µs."
+  gradient_echo  | "Gradient echo"     | "A table steps the phase encoding. Turn the plane by −30°, and only the last few steps trip."
   trapezoid      | "One trapezoid"     | "20 mT/m for 1 ms, with ramps of 200 µs. Its area is 24 mT/m·ms before any tilt."
 }
 
@@ -18,10 +20,40 @@ pub fn Sample.sequence(self) -> Sequence {
     :hot_seam => (corners_of(hot_seam_pulses, 50_000), 2400)
     :spiral => (spiral_corners(), 4500)
     :staircase => (corners_of(staircase_pulses(), 45_000_000), 6)
+    :gradient_echo => return gradient_echo()
     :trapezoid => (corners_of([pulse(:readout, 20.0, 300, 200, 1000)], 2000), 5)
   }
 
   Sequence.from_corners(@title, corners, repeats) else panic("every sample is valid")
+}
+
+// The text to edit, in which a table is still a table.
+pub fn Sample.text(self) -> Text {
+  if self == :gradient_echo { gradient_echo_text } else { notation.write(@sequence()) }
+}
+
+const gradient_echo_text = """
+  name Gradient echo
+  repeat 4
+  period 8 ms
+  table pe -24 to 24 in 256
+  200     0    0   12
+  1200    0    0   12
+  1400    0    0    0
+  1600  -20   pe  -18
+  1800  -20   pe  -18
+  2000    0    0    0
+  2200   10    0    0
+  3600   10    0    0
+  3800    0    0    0
+  4000    0  -pe   20
+  4200    0  -pe   20
+  4400    0    0    0
+
+  """
+
+fn gradient_echo() -> Sequence {
+  notation.parse(gradient_echo_text).sequence catch _ { panic("every sample is valid") }
 }
 
 // A trapezoid. Its height is in mT/m, and the rest is in microseconds.

@@ -21,9 +21,15 @@ test "each sample does what its story says" {
   expect trips(Sample.echo_planar.sequence(), turned) == [(:x, :slew), (:y, :slew)]
   expect trips(Sample.diffusion.sequence(), turned).has((:y, :strength))
   expect trips(Sample.spiral.sequence(), turned) == []
+  expect trips(Sample.gradient_echo.sequence(), Tilt { in_plane: -30 }) == [(:y, :slew)]
   expect trips(Sample.staircase.sequence(), Tilt {}) == [(:y, :slew)]
 
   seam = Sample.hot_seam.sequence()
   once = Sequence.from_corners("", seam.corners, 1) else panic("the corners are valid")
   expect trips(seam, Tilt {}) == [(:z, :heating)] and trips(once, Tilt {}) == []
+}
+
+test "a sample's text reads back as that sample" (sample: Sample) {
+  expect notation.parse(sample.text()).sequence == sample.sequence()
+  expect sample.sequence().name == sample.title
 }

@@ -66,7 +66,7 @@ pub fn open_own(text: Str) {
 // Saved text that can't be read isn't in the list of sequences, so this is the only way to mend it.
 pub fn sequence_text() -> Text {
   is_unreadable = @own is none and not @saved_text.value.is_empty()
-  if @sample is none or is_unreadable { @saved_text.value } else { notation.write(@sequence) }
+  if @sample is some(open) and not is_unreadable { open.text() } else { @saved_text.value }
 }
 
 pub fn set_limit(coils: [Coil], check: Check, limit: Limit) {

@@ -111,6 +111,12 @@ view Guide() {
     <p>
       "The first three lines are optional. Spaces, tabs or commas part the columns. For milliseconds, add the header “time_ms read phase slice”."
     </p>
+    <pre>
+      "table pe -20 to 30 in 6\ntable dx 9 0 -9 9 0 -9\n200  dx  pe  -0.5*pe\n900   0   0   0"
+    </pre>
+    <p>
+      "Tables go above the corners, and step together, once a repetition. “repeat” then counts passes through them."
+    </p>
   </div>
 }
 

@@ -149,3 +149,9 @@ test "whatever text was saved, the editor gives it back" {
   tab.click("Paste or edit")
   expect tab.value("Corner points") == text
 }
+
+test "the guide shows tables" {
+  tab = open_tab("/")
+  tab.click("Paste or edit")
+  expect tab.has_text(css(".guide"), "table pe -20 to 30 in 6")
+}
