@@ -106,16 +106,10 @@ view Guide() {
       "Paste over this, or edit it. Each line is a corner: a time in µs, and then read, phase and slice in mT/m. Straight lines join them, from 0 and back to 0."
     </p>
     <pre>
-      "name One pulse\nrepeat 100\nperiod 5 ms\n 200  20  0  0\n1200  20  0  0\n1400   0  0  0"
+      "name One pulse\nrepeat 100\nperiod 5 ms\ntable pe -20 to 30 in 6\n 200  20  pe  -0.5*pe\n1200  20  pe  -0.5*pe\n1400   0   0   0"
     </pre>
     <p>
-      "The first three lines are optional. Spaces, tabs or commas part the columns. For milliseconds, add the header “time_ms read phase slice”."
-    </p>
-    <pre>
-      "table pe -20 to 30 in 6\ntable dx 9 0 -9 9 0 -9\n200  dx  pe  -0.5*pe\n900   0   0   0"
-    </pre>
-    <p>
-      "Tables go above the corners, and step together, once a repetition. “repeat” then counts passes through them."
+      "The first three lines are optional, as are tables. A table steps once a repetition, and may list its values: “table dx 30 0 -21.2”. Spaces, tabs or commas part the columns. For milliseconds, add the header “time_ms read phase slice”."
     </p>
   </div>
 }
