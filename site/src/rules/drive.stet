@@ -36,12 +36,29 @@ pub fn Drive.new(sequence: Sequence, tilt: Tilt, coil: Coil, window: WindowLengt
   claim result.coil == coil and result.window == window and result.repetition == sequence.period
   claim result.waveform.plays(sequence, tilt.mix(coil))
   claim result.heat == Heat(result.waveform)
+  claim result.sweep == slide_window(result.heat, result.covered)
 
   waveform = Waveform(sequence, tilt.mix(coil))
   heat = Heat(waveform)
   covered = min(window, waveform.duration)
   sweep = slide_window(heat, covered)
   Drive { coil, repetition: sequence.period, window, covered, sweep, waveform, heat }
+}
+
+// The meters and areas come from these parts of a drive, and none depends on where the seams are.
+pub proof fn steps_drive_as_if_written_out(
+  stepped: Sequence,
+  by_hand: Sequence,
+  tilt: Tilt,
+  coil: Coil,
+  window: WindowLength,
+) {
+  require stepped.corners == by_hand.corners and stepped.repeats == by_hand.repeats
+  claim if Drive(stepped, tilt, coil, window) returns one {
+    if Drive(by_hand, tilt, coil, window) returns other {
+      one.waveform == other.waveform and one.heat == other.heat and one.sweep == other.sweep
+    }
+  }
 }
 
 // What the coil would do if the sequence kept repeating for an hour. The windows that have been

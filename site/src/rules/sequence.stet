@@ -63,26 +63,86 @@ pub fn Sequence.from_corners(name: Str, corners: [Corner], repeats: Int) -> Sequ
   Sequence { name, corners, period: last.time, steps: 1, pass: last.time, repeats }
 }
 
+pub spec fn can_be_stepped(steps: [List<Corner>], repeats: Int) -> Bool {
+  steps.size >= 1 and repeats >= 1 and every step in steps {
+    can_be_played(step, steps.size * repeats) and is_timed_as(step, steps[0])
+  }
+}
+
+// Every corner of every step is there, a period later for each step before it, and no other is. Two
+// steps that meet share a corner.
+pub spec fn writes_out(corners: [Corner], steps: [List<Corner>], period: Int) -> Bool {
+  steps.size >= 1
+    and corners.size == steps.size * (steps[0].size - 1) + 1
+    and every finished, step in steps {
+      step.size == steps[0].size
+        and has_step(corners, finished * (step.size - 1), step, finished * period)
+    }
+}
+
+spec fn has_step(corners: [Corner], at: Int, step: [Corner], start: Int) -> Bool {
+  0 <= at
+    and at + step.size <= corners.size
+    and every i, corner in step { corners[at + i].is_later(corner, start) }
+}
+
+spec fn Corner.is_later(self, other: Corner, delay: Int) -> Bool {
+  (@time, @readout, @phase, @slice) == (other.time + delay, other.readout, other.phase, other.slice)
+}
+
 // Writes the steps out one after another. Each has to be a repetition that could be played alone,
 // with its corners at the same times as the others'.
 pub fn Sequence.from_steps(name: Str, steps: [List<Corner>], repeats: Int) -> Sequence? {
+  claim if result is some(made) {
+    made.steps == steps.size
+      and made.repeats == repeats
+      and writes_out(made.corners, steps, made.period)
+  }
+
+  claim (result is not none) == can_be_stepped(steps, repeats)
+
   first = try steps.first()
-  period = (try first.last()).time
+  alone = try Sequence.from_corners(name, first, repeats)
+  if steps.size == 1 { return alone }
+  period = alone.period
   if period > longest_time / steps.size { return none }
 
   var corners: List<Corner> = [Corner { time: 0 }]
   for finished, step in steps {
+    invariant corners.size == finished * (first.size - 1) + 1
+    invariant corners[corners.size - 1].is_later(Corner { time: 0 }, finished * period)
+    invariant every i in 1..corners.size { corners[i - 1].time < corners[i].time }
+    invariant every done in 0..finished {
+      steps[done].size == first.size
+        and is_timed_as(steps[done], first)
+        and can_be_played(steps[done], 1)
+        and has_step(corners, done * (first.size - 1), steps[done], done * period)
+    }
+
     if not is_timed_as(step, first) or step[0] != (Corner { time: 0 }) { return none }
     if not step[step.size - 1].is_at_rest() { return none }
-    for corner in step[1..] {
-      corners.push(Corner { ..corner, time: try Time.of(finished * period + corner.time) })
-    }
+    corners = with_step(corners, step, finished * period)
   }
 
   Sequence { ..try Sequence.from_corners(name, corners, repeats), period, steps: steps.size }
 }
 
+// The step's first corner is there already, as the last of the step before.
+fn with_step(take corners: List<Corner>, step: [Corner], start: Int) -> List<Corner> {
+  require corners.size >= 1 and step.size >= 1
+  claim result.size == (old corners).size + step.size - 1
+  claim every i, corner in old corners { result[i] == corner }
+  claim every i in 1..step.size { result[(old corners).size - 1 + i].is_later(step[i], start) }
+
+  for corner in step[1..] { corners.push(Corner { ..corner, time: start + corner.time }) }
+
+  corners
+}
+
 fn is_timed_as(step: [Corner], other: [Corner]) -> Bool {
+  claim result
+    == (step.size == other.size and every i, corner in step { corner.time == other[i].time })
+
   step.map(corner => corner.time) == other.map(corner => corner.time)
 }
 

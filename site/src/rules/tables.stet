@@ -8,8 +8,8 @@ pub type StepCount = Int where 2 <= it <= 4096
 // In mT/m, as they were written.
 pub type Values = listed(List<Exact>) | spaced(from: Exact, to: Exact)
 
-// `rounded` is in µT/m. It's left empty until a corner uses the table, since a short text can define
-// more values than there's room for.
+// `rounded` is in µT/m. It's left empty until a corner uses the table, since a short text can
+// define more values than there's room for.
 pub type Table { values: Values, pub readonly steps: StepCount, rounded: List<Rounded> = [] }
 
 pub fn listed(values: [Exact]) -> Table? {
