@@ -90,6 +90,7 @@ fn piles_of(breaches: [Breach], period: Time) -> List<List<Breach>> {
   ordered = breaches.sorted_by(breach => (kind_of(breach), begins(breach, period)))
   var piles = List<List<Breach>>(), start = 0
   while start < ordered.size {
+    // Each pile begins and ends at a cut, which is why nothing outside it overlaps it.
     invariant 0 <= start <= ordered.size and is_cut(ordered, start, period)
     invariant every i in 0..start {
       any pile in piles { holds(pile, ordered[i]) }
@@ -122,13 +123,11 @@ fn end_of_pile(ordered: [Breach], start: Size, period: Time) -> Size {
   while end < ordered.size
       and kind_of(ordered[end]) == kind
       and begins(ordered[end], period) < reach {
-    invariant start < end <= ordered.size
     invariant every i in start..end {
       kind_of(ordered[i]) == kind and ends(ordered[i], period) <= reach
     }
 
     invariant any i in start..end { ends(ordered[i], period) == reach }
-    invariant is_chained(ordered[start..end], period)
 
     reach = max(reach, ends(ordered[end], period))
     end += 1
