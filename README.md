@@ -65,7 +65,8 @@ A table, above the corners, changes a strength from one repetition to the next. 
 - A table's name is letters alone, of any alphabet, and case doesn't matter. Its cells are separated as a corner's are, though spaces will always do on either side of the name, as in `table dx 30, 0, -21.2`.
 - All tables have the same number of steps, from 2 to 4,096, and step together. Each step is one repetition, and `repeat` counts passes through all the steps. Repetitions are numbered on through the passes, and steps start again from 1.
 - A table's values are rounded to 0.001 mT/m, and then so is each multiple, with halves going away from zero. The editor counts each corner's strength that either rounding changes, in each step. A table's own values may be beyond ±1,000 mT/m, so long as no corner's strength is.
-- Listed corners times steps may be up to 50,000, and all the passes have to fit in an hour.
+- Listed corners times steps may be up to 50,000. At that size a tilt took 1 to 3 seconds here, and the charts over the sliders up to a minute and a half.
+- All the passes have to fit in an hour.
 - These are refused, at their line: a name that's unknown, defined twice or never used; a table of the wrong length, or below a corner; the first corner too many; and a corner that breaks a rule in any step. If even one pass is over an hour, the first table is blamed.
 - Every step is tilted, checked, plotted and measured, and heating windows run across steps and passes. *One repetition*, the seams and the running area's origin go by single repetitions.
 - The headline and the warning end with the step. A seam belongs to the later step, and the very end to the last. Step numbers have commas from 1,000 up, as repetitions do.
@@ -85,7 +86,7 @@ The rules are in site/src/rules, and the verdict is in site/src/plot/verdict.ste
 **Limits are checked on each physical coil after tilting.**
 - Proved: each of the three coils plays its own shares of the three axes, and is held to the limits entered for it. It's found too strong or too steep exactly when some microsecond or some ramp is, in either direction. Setting one limit changes no other, nor the window.
 - Proved: the verdict is "All three coils stay within their limits" exactly when no coil is found to be over. The meters and the list of breaches agree on which coils are over which limits.
-- Proved: every microsecond that's too strong or too steep lies in a listed breach, or a repetition of one. Each breach trips at a moment when its coil is over, or for strength, at most a microsecond before. Nothing is found to be over before the first breach, whose coil and limit the verdict names.
+- Proved: every microsecond that's too strong or too steep lies in a listed breach, or the same place in a later pass. Each breach trips at a moment when its coil is over, or for strength, at most a microsecond before. Nothing is found to be over before the first breach, whose coil and limit the verdict names.
 - Only tested: the rotation that gives the shares, the peaks and percentages, that a peak is written on its own side of the limit, that a breach lasts no longer than it should, and the rest of the verdict's words, including how its time is written.
 
 **The worst heating window is found across the whole sequence, including windows that straddle two repetitions.**
@@ -95,14 +96,25 @@ The rules are in site/src/rules, and the verdict is in site/src/plot/verdict.ste
 - Only tested: that a coil exactly at its heating limit passes, that the formula for a ramp's heat is the integral of its square, and the RMS figure that's shown.
 
 **A sequence that passes is warned if it would trip by repeating.**
-- Proved: there's a warning exactly when no coil is found to be over, and one is found to be over with the same repetition played as many whole times as fit in an hour. It names the coil and the limit of that hour's first breach. What's proved above about heat holds for that hour too.
+- Proved: there's a warning exactly when no coil is found to be over, and one is found to be over with the same pass (one repetition, if there are no tables) played as many whole times as fit in an hour. It names the coil and the limit of that hour's first breach. What's proved above about heat holds for that hour too.
 - Only tested: the warning's time, and that it agrees with the verdict on the same corners entered with the larger `repeat`.
+
+**A stepped sequence has the meters, areas, verdict and warning of its steps written out by hand.**
+- Proved: any valid steps that fit in the hour are accepted. The sequence then has every corner of every step, each step a period after the last, and no others. So all that's proved above holds for every step, and across their seams.
+- Proved: at any tilt and window, each coil has the same waveform and the same heat in every window as for those corners entered with no tables. The meters and areas are worked out from those.
+- Proved: the step that's found for a time is the one that's playing then, with a seam in the later step and the very end in the last.
+- Only tested: a table's values, their multiples and their rounding; that the meters, areas, headline and warning do come out the same as by hand; and that the words name the step that was found.
+
+**A row counts exactly the steps that are over there, and no stretch is left without a row.**
+- Proved: every breach is in a row, and a row has only breaches that were found, all of one coil and limit. With tables, it leaves out no stretch that overlaps one of its own, and each of its stretches is linked to the rest by overlaps, and not just by touching.
+- Proved: the steps that are counted for a row are just those in which its stretches begin, once each.
+- Only tested: that a stretch ends with its repetition, which stretch is the worst, the rows' order, and how *Where* is written. The rows are compared with a model that plays each step alone, and their steps with one that visits every microsecond.
 
 **The heating window is at least 0.1 ms.**
 - Proved: saved limits with a shorter window get 0.1 ms, and nothing else in them changes. The proofs and tests of the arithmetic still cover windows down to 1 µs.
 - Only tested: that a shorter entry is refused.
 
-The proofs stop at those plain functions. That the page passes them what was entered and shows what they return is only tested, and so are reading the text, zooming, drawing, the table's rows and their order, the charts over the sliders, saving, that a sequence never changes the tilt, and all the controls. Generated sequences are compared with a plain model that visits every microsecond, and page tests read the figures and curves back against answers worked out by hand.
+The proofs stop at those plain functions. That the page passes them what was entered and shows what they return is only tested, and so are reading the text, zooming, drawing, the figures in the table's rows, the charts over the sliders, saving, that a sequence never changes the tilt, and all the controls. Generated sequences are compared with a plain model that visits every microsecond, and page tests read the figures and curves back against answers worked out by hand.
 
 ## The code
 
