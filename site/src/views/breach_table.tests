@@ -61,7 +61,9 @@ test "whatever trips, the table's first row begins at the time in the verdict's 
     for sample in Sample.all {
       tab.type("Sequence", sample.title)
       (cause, some(time)) = tab.texts(css(".banner h2"))[0].cut_text(" at ") else continue
-      expect tab.texts(css(".breaches .row-link"))[0] == time.replace("the very start", "0")
+      (when, step) = time.cut_text(", in step ")
+      expect (step is not none) == (sample == :gradient_echo)
+      expect tab.texts(css(".breaches .row-link"))[0] == when.replace("the very start", "0")
       checks.add(cause.cut_text(" on ").1 else "")
     }
   }
