@@ -106,7 +106,7 @@ The rules are in site/src/rules, and the verdict is in site/src/plot/verdict.ste
 - Only tested: a table's values, their multiples and their rounding; that the meters, areas, headline and warning do come out the same as by hand; and that the words name the step that was found.
 
 **A row counts exactly the steps that are over there, and no stretch is left without a row.**
-- Proved: every breach is in a row, and a row has only breaches that were found, all of one coil and limit. With tables, it leaves out no stretch that overlaps one of its own, and each of its stretches is linked to the rest by overlaps, and not just by touching.
+- Proved: every breach is in a row, and a row has only breaches that were found, all of one coil and limit. With tables, it leaves out no stretch that overlaps one of its own. The search that gathers them joins only stretches that are linked by overlaps, and not those that just touch.
 - Proved: the steps that are counted for a row are just those in which its stretches begin, once each.
 - Only tested: that a stretch ends with its repetition, which stretch is the worst, the rows' order, and how *Where* is written. The rows are compared with a model that plays each step alone, and their steps with one that visits every microsecond.
 
