@@ -9,19 +9,13 @@ It's written in Stet, whose pages are experimental, and has been tried only in C
     stet test           # runs the tests, of which the page's need Chromium
     stet release        # writes the site to site/dist
 
-## Questions for the owner
-
-**May a text with two steps list more than 20,000 corners?** Corners times steps would allow 25,000, but each step is held to the old rules, and 20,000 corners is one of them. So it's refused.
-
-**Should a plain strength be rounded as exactly as a table's value is?** Texts without tables are read as before, through a float, so a plain number that lies just on a half can go toward zero: 0.5005 is read as 0.500, and in a table as 0.501. Plain numbers are read that way beside tables too.
-
 ## Using it
 
 1. **Choose a sample,** or press *Paste or edit* to give your own corner points.
 2. **Enter your limits,** for all the coils or for each, and the length of the heating window.
 3. **Find the trouble.** *Show me*, any meter and any row of the table go to the place. Scroll or pinch to zoom, and drag to pan.
 4. **Tilt the plane.** The chart over each slider shows every coil's load, in steps of 5°.
-5. **Measure.** Click the plots to place up to six cursors, which snap to corners, or press C and type a time. The curves are read under the pointer, or else at the newest cursor in view.
+5. **Measure.** Click the plots to place up to six cursors, which snap to corners, or press C and type a time. The curves are read under the pointer, or else at the newest cursor in view. *Area unit*, over the tables, gives areas in mT/m·ms or in cycles/m.
 
 Each line of a sequence is a corner: a time in µs, and then read, phase and slice in mT/m. The first four lines here are optional, and all the corners' times are in one unit.
 
@@ -51,14 +45,20 @@ A table, above the corners, changes a strength from one repetition to the next. 
 - Heating windows start on whole microseconds. One that starts between two can be a little hotter, most of all where ramps of a few microseconds lie at its edges.
 - A peak gets more places where rounding would put it on the wrong side of its limit. One that's over by less than 0.0005 is written as in “>40”.
 - Without tables, every repetition is the same. Each starts and ends at 0. A jump is refused, since its slew rate would be infinite.
-- Times are whole microseconds, up to an hour in all. A text can list 20,000 corners, at which size a tilt took about half a second here, and the charts over the sliders 12 seconds.
-- Strengths are within ±1,000 mT/m, and are rounded to 0.001 mT/m before anything is checked or measured. The editor says when it will round any. On a short ramp that can turn the verdict either way: 1.5004 mT/m in 10 µs is 150.04 T/m/s and passes a limit of 150, and 0.1495 mT/m in 1 µs trips one of 149.6.
+- Times are whole microseconds, up to an hour in all. A text can list 20,000 corners, however few its steps. At that size a tilt took about half a second here, and the charts over the sliders 12 seconds.
+- Strengths are within ±1,000 mT/m, and are rounded to 0.001 mT/m before anything is checked or measured. That goes by the digits as they're written, with halves going away from zero, so 0.5005 is 0.501 with or without tables. The editor says when it will round any, however slightly. On a short ramp that can turn the verdict either way: 1.5004 mT/m in 10 µs is 150.04 T/m/s and passes a limit of 150, and 0.1495 mT/m in 1 µs trips one of 149.6.
 - With no tilt, read is on X, phase on Y and slice on Z, and columns headed `x y z` are taken as those three axes. The plane is turned in itself, then about X, and then about Y, in whole degrees. Each axis's share of a coil is rounded to a millionth, which can move a strength by up to 0.00006 mT/m when the axes are within 40.
-- The browser keeps the limits and one sequence of your own, which every tab shares. Each tab keeps its tilt. Text that hasn't been plotted isn't saved, so the page asks before it's left or replaced by a file.
-- Nothing more is saved. Cursors go at a reload and at any change of sequence. Plotting a sequence replaces the saved one in every tab, as the editor warns. *Use X's for all* and *Clear* can't be undone. Saved limits that can't be read give way to the starting ones, with no notice.
+- The browser keeps the limits, the area unit and one sequence of your own, which every tab shares. Each tab keeps its tilt. Text that hasn't been plotted isn't saved, so the page asks before it's left or replaced by a file.
+- Nothing more is saved. Cursors go at a reload and at any change of sequence. Plotting a sequence replaces the saved one in every tab, as the editor warns. *Use X's for all* and *Clear* can't be undone. Saved limits or a saved unit that can't be read give way to the starting ones, with no notice.
 - A first visit opens on the Echo-planar train with no tilt. Only the *Imaging plane* controls change a tab's tilt, so choosing, editing or plotting a sequence never does.
 - The table of breaches lists each stretch of a repetition that's too strong or too steep. For heating it has a row for each coil, and the plots mark the rest. That row begins when the coil first overheats, and lasts “—”, which sorts as zero. It gives the worst window's times under *Where*, and it and *Show me* go to that window.
 - If a coil trips and the table is sorted by *Begins*, its first row begins at the time in the verdict's headline.
+
+### The area unit
+
+- An area in cycles/m is a distance in k-space. 1 mT/m·ms is 42.577478 cycles/m, as for hydrogen, and there's no choice of nucleus. A first visit has mT/m·ms.
+- The unit applies to the *Areas* table, and to the *Running area* plot's label, scale and figures. The curves keep their shape. Changing it changes no verdict, warning, meter or breach, and moves neither the cursors nor the view.
+- An area has three places in mT/m·ms and two in cycles/m. Each is rounded from the corners' own area, and not from the other figure. So 0.0004 mT/m·ms shows as 0.000, or as 0.02 cycles/m.
 
 ### Tables and steps
 
