@@ -9,9 +9,9 @@
 //     1200     20    pe     0
 //     1400     0     0      0
 import unicode
-import ./exact { Exact, read_exact }
+import ./exact { Exact, read_exact, read_written }
 import ./limits { Thousandths }
-import ./sequence { Corner, Sequence, Strength, Time, longest_time, strongest }
+import ./sequence { Corner, Sequence, Strength, Time, longest_time }
 import ./tables { Table }
 
 // With more corners than this, the page would stall at each change of tilt.
@@ -258,9 +258,10 @@ fn Reader.time(self, text: Str, unit: Int) -> Time {
 const strength_rule = "A strength has to be within ±1,000 mT/m."
 
 fn Reader.strength(edit self, text: Str) -> Strength {
-  exact = @number(text) * 1000.0
-  if not is_whole(exact) { @rounded += @steps.size }
-  exact.round().to_int(-strongest, strongest) else fail @mistake(strength_rule)
+  written = read_written(text.replace("−", "-")) else fail @not_a_number(text)
+  (value, is_changed) = written.thousandths() else fail @mistake(strength_rule)
+  if is_changed { @rounded += @steps.size }
+  Strength.of(value) else fail @mistake(strength_rule)
 }
 
 // This allows for the error in a float such as 0.007 × 1000.

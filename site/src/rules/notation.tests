@@ -53,6 +53,58 @@ test "strengths that had to be rounded are counted" {
   expect parsed.sequence.corners[1] == Corner { time: 10, readout: 1235, phase: 7 }
 }
 
+test "a plain strength's halves go away from zero, with or without tables" {
+  (tables, slice) = each(("", "0"), ("table a 0 0\n", "a"))
+  (text, strength, is_rounded) = each(
+    ("0.5005", 501, true),
+    ("−0.5005", -501, true),
+    ("+5005E-4", 501, true),
+    ("0.50049999999999999999999", 500, true),
+    ("0.30000000000000004", 300, true),
+    ("-.0005", -1, true),
+    ("9e-5", 0, true),
+    ("999.9995", 1_000_000, true),
+    ("-1000.00049999999999999999", -1_000_000, true),
+    ("0.0070", 7, false),
+    ("1.e+3", 1_000_000, false),
+    ("-0e999999999", 0, false),
+  )
+  parsed = parse("{tables}1 {text} 0 {slice}\n2 0 0 0")
+  expect parsed.sequence.corners[1].readout == strength
+  expect parsed.rounded == if is_rounded { parsed.sequence.steps } else { 0 }
+}
+
+type Millionths = Int where -1_100_000_000 <= it <= 1_100_000_000
+
+// The first corner's strength and the count of those that were rounded, or none if it's refused.
+fn rounding_in(text: Str) -> (Int, Int)? {
+  parsed = parse(text) catch _ { return none }
+  (parsed.sequence.corners[1].readout, parsed.rounded)
+}
+
+test "a plain strength is rounded or refused just as a table's value is" (
+  millionths: Millionths,
+  exponent: i8,
+) {
+  size = millionths.abs()
+  sign = if millionths < 0 { "-" } else { "" }
+  for number in [
+    "{sign}{size / 1_000_000}.{(size % 1_000_000).zero_pad(6)}",
+    "{sign}{size / 1_000_000}.{(size / 1000 % 1000).zero_pad(3)}5",
+    "{sign}00{size}e{exponent % 15}",
+    "{sign}.{size}E{exponent}",
+  ] {
+    expect rounding_in("table a 0 0\n1 {number} a 0\n2 0 0 0")
+      == rounding_in("table a {number} {number}\n1 a 0 0\n2 0 0 0")
+  }
+}
+
+test "a plain strength may have any number of digits" {
+  zeros = "0".repeat(6000)
+  expect rounding_in("1 {zeros}.5005{zeros} 0 0\n2 0 0 0") == (501, 1)
+  expect rounding_in("1 2{zeros}e-{zeros}6000 0 0\n2 0 0 0") == (2000, 0)
+}
+
 test "each mistake is blamed on its own line" {
   (text, start) = each(
     ("", "1: There has to be at least one corner"),
@@ -67,6 +119,8 @@ test "each mistake is blamed on its own line" {
     ("10.5 0 0 0", "1: A time has to be a whole number"),
     ("-10 0 0 0", "1: A time has to be from 0"),
     ("10 1000.001 0 0", "1: A strength has to be within"),
+    ("10 1000.0005 0 0", "1: A strength has to be within"),
+    ("10 9223372036854775.8075 0 0", "1: A strength has to be within"),
     ("10 1e308 0 0", "1: A strength has to be within"),
     ("time_us slice phase read", "1: A header is"),
     ("time read phase slice", "1: A header is"),

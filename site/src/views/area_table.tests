@@ -99,3 +99,11 @@ test "a step's areas are those of its rounded values and multiples" {
   tab.click("Paste or edit")
   expect tab.has_text(css(".editor"), "6 strengths will be rounded to 0.001 mT/m.")
 }
+
+test "a plain strength that lies on a half is measured as it's rounded, away from zero" {
+  set_time_limit(2m)
+  tab = text_cut_at("1000 0.5005 -0.5005 0\n2000 0 0 0", ["0", "2"])
+  expect rows_in(tab) == ["A to B 2 ms 0.501 −0.501 0.000 0.501 −0.501 0.000"]
+  tab.click("Paste or edit")
+  expect tab.has_text(css(".editor"), "2 strengths will be rounded to 0.001 mT/m.")
+}
