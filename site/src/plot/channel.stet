@@ -44,7 +44,9 @@ pub fn Channel.turns_in(self, measure: Measure, span: Span) -> Extent {
   @turns[Int(measure)].between(span.from, span.to)
 }
 
-fn running_area(areas: Areas, time: Time) -> F64 { F64(areas.running(time)) / 1000.0 }
+fn running_area(areas: Areas, time: Time) -> F64 {
+  F64(areas.running(time, :millitesla_ms)) / 1000.0
+}
 
 fn turns_of(measure: Measure, drive: Drive, areas: Areas) -> Turns {
   segments = drive.waveform.segments

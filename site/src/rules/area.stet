@@ -1,12 +1,13 @@
 // The area under a waveform, worked out from its corners in whole numbers.
+import ./area_unit { AreaUnit }
 import ./cursors { Cursor, Selection, selections, whole_span }
 import ./sequence { Span, Time, longest_time }
 import ./tilt { highest_level }
 import ./waveform { Segment, Waveform }
 
 // Inside this file, areas are in halves of a pT/m·µs, in which every whole segment's is exact. An
-// answer is in steps of 0.001 mT/m·ms, which is the last digit that the page shows.
-const halves_per_step = 2_000_000_000
+// answer is in steps of the last digit that the page shows: 0.001 mT/m·ms, or 0.01 cycles/m.
+const halves_per_millitesla_ms = 2_000_000_000_000
 
 // `before` has the area from the start of a pass to each corner.
 pub type Areas { pub readonly waveform: Waveform, before: List<i128> }
@@ -46,6 +47,20 @@ spec fn Exact.minus(self, other: Exact) -> Exact {
   Exact { top: @top * other.bottom - other.top * @bottom, bottom: @bottom * other.bottom }
 }
 
+// Scales an area so that `step` is the unit's last digit. 0.001 mT/m·ms is 0.042577478 cycles/m,
+// which is 4.2577478 hundredths.
+spec fn Exact.in_unit(self, unit: AreaUnit) -> Exact {
+  match unit {
+    :millitesla_ms => self
+    :cycles => Exact { top: @top * 42_577_478, bottom: @bottom * 10_000_000 }
+  }
+}
+
+// A ramp that's cut short can lose up to one half. This is that half on the same scale, rounded up.
+spec fn cut_error(unit: AreaUnit) -> Int {
+  if unit == :cycles { 5 } else { 1 }
+}
+
 spec fn Exact.is_near(self, steps: Int, error: Int) -> Bool {
   (steps * step * @bottom - @top).abs() <= error * @bottom
 }
@@ -82,10 +97,11 @@ fn leading_area(segment: Segment, elapsed: Time) -> i128 {
     + i128(segment.to - segment.from) * elapsed * elapsed / segment.length()
 }
 
-// The area from the start of the sequence, in steps.
-pub fn Areas.running(self, time: Time) -> Int {
-  claim exact_area(@waveform, time).is_near(result, step / 2 + 1)
-  claim can_build_up(result * step, 3 * longest_time)
+// The area from the start of the sequence, in steps. Each unit is rounded from the halves, since a
+// step of mT/m·ms is over four of cycles/m.
+pub fn Areas.running(self, time: Time, unit: AreaUnit) -> Int {
+  claim exact_area(@waveform, time).in_unit(unit).is_near(result, step / 2 + cut_error(unit))
+  claim can_build_up(result * step, longest_time * if unit == :cycles { 13 } else { 3 })
   claim never panics
 
   offset = time % @waveform.period
@@ -100,63 +116,79 @@ pub fn Areas.running(self, time: Time) -> Int {
     and can_build_up(@before[index], segment.start)
   whole_passes = @before[@before.size - 1] * (time / @waveform.period)
   halves = whole_passes + @before[index] + leading_area(segment, offset - segment.start)
-  steps = Int((halves + halves_per_step / 2).floor_div(halves_per_step))
-  proof bound_scales(steps * halves_per_step - halves, halves_per_step / 2, segment.length())
-  steps
+  in_steps(halves, unit)
+}
+
+fn in_steps(halves: i128, unit: AreaUnit) -> Int {
+  per_step = i128(halves_per_millitesla_ms) * 1_000_000 / Int(10).pow(unit.places)
+  Int((halves * unit.millionths + per_step / 2).floor_div(per_step))
 }
 
 // Rounding each selection by itself could make the parts miss the whole by a digit. So it's the
 // running area that's rounded, and a selection is the difference between two of those.
-pub fn Areas.under(self, span: Span) -> Int {
+pub fn Areas.under(self, span: Span, unit: AreaUnit) -> Int {
   claim exact_area(@waveform, span.to)
-    .minus(exact_area(@waveform, span.from))
-    .is_near(result, step + 2)
+    .in_unit(unit)
+    .minus(exact_area(@waveform, span.from).in_unit(unit))
+    .is_near(result, step + 2 * cut_error(unit))
   claim never panics
 
-  (from, to) = (@running(span.from), @running(span.to))
+  (from, to) = (@running(span.from, unit), @running(span.to, unit))
   proof errors_add(
-    exact_area(@waveform, span.to),
-    exact_area(@waveform, span.from),
+    exact_area(@waveform, span.to).in_unit(unit),
+    exact_area(@waveform, span.from).in_unit(unit),
     to,
     from,
-    step / 2 + 1,
+    step / 2 + cut_error(unit),
   )
   to - from
 }
 
-pub proof fn adjoining_selections_add_up(areas: Areas, left: Span, right: Span, whole: Span) {
+pub proof fn adjoining_selections_add_up(
+  areas: Areas,
+  unit: AreaUnit,
+  left: Span,
+  right: Span,
+  whole: Span,
+) {
   require whole.from == left.from and left.to == right.from and right.to == whole.to
-  claim areas.under(left) + areas.under(right) == areas.under(whole)
+  claim areas.under(left, unit) + areas.under(right, unit) == areas.under(whole, unit)
 }
 
 // `rows` has the area of each selection, however many cursors there are.
-pub proof fn selections_add_up_to_whole(areas: Areas, cursors: [Cursor], rows: [Int]) {
+pub proof fn selections_add_up_to_whole(
+  areas: Areas,
+  unit: AreaUnit,
+  cursors: [Cursor],
+  rows: [Int],
+) {
   spec parts = selections(cursors)
 
   require rows.size == parts.size and every i, part in parts {
-    areas.under(part.span()) returns _ and rows[i] == areas.under(part.span())
+    areas.under(part.span(), unit) returns _ and rows[i] == areas.under(part.span(), unit)
   }
 
-  claim if whole_span(cursors) is some(whole) { rows.sum() == areas.under(whole) }
+  claim if whole_span(cursors) is some(whole) { rows.sum() == areas.under(whole, unit) }
 
-  if parts.size > 0 { chain_adds_up(areas, parts, rows, parts.size) }
+  if parts.size > 0 { chain_adds_up(areas, unit, parts, rows, parts.size) }
 }
 
-proof fn chain_adds_up(areas: Areas, parts: [Selection], rows: [Int], count: Int) {
+proof fn chain_adds_up(areas: Areas, unit: AreaUnit, parts: [Selection], rows: [Int], count: Int) {
   require 1 <= count <= parts.size and rows.size == parts.size
   require every i in 1..parts.size { parts[i - 1].last == parts[i].first }
   require every i, part in parts {
-    areas.under(part.span()) returns _ and rows[i] == areas.under(part.span())
+    areas.under(part.span(), unit) returns _ and rows[i] == areas.under(part.span(), unit)
   }
 
   claim rows[..count].sum()
-    == areas.running(parts[count - 1].last.time) - areas.running(parts[0].first.time)
+    == areas.running(parts[count - 1].last.time, unit) - areas.running(parts[0].first.time, unit)
 
   if count > 1 {
-    chain_adds_up(areas, parts, rows, count - 1)
+    chain_adds_up(areas, unit, parts, rows, count - 1)
     prove parts[count - 2].last.time == parts[count - 1].first.time
     prove rows[count - 1]
-      == areas.running(parts[count - 1].last.time) - areas.running(parts[count - 1].first.time)
+      == areas.running(parts[count - 1].last.time, unit)
+        - areas.running(parts[count - 1].first.time, unit)
   }
 }
 

@@ -55,7 +55,7 @@ fn row_of(selection: Str, span: Span) -> AreaRow {
   }
 }
 
-fn figure(areas: Areas, span: Span) -> Text { wording.fixed(F64(areas.under(span)) / 1000.0, 3) }
+fn figure(areas: Areas, span: Span) -> Text { wording.fixed(F64(areas.under(span, :millitesla_ms)) / 1000.0, 3) }
 
 pub view AreaTable() {
   live columns = [
