@@ -15,7 +15,7 @@ It's written in Stet, whose pages are experimental, and has been tried only in C
 2. **Enter your limits,** for all the coils or for each, and the length of the heating window.
 3. **Find the trouble.** *Show me*, any meter and any row of the table go to the place. Scroll or pinch to zoom, and drag to pan.
 4. **Tilt the plane.** The chart over each slider shows every coil's load, in steps of 5°.
-5. **Measure.** Click the plots to place up to six cursors, which snap to corners, or press C and type a time. The curves are read under the pointer, or else at the newest cursor in view. *Area unit*, over the tables, gives areas in mT/m·ms or in cycles/m.
+5. **Measure.** Click the plots to place up to six cursors, which snap to corners, or press C and type a time. The curves are read under the pointer, or else at the newest cursor in view. *Area unit*, over the plots, gives areas in mT/m·ms or in cycles/m.
 
 Each line of a sequence is a corner: a time in µs, and then read, phase and slice in mT/m. The first four lines here are optional, and all the corners' times are in one unit.
 

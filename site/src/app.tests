@@ -1,6 +1,7 @@
-import test_tabs { BrowserTab, css, open_blank_tab, open_tab, role, wait }
+import test_tabs { BrowserTab, becomes_true, css, open_blank_tab, open_tab, role, wait }
 import ./views/reading {
-  angles_in, enter, height_of_line, open_axial, open_tilted, points, read_off,
+  angles_in, enter, height_of_line, long_pulse, open_axial, open_tilted, plot_text, points,
+  read_off,
 }
 
 with test_tabs
@@ -98,6 +99,67 @@ test "a tilt that an earlier version saved for its samples isn't put on a person
   tab.type("Sequence", "Yours: Pasted sequence")
   expect angles_in(tab) == ["0", "0", "0"]
   expect tab.texts(css(".banner h2")) == ["The X coil trips on strength at 355 µs"]
+}
+
+test "the area unit outlasts a reload and a change of sample, and every tab shares it" {
+  set_time_limit(2m)
+  tab = open_tab("/")
+  expect tab.value("Area unit") == "millitesla_ms"
+  tab.type("Area unit", "cycles/m")
+  tab.reload()
+  expect tab.value("Area unit") == "cycles"
+  tab.type("Sequence", "One trapezoid")
+  expect tab.value("Area unit") == "cycles"
+
+  other = open_tab("/")
+  expect other.value("Area unit") == "cycles"
+  other.type("Area unit", "mT/m·ms")
+  expect becomes_true(5s, () => tab.value("Area unit") == "millitesla_ms")
+}
+
+test "saved limits open in mT/m·ms if no unit was saved, or it can't be read" {
+  set_time_limit(2m)
+  tab = open_blank_tab()
+  tab.store(:local, "limits", `{"x": {"strength": 33}, "window": 600}`)
+  if each(false, true) { tab.store(:local, "area unit", `"furlongs"`) }
+  tab.visit("/")
+  expect tab.value("Area unit") == "millitesla_ms"
+  expect tab.value("Strength limit of X") == "33" and tab.value("Heating window") == "0.6"
+}
+
+test "changing the unit leaves the verdict, the breaches, the meters, the cursors and the view" {
+  set_time_limit(3m)
+  tab = open_axial("Gradient echo")
+  tab.type("Turn in plane", "-30")
+  tab.click("Show me")
+  tab.click("Add a cursor")
+  tab.click("Over a limit (2)")
+  shown = css(".banner, .meter, .breaches tr, .position, .time-axis span, .marked, .hairline")
+  before = tab.texts(shown)
+  expect tab.count(css(".marked, .hairline")) == 2
+  for unit in ["cycles/m", "mT/m·ms"] {
+    tab.type("Area unit", unit)
+    expect tab.is_visible("The Y coil trips on slew rate at 2.0094 s, in step 252")
+    expect tab.texts(shown) == before
+  }
+}
+
+test "the keys that choose a unit don't move the view, add a cursor or lose the warning" {
+  set_time_limit(2m)
+  tab = open_tab("/")
+  plot_text(tab, long_pulse)
+  tab.click("Zoom in")
+  tab.resize(360, 740)
+  shown = css(".banner, .time-axis span, .cursor")
+  before = tab.texts(shown)
+  expect tab.has_text(css(".banner"), "If it kept repeating")
+  for (key, unit) in [("right", "cycles"), ("left", "millitesla_ms"), ("c", "cycles")] {
+    tab.press_in("Area unit", key)
+    expect tab.value("Area unit") == unit and tab.texts(shown) == before
+  }
+
+  box = tab.bounding_box("Area unit")
+  expect 0.0 <= box.x and box.x + box.width <= 360.0
 }
 
 test "the help lists the keys" {

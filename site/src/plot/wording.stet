@@ -1,4 +1,5 @@
 // How times and quantities are written.
+import ../rules/area_unit { AreaUnit }
 import ../rules/limits { Limit }
 import ../rules/sequence { Sequence, Span, Time, longest_time }
 
@@ -67,6 +68,11 @@ pub fn fixed(number: F64, places: Int) -> Text {
   units = in_last_place(number, places)
   sign = if number < 0.0 and units > 0 { "−" } else { "" }
   "{sign}{(units / scale).with_commas()}.{(units % scale).zero_pad(places)}"
+}
+
+// An area that's in steps of its unit's last place.
+pub fn area(steps: Int, unit: AreaUnit) -> Text {
+  fixed(F64(steps) / F64(Int(10).pow(unit.places)), unit.places)
 }
 
 // A number's size in units of its last place, so 1.236 is 124 to two places.

@@ -2,6 +2,8 @@ expect [0, 999, 1000, 20_050].map(it => time(it)) == ["0", "999 µs", "1 ms", "2
 expect [1_000_001, 60_000_000].map(it => time(it)) == ["1.000001 s", "1 min"]
 expect time(3_599_999_999) == "59 min 59.999999 s"
 expect fixed(-1234.5, 3) == "−1,234.500" and fixed(-0.004, 2) == "0.00"
+expect area(-1, :millitesla_ms) == "−0.001" and area(0, :cycles) == "0.00"
+expect area(-26_548_654_321_099, :cycles) == "−265,486,543,210.99"
 expect [0.0, 100.0, 0.1 + 0.2, -2e6].map(it => brief(it)) == ["0", "100", "0.3", "−2,000,000"]
 expect percent(1.0, false) == "100%" and percent(1.001, true) == ">100%"
 expect percent(1.216, true) == "122%"

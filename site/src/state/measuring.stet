@@ -1,5 +1,7 @@
-// The cursors that have been placed, and the table that's open under the plots.
+// The cursors that have been placed, the unit of areas, and the table that's open under the plots.
+import storage
 import widgets/toasts
+import ../rules/area_unit { AreaUnit }
 import ../rules/cursors { Cursor, Letter, free_letter, selections, whole_span }
 import ../rules/sequence { Span, Time }
 import ./bench
@@ -9,6 +11,11 @@ pub type Dock = breaches | areas
 
 pub var dock = Dock.breaches
 var all_placed: List<Cursor> = []
+
+// This is the same in every tab. It's kept apart from the limits, so that a change to it checks
+// nothing again.
+live saved_unit = storage.slot("area unit", AreaUnit.millitesla_ms)
+pub live unit = @saved_unit.value
 
 // When the sequence changes, the page may be drawn once before `start_over` has run.
 pub live placed = @all_placed.filter(cursor => cursor.time <= bench.sequence.duration())
@@ -29,6 +36,8 @@ task start_over {
 }
 
 pub fn open_dock(chosen: Dock) { @dock = chosen }
+
+pub fn set_unit(chosen: AreaUnit) { @saved_unit.set(chosen) }
 
 pub fn place(time: Time) {
   @dock = :areas

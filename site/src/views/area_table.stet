@@ -55,11 +55,13 @@ fn row_of(selection: Str, span: Span) -> AreaRow {
   }
 }
 
-fn figure(areas: Areas, span: Span) -> Text { wording.fixed(F64(areas.under(span, :millitesla_ms)) / 1000.0, 3) }
+fn figure(areas: Areas, span: Span) -> Text {
+  wording.area(areas.under(span, measuring.unit), measuring.unit)
+}
 
 pub view AreaTable() {
   live columns = [
-    data_table.column("selection", "mT/m·ms", sortable: false),
+    data_table.column("selection", measuring.unit.label, sortable: false),
     number_column("length", "Length"),
   ]
     + Coil.all.map(coil => number_column(coil.name, "{coil.label} coil"))

@@ -6,6 +6,8 @@ with test_tabs
 
 fn rows_in(tab: BrowserTab) -> List<Text> { tab.texts(css(".areas tbody tr")) }
 
+fn heading_in(tab: BrowserTab) -> Text { tab.texts(css(".areas thead th"))[0] }
+
 fn trapezoid_cut_at(times: [Str]) -> BrowserTab { cut_at(open_axial("One trapezoid"), times) }
 
 fn text_cut_at(text: Str, times: [Str]) -> BrowserTab {
@@ -104,6 +106,45 @@ test "a plain strength that lies on a half is measured as it's rounded, away fro
   set_time_limit(2m)
   tab = text_cut_at("1000 0.5005 -0.5005 0\n2000 0 0 0", ["0", "2"])
   expect rows_in(tab) == ["A to B 2 ms 0.501 −0.501 0.000 0.501 −0.501 0.000"]
+  tab.type("Area unit", "cycles/m")
+  expect rows_in(tab) == ["A to B 2 ms 21.33 −21.33 0.00 21.33 −21.33 0.00"]
   tab.click("Paste or edit")
   expect tab.has_text(css(".editor"), "2 strengths will be rounded to 0.001 mT/m.")
+}
+
+test "the heading and the areas follow the unit, and the length doesn't" {
+  set_time_limit(2m)
+  tab = trapezoid_cut_at(["0", "2"])
+  as_before = ("mT/m·ms", "A to B 2 ms 24.000 0.000 0.000 24.000 0.000 0.000")
+  expect (heading_in(tab), rows_in(tab).join("")) == as_before
+  tab.type("Area unit", "cycles/m")
+  expect heading_in(tab) == "cycles/m"
+  expect rows_in(tab) == ["A to B 2 ms 1,021.86 0.00 0.00 1,021.86 0.00 0.00"]
+  tab.type("Area unit", "mT/m·ms")
+  expect (heading_in(tab), rows_in(tab).join("")) == as_before
+}
+
+test "areas in cycles per metre follow the tilt, and add up" {
+  set_time_limit(2m)
+  tab = trapezoid_cut_at(["0", "2"])
+  tab.type("Area unit", "cycles/m")
+  tab.click("Sagittal")
+  expect rows_in(tab) == ["A to B 2 ms 0.00 0.00 −1,021.86 1,021.86 0.00 0.00"]
+  tab.click("Add a cursor")
+  enter(tab, "Cursor C", "4")
+  expect rows_in(tab) == [
+    "A to B 2 ms 0.00 0.00 −1,021.86 1,021.86 0.00 0.00",
+    "B to C 2 ms 0.00 0.00 −1,021.86 1,021.86 0.00 0.00",
+    "Whole 4 ms 0.00 0.00 −2,043.72 2,043.72 0.00 0.00",
+  ]
+}
+
+test "an hour of the strongest pulse is right to its last place in either unit" {
+  set_time_limit(2m)
+  tab = text_cut_at("1000 1000 0 0\n3599999000 1000 0 0\n3600000000 0 0 0", ["0", "3600000"])
+  expect rows_in(tab)
+    == ["A to B 60 min 3,599,999,000.000 0.000 0.000 3,599,999,000.000 0.000 0.000"]
+  tab.type("Area unit", "cycles/m")
+  expect rows_in(tab)
+    == ["A to B 60 min 153,278,878,222.52 0.00 0.00 153,278,878,222.52 0.00 0.00"]
 }

@@ -3,7 +3,9 @@ import icons { Icon }
 import widgets/tabs
 import ../plot/channel { Measure }
 import ../plot/wording
+import ../rules/area_unit { AreaUnit }
 import ../state/bench
+import ../state/measuring
 import ../state/scope
 import ./commands { ActionButton }
 import ./overview { Overview }
@@ -25,6 +27,12 @@ pub view ScopePanel() {
       >
         view label(choice) { {choice?.label else "All"} }
       </tabs.Tabs>
+      <label class="unit">
+        "Area unit"
+        <select value={measuring.unit} on.change={measuring.set_unit(value)}>
+          for unit in AreaUnit.all { <option value={unit.name}>{unit.label}</option> }
+        </select>
+      </label>
       <div class="tools">
         <ActionButton does={:zoom_out}><Icon name={icons.zoom_out}/></ActionButton>
         <ActionButton does={:zoom_in}><Icon name={icons.zoom_in}/></ActionButton>
