@@ -162,10 +162,11 @@ test "the keys that choose a unit don't move the view, add a cursor or lose the 
   expect 0.0 <= box.x and box.x + box.width <= 360.0
 }
 
-test "the help lists the keys" {
+test "the help lists the keys, and says what the area unit is" {
   tab = open_tab("/")
   tab.click("Help")
   expect tab.has_text(css("dialog"), "Add a cursor")
+  expect tab.has_text(css("dialog"), "1 mT/m·ms is 42.577478 cycles/m, as for hydrogen.")
   tab.click("Close")
   expect tab.count(css("dialog")) == 0
 }

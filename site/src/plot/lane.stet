@@ -51,7 +51,7 @@ pub fn area_origin(viewport: Viewport, period: Time) -> Time {
 }
 
 // What to take from a channel's value to get the one that's plotted.
-pub fn baseline(channel: Channel, measure: Measure, viewport: Viewport) -> F64 {
+fn baseline(channel: Channel, measure: Measure, viewport: Viewport) -> F64 {
   if measure != :area { return 0.0 }
   channel.value(:area, area_origin(viewport, channel.drive.repetition))
 }
@@ -76,10 +76,14 @@ fn scale_for_areas(curves: [List<Column>]) -> Extent {
   Extent { low: reach.low - margin, high: reach.high + margin }
 }
 
-// Round values to label up the side.
-pub fn Lane.ticks(self) -> List<F64> {
-  scale = @frame.scale
+// `value` is in the unit that's shown, and `y` is its height in the frame.
+pub data Tick { value: F64, y: F64 }
+
+// Round values to label up the side, in a unit of which the measure's own is `factor`.
+pub fn Lane.ticks(self, factor: F64) -> List<Tick> {
+  scale = Extent { low: @frame.scale.low * factor, high: @frame.scale.high * factor }
   step = round_step((scale.high - scale.low) / 5.0)
   first = (scale.low / step).ceil()
-  List.filled_by(6, i => (first + F64(i)) * step).filter(value => value <= scale.high)
+  values = List.filled_by(6, i => (first + F64(i)) * step).filter(value => value <= scale.high)
+  values.map(value => Tick { value, y: @frame.y(value / factor) })
 }

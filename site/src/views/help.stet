@@ -33,6 +33,10 @@ pub view Help() {
           <b>"Cursors. "</b>
           "Click the plots to place one, and drag it to move it. It snaps to a nearby corner unless you hold Alt. The figures over each plot are read under the pointer, or else at the newest cursor in view."
         </p>
+        <p>
+          <b>"Area unit. "</b>
+          "The Areas table and the Running area plot are in mT/m·ms, or in cycles/m, which is a distance in k-space. 1 mT/m·ms is 42.577478 cycles/m, as for hydrogen."
+        </p>
         <shortcuts.Sheet commands={commands.all}/>
       </div>
     </dialog.Sheet>

@@ -1,6 +1,6 @@
 // One lane of the scope, with its title and its scale.
 import ../plot/channel { Measure }
-import ../plot/lane { Lane, area_origin, baseline }
+import ../plot/lane { Lane, area_origin }
 import ../plot/outline { columns_of, height, width }
 import ../plot/wording
 import ../rules/sequence { Span }
@@ -11,6 +11,11 @@ import ../state/scope
 
 pub view Plot(measure: Measure, coils: List<Coil>) {
   live drawn = Lane(bench.channels, coils, measure, bench.limits, scope.shown)
+
+  // The area's curves are drawn in mT/m·ms whatever the unit, which changes only their labels.
+  live unit = if measure == :area { measuring.unit.label } else { measure.unit }
+  live ticks =
+    @drawn.ticks(if measure == :area { F64(measuring.unit.millionths) / 1e6 } else { 1.0 })
   live title = if coils is [coil] {
     "{coil.label} {measure.label.lower_ascii()}"
   } else {
@@ -20,7 +25,7 @@ pub view Plot(measure: Measure, coils: List<Coil>) {
   <figure class="plot plot-{measure.name}">
     <figcaption>
       <b>{@title}</b>
-      <span class="muted">{measure.unit} <span class="wide-only">{reckoning(measure)}</span></span>
+      <span class="muted">{@unit} <span class="wide-only">{reckoning(measure)}</span></span>
       for coil in coils {
         <span class="readout coil-{coil.name}">
           <b>{coil.label}</b> " {readout(measure, coil)}"
@@ -28,8 +33,8 @@ pub view Plot(measure: Measure, coils: List<Coil>) {
       }
     </figcaption>
     <div class="paper">
-      for i, tick in @drawn.ticks() key i {
-        <span class="tick" style.top="{@drawn.frame.y(tick)}%">{wording.compact(tick)}</span>
+      for i, tick in @ticks key i {
+        <span class="tick" style.top="{tick.y}%">{wording.compact(tick.value)}</span>
       }
       <svg
         viewBox="0 0 {width} {height}"
@@ -37,8 +42,8 @@ pub view Plot(measure: Measure, coils: List<Coil>) {
         role="img"
         aria-label="{@title} over time"
       >
-        for i, tick in @drawn.ticks() key i {
-          <path class="grid" d="M0,{@drawn.frame.y(tick)}H{width}"/>
+        for i, tick in @ticks key i {
+          <path class="grid" d="M0,{tick.y}H{width}"/>
         }
         for time in scope.shown.ticks() {
           <path class="grid" d="M{@drawn.frame.x(time)},0V{height}"/>
@@ -71,10 +76,12 @@ fn reckoning(measure: Measure) -> Text {
 fn readout(measure: Measure, coil: Coil) -> Text {
   time = measuring.read_at else return ""
   source = bench.channels[Int(coil)]
-  wording.fixed(
-    source.value(measure, time) - baseline(source, measure, scope.shown),
-    measure.places,
-  )
+  if measure != :area {
+    return wording.fixed(source.value(measure, time), measure.places)
+  }
+
+  (origin, unit) = (area_origin(scope.shown, bench.sequence.period), measuring.unit)
+  wording.area(source.areas.running(time, unit) - source.areas.running(origin, unit), unit)
 }
 
 // A limit is in its coil's color, unless all the coils in the lane have the same one.

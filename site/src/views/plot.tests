@@ -1,4 +1,4 @@
-import test_tabs { css, role }
+import test_tabs { BrowserTab, css, role }
 import ./reading {
   enter, height_of_line, open_axial, open_tilted, path, point_along, read_off, value_at_height,
 }
@@ -66,4 +66,52 @@ test "all that the pointer reads at a moment, the newest cursor in view reads to
 
   enter(tab, "Cursor C", "1000")
   expect tab.texts(css(".hairline")) == ["{tab.value("Cursor B")} ms"]
+}
+
+test "the running area's label, scale and figures follow the unit, and the other plots don't" {
+  set_time_limit(3m)
+  tab = open_axial("Gradient echo")
+  tab.type("Area unit", "cycles/m")
+  for (letter, time) in [("A", "0"), ("B", "2")] {
+    tab.click("Add a cursor")
+    enter(tab, "Cursor {letter}", time)
+  }
+
+  expect tab.texts(css(".areas tbody tr"))
+    == ["A to B 2 ms −340.62 −408.74 306.56 −340.62 −408.74 306.56"]
+  expect tab.texts(css(".plot-area .muted")) == ["cycles/m since repetition 1 began"]
+  expect tab.texts(css(".plot-area .readout")) == ["X −340.62", "Y −408.74", "Z 306.56"]
+
+  // Z ends the repetition at 15.2 mT/m·ms, or 647.18 cycles/m.
+  expect tab.texts(css(".plot-area .tick")) == ["0", "500"]
+  expect value_at_height(tab, ".plot-area", 0.0) > 647.0
+  expect read_off(tab, ".plot-area", "z", [900.0])[0].round() == 647.0
+
+  others = other_plots(tab)
+  tab.type("Area unit", "mT/m·ms")
+  expect other_plots(tab) == others
+  expect tab.texts(css(".plot-area .muted")) == ["mT/m·ms since repetition 1 began"]
+  expect tab.texts(css(".plot-area .readout")) == ["X −8.000", "Y −9.600", "Z 7.200"]
+  expect tab.texts(css(".plot-area .tick")) == ["−10", "0", "10"]
+}
+
+fn other_plots(tab: BrowserTab) -> List<Text> {
+  plots = [".plot-strength", ".plot-slew", ".plot-heating"]
+  plots.flat_map(plot => tab.texts(css(plot)) + [path(tab, "{plot} .trace.coil-z")])
+}
+
+test "in a lane of its own and a later repetition, a figure in cycles/m has its own last place" {
+  set_time_limit(2m)
+  tab = open_axial("One trapezoid")
+  tab.type("Area unit", "cycles/m")
+  tab.click(role(:tab, "Running area"))
+  tab.click("Whole sequence")
+  tab.click("One repetition")
+  tab.click("Add a cursor")
+
+  // 3 µs up the ramp, the area is 0.00045 mT/m·ms.
+  enter(tab, "Cursor A", "4.303")
+  expect tab.texts(css(".readout")) == ["X 0.02", "Y 0.00", "Z 0.00"]
+  expect tab.texts(css(".plot .muted")) == List.filled(3, "cycles/m since repetition 3 began")
+  expect read_off(tab, ".plot:nth-of-type(1)", "x", [950.0])[0].round() == 1022.0
 }
