@@ -91,6 +91,7 @@ pub fn brief(number: F64) -> Text {
 
 // A round number that has to fit beside a plot.
 pub fn compact(number: F64) -> Text {
+  if number.abs() >= 1e10 { return "{brief(number / 1e9)}G" }
   if number.abs() >= 1e6 { "{brief(number / 1e6)}M" } else { brief(number) }
 }
 

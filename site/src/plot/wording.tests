@@ -9,6 +9,7 @@ expect percent(1.0, false) == "100%" and percent(1.001, true) == ">100%"
 expect percent(1.216, true) == "122%"
 expect rough_time(12_351.7) == "12.4 ms" and rough_time(3.6e9) == "60 min"
 expect compact(-2.5e6) == "−2.5M" and compact(500_000.0) == "500,000"
+expect compact(-1.5e11) == "−150G" and compact(6e9) == "6,000M"
 expect step_list([6], 6) == "Step 6" and step_list([1, 5, 6], 6) == "Steps 1, 5–6, worst 6"
 expect step_list([1, 3, 5, 7, 8, 9], 1) == "Steps 1, 3, 5, 7–9, worst 1"
 expect step_list([1, 3, 5, 7, 9, 10, 12], 12) == "Steps 1, 3, 5, 7 and 3 more, worst 12"

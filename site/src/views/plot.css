@@ -24,6 +24,7 @@ figcaption > .muted { flex: 1; overflow: hidden; }
 @media (width < 600px) {
   figcaption { display: grid; grid-template-columns: repeat(3, 1fr); gap: 0; }
   figcaption > .muted { grid-column: span 2; }
+  .readout { min-width: max-content; padding-right: 0.3rem; }
 }
 
 .paper { position: relative; flex: 1; border-radius: 4px; background: var(--paper); }

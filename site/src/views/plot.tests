@@ -1,6 +1,7 @@
-import test_tabs { BrowserTab, css, role }
+import test_tabs { BrowserTab, css, open_tab, role }
 import ./reading {
-  enter, height_of_line, open_axial, open_tilted, path, point_along, read_off, value_at_height,
+  enter, height_of_line, open_axial, open_tilted, path, plot_text, point_along, read_off,
+  value_at_height,
 }
 
 with test_tabs
@@ -114,4 +115,18 @@ test "in a lane of its own and a later repetition, a figure in cycles/m has its 
   expect tab.texts(css(".readout")) == ["X 0.02", "Y 0.00", "Z 0.00"]
   expect tab.texts(css(".plot .muted")) == List.filled(3, "cycles/m since repetition 3 began")
   expect read_off(tab, ".plot:nth-of-type(1)", "x", [950.0])[0].round() == 1022.0
+}
+
+test "an hour of the strongest pulse, in cycles/m, can be read on a phone" {
+  set_time_limit(2m)
+  tab = open_tab("/")
+  plot_text(tab, "1000 -1000 0 0\n3599999000 -1000 0 0\n3600000000 0 0 0")
+  tab.resize(360, 740)
+  tab.type("Area unit", "cycles/m")
+  tab.click("Add a cursor")
+  enter(tab, "Cursor A", "3600000")
+  expect tab.texts(css(".plot-area .readout")) == ["X −153,278,878,222.52", "Y 0.00", "Z 0.00"]
+  expect tab.texts(css(".plot-area .tick")) == ["−150G", "−100G", "−50G", "0"]
+  expect not tab.overflows_horizontally(css(".plot-area .readout.coil-x"))
+  expect not tab.overflows_horizontally(css(".plot-area figcaption"))
 }
