@@ -65,6 +65,10 @@ spec fn Exact.is_near(self, steps: Int, error: Int) -> Bool {
   (steps * step * @bottom - @top).abs() <= error * @bottom
 }
 
+spec fn Exact.is_within_one_of(self, halves: Int) -> Bool {
+  (halves * @bottom - @top).abs() <= @bottom
+}
+
 pub fn Areas.new(take waveform: Waveform) -> Areas {
   claim result.waveform == waveform
   claim never panics
@@ -104,6 +108,17 @@ pub fn Areas.running(self, time: Time, unit: AreaUnit) -> Int {
   claim can_build_up(result * step, longest_time * if unit == :cycles { 13 } else { 3 })
   claim never panics
 
+  halves = @halves_until(time)
+  steps = in_steps(halves, unit)
+  proof rounding_stays_near(exact_area(@waveform, time), halves, unit, steps)
+  steps
+}
+
+fn Areas.halves_until(self, time: Time) -> i128 {
+  claim exact_area(@waveform, time).is_within_one_of(result)
+  claim can_build_up(result, 2 * longest_time)
+  claim never panics
+
   offset = time % @waveform.period
   index = @waveform.index_at(offset)
   segment = @waveform.segments[index]
@@ -115,8 +130,7 @@ pub fn Areas.running(self, time: Time, unit: AreaUnit) -> Int {
   prove can_build_up(@before[@before.size - 1] * (time / @waveform.period), time - offset)
     and can_build_up(@before[index], segment.start)
   whole_passes = @before[@before.size - 1] * (time / @waveform.period)
-  halves = whole_passes + @before[index] + leading_area(segment, offset - segment.start)
-  in_steps(halves, unit)
+  whole_passes + @before[index] + leading_area(segment, offset - segment.start)
 }
 
 fn in_steps(halves: i128, unit: AreaUnit) -> Int {
@@ -195,6 +209,15 @@ proof fn chain_adds_up(areas: Areas, unit: AreaUnit, parts: [Selection], rows: [
 proof fn bound_scales(value: Int, bound: Int, factor: Int) {
   require value.abs() <= bound and factor >= 0
   claim (value * factor).abs() <= bound * factor
+}
+
+proof fn rounding_stays_near(area: Exact, halves: Int, unit: AreaUnit, steps: Int) {
+  require area.bottom > 0 and area.is_within_one_of(halves)
+  require Exact { top: halves, bottom: 1 }.in_unit(unit).is_near(steps, step / 2)
+  claim area.in_unit(unit).is_near(steps, step / 2 + cut_error(unit))
+
+  spec scaled = Exact { top: halves, bottom: 1 }.in_unit(unit)
+  bound_scales(steps * step * scaled.bottom - scaled.top, step / 2 * scaled.bottom, area.bottom)
 }
 
 proof fn errors_add(one: Exact, other: Exact, near_one: Int, near_other: Int, error: Int) {

@@ -145,6 +145,5 @@ test "an hour of the strongest pulse is right to its last place in either unit" 
   expect rows_in(tab)
     == ["A to B 60 min 3,599,999,000.000 0.000 0.000 3,599,999,000.000 0.000 0.000"]
   tab.type("Area unit", "cycles/m")
-  expect rows_in(tab)
-    == ["A to B 60 min 153,278,878,222.52 0.00 0.00 153,278,878,222.52 0.00 0.00"]
+  expect rows_in(tab) == ["A to B 60 min 153,278,878,222.52 0.00 0.00 153,278,878,222.52 0.00 0.00"]
 }
