@@ -215,9 +215,6 @@ proof fn rounding_stays_near(area: Exact, halves: Int, unit: AreaUnit, steps: In
   require area.bottom > 0 and area.is_within_one_of(halves)
   require Exact { top: halves, bottom: 1 }.in_unit(unit).is_near(steps, step / 2)
   claim area.in_unit(unit).is_near(steps, step / 2 + cut_error(unit))
-
-  spec scaled = Exact { top: halves, bottom: 1 }.in_unit(unit)
-  bound_scales(steps * step * scaled.bottom - scaled.top, step / 2 * scaled.bottom, area.bottom)
 }
 
 proof fn errors_add(one: Exact, other: Exact, near_one: Int, near_other: Int, error: Int) {
