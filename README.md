@@ -9,6 +9,10 @@ It's written in Stet, whose pages are experimental, and has been tried only in C
     stet test           # runs the tests, of which the page's need Chromium
     stet release        # writes the site to site/dist
 
+## Questions for the owner
+
+**Is six figures enough for a large area on a tilted coil, in cycles/m too?** A tilt's shares are rounded to a millionth, and both units start from them. So 20,000 mT/m·ms turned by 30° is 0.008 short in mT/m·ms and 0.34 short in cycles/m, which is four times as much of its last place. Finer shares would change figures in mT/m·ms, which have to stay as they were, so they're left.
+
 ## Using it
 
 1. **Choose a sample,** or press *Paste or edit* to give your own corner points.
@@ -59,6 +63,7 @@ A table, above the corners, changes a strength from one repetition to the next. 
 - An area in cycles/m is a distance in k-space. 1 mT/m·ms is 42.577478 cycles/m, as for hydrogen, and there's no choice of nucleus. A first visit has mT/m·ms.
 - The unit applies to the *Areas* table, and to the *Running area* plot's label, scale and figures. The curves keep their shape. Changing it changes no verdict, warning, meter or breach, and moves neither the cursors nor the view.
 - An area has three places in mT/m·ms and two in cycles/m. Each is rounded from the corners' own area, and not from the other figure. So 0.0004 mT/m·ms shows as 0.000, or as 0.02 cycles/m.
+- The plot's scale writes millions with M, and from 10,000M up, thousands of millions with G.
 
 ### Tables and steps
 
@@ -78,10 +83,11 @@ A table, above the corners, changes a strength from one repetition to the next. 
 The rules are in site/src/rules, and the verdict is in site/src/plot/verdict.stet. The proofs are about calls that return. Working out an area is proved never to overflow. Elsewhere, any sum or index that isn't proved safe is checked at run time, and it's only tested that those checks never fail.
 
 **Areas come from the original corner points, and adjoining selections add up to the whole.**
-- Proved: a sequence accepts any valid corners and keeps them as they are, and a coil's waveform has exactly those corners. Its running area is the sum of their trapezoids, rounded to 0.001 mT/m·ms. A selection's area is off by no more than that rounding at its two ends.
-- Proved: the selections go through every cursor once, from the earliest to the latest, and each begins where the last one ended. Their areas add up to the whole exactly.
-- The price of that is that the same pulse may measure 0.001 more or less in another repetition.
+- Proved: a sequence accepts any valid corners and keeps them as they are, and a coil's waveform has exactly those corners. Its running area is the sum of their trapezoids, rounded to 0.001 mT/m·ms, or to 0.01 cycles/m at 42.577478 for each mT/m·ms. A selection's area is off by no more than that rounding at its two ends.
+- Proved: the selections go through every cursor once, from the earliest to the latest, and each begins where the last one ended. Their areas add up to the whole exactly, in either unit.
+- The price of that is that the same pulse may measure one more or less in its last place in another repetition.
 - Those proofs start from the corners as they were rounded, and from a tilt's rounded shares. So a large area on a tilted coil is good to about six figures: 20,000 mT/m·ms turned by 30° shows as 17,320.500, and not 17,320.508.
+- Only tested: how a strength is rounded as it's read, that the table and the plot use the chosen unit, the plot's scale, and that changing the unit changes nothing else.
 
 **Limits are checked on each physical coil after tilting.**
 - Proved: each of the three coils plays its own shares of the three axes, and is held to the limits entered for it. It's found too strong or too steep exactly when some microsecond or some ramp is, in either direction. Setting one limit changes no other, nor the window.
