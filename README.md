@@ -11,7 +11,7 @@ It's written in Stet, whose pages are experimental, and has been tried only in C
 
 ## Questions for the owner
 
-**Is six figures enough for a large area on a tilted coil, in cycles/m too?** A tilt's shares are rounded to a millionth, and both units start from them. So 20,000 mT/m·ms turned by 30° is 0.008 short in mT/m·ms and 0.34 short in cycles/m, which is four times as much of its last place. Finer shares would change figures in mT/m·ms, which have to stay as they were, so they're left.
+**Is a large area on a tilted coil exact enough, in cycles/m too?** A tilt's shares are rounded to a millionth, and both units start from them. So 20,000 mT/m·ms turned by 30° is 0.008 short in mT/m·ms and 0.34 short in cycles/m, which is four times as much of its last place. A coil with a small share can be off by as much, so it has fewer good figures. Finer shares would change figures in mT/m·ms, which have to stay as they were, so they're left.
 
 ## Using it
 
@@ -80,47 +80,54 @@ A table, above the corners, changes a strength from one repetition to the next. 
 
 ## The rules, and how they're checked
 
-The rules are in site/src/rules, and the verdict is in site/src/plot/verdict.stet. The proofs are about calls that return. Working out an area is proved never to overflow. Elsewhere, any sum or index that isn't proved safe is checked at run time, and it's only tested that those checks never fail.
+The rules are in site/src/rules, and the verdict is in site/src/plot/verdict.stet. Three gaps apply to all of them:
+
+- **The proofs start from rounded numbers.** Strengths are rounded to 0.001 mT/m, and a tilt's shares to a millionth. Every area, limit and verdict below is proved for those, and not for the text as it was typed, so a very close call can go either way. Reading the text, working out its tables, the rounding and the rotation that gives the shares are only tested.
+- **They cover the calculations, and not the page.** That the page passes on what was entered and shows what comes back is only tested. So are the controls, zooming, drawing, the figures in the table of breaches, the charts over the sliders, saving, and that a sequence never changes the tilt.
+- **They say that an answer is right, and not that there always is one.** Working out an area is proved never to overflow. Elsewhere an overflow would stop the calculation, and it's only tested that none does.
+
+The tests compare generated sequences with a plain model that visits every microsecond, and read the page's figures and curves back against answers worked out by hand.
 
 **Areas come from the original corner points, and adjoining selections add up to the whole.**
-- Proved: a sequence accepts any valid corners and keeps them as they are, and a coil's waveform has exactly those corners. Its running area is the sum of their trapezoids, rounded to 0.001 mT/m·ms, or to 0.01 cycles/m at 42.577478 for each mT/m·ms. A selection's area is off by no more than that rounding at its two ends.
+- Proved: once they're read, any valid corners are accepted and kept as they are, and a coil's waveform has exactly those corners.
+- Proved: the area from the start of the sequence is the sum of their trapezoids, rounded to 0.001 mT/m·ms or 0.01 cycles/m. A selection is the difference of two such areas, so it may be off by one in its last place, and the same pulse may differ by one in another repetition.
 - Proved: the selections go through every cursor once, from the earliest to the latest, and each begins where the last one ended. Their areas add up to the whole exactly, in either unit.
-- The price of that is that the same pulse may measure one more or less in its last place in another repetition.
-- Those proofs start from the corners as they were rounded, and from a tilt's rounded shares. So a large area on a tilted coil is good to about six figures: 20,000 mT/m·ms turned by 30° shows as 17,320.500, and not 17,320.508.
-- Only tested: how a strength is rounded as it's read, that the table and the plot use the chosen unit, the plot's scale, and that changing the unit changes nothing else.
+- On a tilted coil, the rounded shares can add an error of up to half a millionth of each axis's area, however little of it the coil plays. With 20,000 mT/m·ms on read, turned by 1°, the Y coil shows 349.040 and not 349.048.
+- Only tested: that the table and the plot use the chosen unit, the plot's scale, and that changing the unit changes nothing else.
 
 **Limits are checked on each physical coil after tilting.**
 - Proved: each of the three coils plays its own shares of the three axes, and is held to the limits entered for it. It's found too strong or too steep exactly when some microsecond or some ramp is, in either direction. Setting one limit changes no other, nor the window.
-- Proved: the verdict is "All three coils stay within their limits" exactly when no coil is found to be over. The meters and the list of breaches agree on which coils are over which limits.
-- Proved: every microsecond that's too strong or too steep lies in a listed breach, or the same place in a later pass. Each breach trips at a moment when its coil is over, or for strength, at most a microsecond before. Nothing is found to be over before the first breach, whose coil and limit the verdict names.
-- Only tested: the rotation that gives the shares, the peaks and percentages, that a peak is written on its own side of the limit, that a breach lasts no longer than it should, and the rest of the verdict's words, including how its time is written.
+- Proved: the verdict is "All three coils stay within their limits" exactly when no coil is found to be over. The meters and the breaches agree on which coils are over which limits.
+- Proved: every microsecond that's too strong or too steep lies in a breach that's found, or at the same place in a later pass. With tables, one row may stand for many breaches, and its *Begins* and *Lasts* cover only the first.
+- Proved: each breach begins when its coil is over, or for strength, at most a microsecond before. No coil is found to be over before the first breach, whose coil and limit the verdict names.
+- Only tested: the peaks and percentages, that a peak is written on its own side of the limit, that a breach lasts no longer than it should, and the rest of the verdict's words, including its time.
 
 **The worst heating window is found across the whole sequence, including windows that straddle two repetitions.**
-- Proved: of all the windows that fit in the sequence, starting at any whole microsecond of any repetition, none is hotter on the rounded pieces than the one that's found. That's the one that a heating breach lists.
-- Proved, against the waveform's own heat, added up a microsecond at a time: a coil that passes has no such window more than 0.001 mT/m RMS over its limit. If a coil trips, the window that's found is over the limit or within 0.001 of it. None is more than 0.002 hotter than that one.
-- The moment at which a coil first overheats is proved for the rounded pieces alone.
+
+Heat is worked out on a close copy of the waveform, which is proved to stay within 0.001 mT/m of it. The proofs cover every window that fits in the sequence and starts on a whole microsecond.
+- Proved: a coil that passes has no window more than 0.001 mT/m RMS over its limit.
+- Proved: if a coil trips on heating, the window that's listed is over the limit or within 0.001 of it, and no other is more than 0.002 hotter.
+- Proved for the copy alone: that the listed window is the very hottest, and the moment at which a coil first overheats. On a ramp that lasts minutes, that moment can be milliseconds late.
 - Only tested: that a coil exactly at its heating limit passes, that the formula for a ramp's heat is the integral of its square, and the RMS figure that's shown.
 
 **A sequence that passes is warned if it would trip by repeating.**
-- Proved: there's a warning exactly when no coil is found to be over, and one is found to be over with the same pass (one repetition, if there are no tables) played as many whole times as fit in an hour. It names the coil and the limit of that hour's first breach. What's proved above about heat holds for that hour too.
+- Proved: there's a warning exactly when the sequence passes as it's written, but would trip if it were played as many whole times as fit in an hour. The warning names the coil and the limit that would trip first. What's proved above about heat holds for that hour too.
 - Only tested: the warning's time, and that it agrees with the verdict on the same corners entered with the larger `repeat`.
 
 **A stepped sequence has the meters, areas, verdict and warning of its steps written out by hand.**
-- Proved: any valid steps that fit in the hour are accepted. The sequence then has every corner of every step, each step a period after the last, and no others. So all that's proved above holds for every step, and across their seams.
-- Proved: at any tilt and window, each coil has the same waveform and the same heat in every window as for those corners entered with no tables. The meters and areas are worked out from those.
+- Proved: once they're read, any valid steps that fit in the hour are accepted. The sequence then has every corner of every step, each step a period after the last, and no others. So all that's proved above holds for every step, and across their seams.
+- Proved: at any tilt and window, each coil has the same waveform and the same heat in every window as for those corners entered with no tables.
 - Proved: the step that's found for a time is the one that's playing then, with a seam in the later step and the very end in the last.
-- Only tested: a table's values, their multiples and their rounding; that the meters, areas, headline and warning do come out the same as by hand; and that the words name the step that was found.
+- Only tested: that the meters, areas, headline and warning do come out the same as by hand, and that the words name the right step.
 
 **A row counts exactly the steps that are over there, and no stretch is left without a row.**
-- Proved: every breach is in a row, and a row has only breaches that were found, all of one coil and limit. With tables, it leaves out no stretch that overlaps one of its own. The search that gathers them joins only stretches that are linked by overlaps, and not those that just touch.
-- Proved: the steps that are counted for a row are just those in which its stretches begin, once each.
-- Only tested: that a stretch ends with its repetition, which stretch is the worst, the rows' order, and how *Where* is written. The rows are compared with a model that plays each step alone, and their steps with one that visits every microsecond.
+- Proved: every breach is in a row, and a row has only breaches that were found, all of one coil and limit. With tables, stretches that overlap are in the same row.
+- Proved: a row counts just the steps in which its stretches begin, once each. That a stretch never runs on into the next step is only tested.
+- Only tested: that stretches which aren't linked by overlaps end up in separate rows, which stretch is the worst, the rows' order, and how *Where* is written. The rows are compared with a model that plays each step alone.
 
 **The heating window is at least 0.1 ms.**
-- Proved: saved limits with a shorter window get 0.1 ms, and nothing else in them changes. The proofs and tests of the arithmetic still cover windows down to 1 µs.
+- Proved: saved limits with a shorter window get 0.1 ms, and nothing else in them changes.
 - Only tested: that a shorter entry is refused.
-
-The proofs stop at those plain functions. That the page passes them what was entered and shows what they return is only tested, and so are reading the text, zooming, drawing, the figures in the table's rows, the charts over the sliders, saving, that a sequence never changes the tilt, and all the controls. Generated sequences are compared with a plain model that visits every microsecond, and page tests read the figures and curves back against answers worked out by hand.
 
 ## The code
 
