@@ -37,3 +37,38 @@ These look deliberate, or README.md names them, but they could mislead someone.
 5. **Should a verdict say when rounding may have decided it?** `10 1.5004 0 0 / 20 0 0 0` is 150.04 T/m/s, and passes a limit of 150. Only the editor mentions the rounding.
 
 Two other gaps that README.md names were too small to hurt. On `time_s x y z / 600 25 0 0 / 601 0 0 0`, the coil is said to overheat 2 ms late. A window that starts between two microseconds was 0.05 mT/m RMS hotter than the one found, but that took ramps of 40,000 T/m/s.
+
+## 2027-01-08, again, at 6a418a5
+
+Three small bugs, all with cursors. I found no wrong verdict, no panic and no lost text. The code hasn't changed since the review above, so its bugs and questions stand.
+
+### What I tried
+
+I looked where that review didn't, on the built page in Chromium.
+
+- What's drawn and listed, for 167 short generated sequences, against a separate model that visits every microsecond. The curves, scales, red stripes and figures agreed in 668 views. So did all 996 rows for strength and slew, with their steps, and samples of where a row leads and of the charts over the sliders.
+- Taps, pinches and scrolling by emulated touch. Shortcuts in dialogs, selects and tabs, and with Ctrl. Short windows, and phones on their side.
+- Sorting the breaches by each column, and scrolling through 2,000 of them.
+- Each sample sent through the editor and a reload, a download opened again after it was replaced, a draft left by Escape, odd names, and storage that's blocked. A key in the largest texts took 0.2 s.
+- 1,381 random actions, mostly on sequences at the limits, from 1 µs to 1,800,000,000 repetitions, while a second tab replaced the sequence now and then.
+
+### Bugs
+
+1. **A pinch that starts near a cursor doesn't zoom, and changes the measurement.**
+   - Input: on a touch screen 390 pixels wide, open One trapezoid, and tap cursors at 0.3 and 1.7 ms. Put one finger 10 pixels to the right of A, and then another at 1.2 ms. Pinch each in by 60 pixels.
+   - Right answer: the view zooms out, since README.md says "pinch to zoom", and A to B stays 24.000 mT/m·ms. A pinch away from the cursors does zoom, and leaves them alone.
+   - What it did: the view stayed as it was, A moved to 0.746 ms, and the area became 17.080. The table is off the screen then, and the move can't be undone.
+2. **"Press C and type a time", as README.md says to, doesn't set the time.**
+   - Input: open One trapezoid. With the focus in no field, press C, type `1.05` and press Enter.
+   - Right answer: cursor A is at 1.05 ms.
+   - What it did: A stayed at 0.6 ms, and the digits ran as shortcuts, so the view jumped to the whole sequence. The cursor's field has to be clicked first, or reached by 39 presses of Tab.
+3. **At some zooms, a cursor at the very end of the sequence vanishes.**
+   - Input: open One trapezoid, add a cursor, enter 10 ms for it, and press *Whole*. Turn the wheel in by four notches of 120 pixels, to "3.01 ms of 10 ms". Move the pointer off the plots, and press → until the view stops.
+   - Right answer: the cursor is at the right edge, and X's running area reads 48.000, as after five notches.
+   - What it did: the cursor isn't drawn, the figures over the plots are blank, and the axis lacks "10 ms". It happened at 3 of the 24 zooms that I tried, here and on Echo-planar train.
+
+### For the owner to decide
+
+1. **Should a header behind a `#` be noticed?** NumPy's `savetxt` writes headers that way. `# time_ms read phase slice / 300 30 0 0 / 700 30 0 0 / 1000 0 0 0` is read in µs, and gets "All three coils stay within their limits". Without the `#`, X trips on heating at 249.931 ms. The only sign is "4 corners in 1 ms" in the summary.
+2. **Should a sequence of over half an hour be warned about its seam?** Only whole passes that fit in an hour are tried, as README.md says, so it never is. `time_ms x y z / 1 30 0 0 / 9 30 0 0 / 10 0 0 0 / 1859990 0 0 0 / 1859991 30 0 0 / 1859999 30 0 0 / 1860000 0 0 0` passes with no warning. The same two pulses in 30 minutes are warned of a trip 4.801 ms into the second repetition.
+3. **Should the table of breaches go back to its top for a new sequence?** Turn Echo-planar train by 30°, scroll to the last row, and choose Diffusion lobes. The headline is about Y's strength at 4.585 ms, but the rows in view begin at 55.65 ms, and are all about slew rate.
