@@ -47,6 +47,53 @@ test "wherever headers are put, each gives the unit of every corner, or the text
   }
 }
 
+const soak = "300 30 0 0\n700 30 0 0\n1000 0 0 0"
+const hidden_advice = "This looks like a header behind a #. Remove the #, or the whole line."
+
+test "a header behind a # is refused at its line, if it would change how the text reads" {
+  (text, line) = each(
+    ("# time_ms read phase slice\n{soak}", 1),
+    ("# time_ms,read,phase,slice\n{soak}", 1),
+    ("#TIME_S x y z\n{soak}", 1),
+    ("# time_us slice phase read\n{soak}", 1),
+    ("name Soak\n# time_ms read phase slice\n{soak}", 2),
+    ("# time_ms x y z\ntime_us x y z\n{soak}", 1),
+    ("# time_us x y z\ntime_ms x y z\n{soak}", 1),
+    ("# time_us x y z\n# time_ms x y z\n{soak}", 2),
+    ("# time_ms x y z\n# time_step 10\n{soak}", 1),
+    ("  #\t\u{a0}Time_ms x y z\r\n{soak}", 1),
+    ("{soak}\n# time_ms x y z", 4),
+    // Read in µs, the first corner would be blamed for a time that isn't whole.
+    ("# time_ms x y z\n3.0e-01 30 0 0\n1.0e+00 0 0 0", 1),
+  )
+  expect complaint(text) == "{line}: {hidden_advice}"
+}
+
+test "any other comment is skipped" {
+  (top, period) = each(
+    ("# time_us read phase slice", 1000),
+    ("# time_us read phase slice # or time_ms", 1000),
+    ("# time for a break", 1000),
+    ("# the unit was time_ms", 1000),
+    ("## time_ms x y z", 1000),
+    ("time_us read phase slice # or time_ms", 1000),
+    ("repeat 1 # time_ms x y z", 1000),
+    ("# time_ms x y z\ntime_ms x y z", 1_000_000),
+    ("time_ms x y z\n# TIME_MS;gx;gy;gz", 1_000_000),
+  )
+  sequence = parse("{top}\n{soak}").sequence
+  expect sequence.corners.size == 4 and sequence.period == period
+}
+
+test "a header behind a # isn't blamed for another line's mistake" {
+  (text, start) = each(
+    ("# time_us x y z\n0.5 0 0 0", "2: A time has to be a whole number"),
+    ("# time_ms x y z\nrepeat 0\ntime_ms x y z\n{soak}", "2: Give repeat"),
+    ("repeat 0\n# time_ms x y z\n{soak}", "1: Give repeat"),
+  )
+  expect complaint(text).starts_with(start)
+}
+
 test "strengths that had to be rounded are counted" {
   parsed = parse("10 1.23456 0.007 -0.0004\n20 0 0 0")
   expect parsed.rounded == 2

@@ -139,6 +139,29 @@ test "saved corners that can't be read are still there to mend" {
   expect tab.is_visible("Line 1: The last corner has to bring every axis back to 0.")
 }
 
+test "a header behind a # can't be plotted until it's mended, whether it's pasted or was saved" {
+  set_time_limit(2m)
+  soak = "# time_ms read phase slice\n300 30 0 0\n700 30 0 0\n1000 0 0 0"
+  was_saved = each(false, true)
+  tab = open_blank_tab()
+  if was_saved {
+    tab.store(:local, "own sequence", json.encode(soak))
+    tab.store(:session, "sample and tilt", `{"sample": null}`)
+  }
+
+  tab.visit("/")
+  tab.click("Paste or edit")
+  if not was_saved { tab.type("Corner points", soak) }
+  expect tab.value("Corner points") == soak and tab.is_disabled("Plot it")
+  expect tab.is_visible(
+    "Line 1: This looks like a header behind a #. Remove the #, or the whole line."
+  )
+
+  tab.type("Corner points", soak.replace("#", ""))
+  tab.click("Plot it")
+  expect tab.texts(css(".banner h2")) == ["The X coil trips on heating at 249.931 ms"]
+}
+
 test "whatever text was saved, the editor gives it back" {
   set_time_limit(2m)
   text = each(spike, "# only a comment", "100 x 0 0", "repeat 3601\n1000000 0 0 0")
