@@ -94,6 +94,50 @@ test "a header behind a # isn't blamed for another line's mistake" {
   expect complaint(text).starts_with(start)
 }
 
+type Lead = bare | tight | spaced | indented
+type Columns = named | with_commas | swapped | prose
+data Header { lead: Lead, is_capital: Bool, unit: Unit, columns: Columns, place: Place }
+
+fn Header.line(self) -> Text {
+  lead = ["", "#", "# ", " #\t "][Int(@lead)]
+  columns = [" read phase slice", ",x,y,z # note", " z y x", " is the unit"][Int(@columns)]
+  "{lead}{if @is_capital { "TIME" } else { "time" }}_{@unit.name}{columns}"
+}
+
+// How the lines read with every comment blanked, except that the line at `bared` loses its #.
+fn without_comments(lines: [Text], bared: Int?) -> Parsed? {
+  kept = List.filled_by(lines.size, i => {
+    (before, after) = lines[i].cut('#')
+    if i == bared and before.is_blank() { "{after else ""}" } else { "{before}" }
+  })
+
+  some(parse(kept.join("\n"))) catch _ { none }
+}
+
+test "a text is accepted just when no header's # makes a difference, and reads as it would without" (
+  first: Header,
+  second: Header?,
+  third: Header?,
+  has_fractions: Bool,
+) {
+  var lines: List<Text> = [if has_fractions { "0.5 20 0 0" } else { "2 20 0 0" }, "4 0 0 0"]
+  for header in [some(first), second, third].filter_map(it => it) {
+    lines.insert(header.place, header.line())
+  }
+
+  (text, plain) = (lines.join("\n"), without_comments(lines, none))
+  matters = List.filled_by(lines.size, i => without_comments(lines, i) != plain)
+  if matters.find(true) is some(index) {
+    // The blame goes to that line, unless a header above it is wrong too.
+    mistake = complaint(text)
+    expect mistake.ends_with(hidden_advice)
+    line = mistake.cut(':').0.to_int() else panic("a mistake has a line")
+    expect line == index + 1 or (plain is none and line <= index and lines[line - 1].has('#'))
+  } else {
+    expect (some(parse(text)) catch _ { none }) == plain
+  }
+}
+
 test "strengths that had to be rounded are counted" {
   parsed = parse("10 1.23456 0.007 -0.0004\n20 0 0 0")
   expect parsed.rounded == 2
