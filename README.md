@@ -31,6 +31,8 @@ Each line of a sequence is a corner: a time in µs, and then read, phase and sli
     1200     20    0      0
     1400     0     0      0
 
+A `#` begins a comment, which is skipped. The exception is a line that begins with `#`, any spaces and then `time_`, in capitals or not, since scripts write headers that way. It's refused unless the text would read just the same without that `#`, so remove the `#` or the whole line.
+
 A table, above the corners, changes a strength from one repetition to the next. A corner's strength may then be `pe`, `-pe` or a multiple such as `0.5*pe`.
 
     table pe -20 to 30 in 3        # evenly spaced, with both ends
@@ -53,6 +55,7 @@ A table, above the corners, changes a strength from one repetition to the next. 
 - Strengths are within ±1,000 mT/m, and are rounded to 0.001 mT/m before anything is checked or measured. That goes by the digits as they're written, with halves going away from zero, so 0.5005 is 0.501 with or without tables. The editor says when it will round any, however slightly. On a short ramp that can turn the verdict either way: 1.5004 mT/m in 10 µs is 150.04 T/m/s and passes a limit of 150, and 0.1495 mT/m in 1 µs trips one of 149.6.
 - With no tilt, read is on X, phase on Y and slice on Z, and columns headed `x y z` are taken as those three axes. The plane is turned in itself, then about X, and then about Y, in whole degrees. Each axis's share of a coil is rounded to a millionth, which can move a strength by up to 0.00006 mT/m when the axes are within 40.
 - The browser keeps the limits, the area unit and one sequence of your own, which every tab shares. Each tab keeps its tilt. Text that hasn't been plotted isn't saved, so the page asks before it's left or replaced by a file.
+- If the saved sequence's text is refused, a sample opens in its place, and *Paste or edit* has the text to mend.
 - Nothing more is saved. Cursors go at a reload and at any change of sequence. Plotting a sequence replaces the saved one in every tab, as the editor warns. *Use X's for all* and *Clear* can't be undone. Saved limits or a saved unit that can't be read give way to the starting ones, with no notice.
 - A first visit opens on the Echo-planar train with no tilt. Only the *Imaging plane* controls change a tab's tilt, so choosing, editing or plotting a sequence never does.
 - The table of breaches lists each stretch of a repetition that's too strong or too steep. For heating it has a row for each coil, and the plots mark the rest. That row begins when the coil first overheats, and lasts “—”, which sorts as zero. It gives the worst window's times under *Where*, and it and *Show me* go to that window.
@@ -124,6 +127,9 @@ Heat is worked out on a close copy of the waveform, which is proved to stay with
 - Proved: every breach is in a row, and a row has only breaches that were found, all of one coil and limit. With tables, stretches that overlap are in the same row.
 - Proved: a row counts just the steps in which its stretches begin, once each. That a stretch never runs on into the next step is only tested.
 - Only tested: that stretches which aren't linked by overlaps end up in separate rows, which stretch is the worst, the rows' order, and how *Where* is written. The rows are compared with a model that plays each step alone.
+
+**A text that's accepted reads the same with or without the `#` before a header.**
+- Only tested, on generated texts with up to three headers.
 
 **The heating window is at least 0.1 ms.**
 - Proved: saved limits with a shorter window get 0.1 ms, and nothing else in them changes.

@@ -37,16 +37,25 @@ type Reader {
   steps: List<List<Corner>> = [[]],         // The corners so far, as each step plays them.
   last_corner_line: Size = 1,
   rounded: Int = 0,
+
+  // The unit of each header that's behind a #, or none if it would be refused as a header.
+  hidden_units: List<Given<Int?>> = [],
 }
 
 pub fn parse(text: Str) -> Parsed {
   var reader = Reader {}
   for index, line in text.lines() {
     reader.line = index + 1
-    (content, _) = line.cut('#')
-    reader.take_line(content.trim())
+    (content, comment) = line.cut('#')
+    if content.is_blank() and comment is some(words) { reader.take_comment(words) }
+    reader.take_line(content.trim()) catch mistake {
+      // A time that was read in the wrong unit may be refused, and then the header is to blame.
+      reader.check_hidden_headers()
+      fail mistake
+    }
   }
 
+  reader.check_hidden_headers()
   Parsed { sequence: reader.finish(), rounded: reader.rounded }
 }
 
@@ -62,7 +71,7 @@ fn Reader.take_line(edit self, line: Str) {
     "period" => @take_period(rest)
     word if word.starts_with("table") and table_cells(word)[0] == "table" =>
       @take_table(table_cells(line)[1..])
-    word if word.starts_with("time") => @take_header(cells_of(line.lower_ascii()))
+    word if word.starts_with("time") => @take_header(line)
     else => @take_corner(cells_of(line))
   }
 }
@@ -104,17 +113,40 @@ fn Reader.take_period(edit self, text: Str) {
   @period = Given { value: @time(number, microseconds_in(unit) else fail advice), line: @line }
 }
 
-// The columns' names are checked, since in another order they'd be played on the wrong coils.
-fn Reader.take_header(edit self, cells: [Str]) {
+fn Reader.take_header(edit self, line: Str) {
   advice = @mistake("A header is time_us, time_ms or time_s, and then read, phase and slice.")
-  axes = cells[1..].join(" ")
-  if axes is not ("read phase slice" | "x y z" | "gx gy gz") { fail advice }
-  unit = microseconds_in(cells[0].strip_prefix("time_") else "") else fail advice
+  unit = header_unit(line) else fail advice
   if @time_unit is some(settled) and settled != unit {
     fail @mistake("Every time has to be in one unit, so give just one header, above the corners.")
   }
 
   @time_unit = unit
+}
+
+// The columns' names are checked, since in another order they'd be played on the wrong coils.
+fn header_unit(line: Str) -> Int? {
+  lowered = line.lower_ascii()
+  cells = cells_of(lowered)
+  if cells[1..].join(" ") is not ("read phase slice" | "x y z" | "gx gy gz") { return none }
+  microseconds_in(try cells[0].strip_prefix("time_"))
+}
+
+// A script may write its header behind a #, as NumPy does.
+fn Reader.take_comment(edit self, comment: Str) {
+  if not unicode.trim(comment).lower_ascii().starts_with("time_") { return }
+  @hidden_units.push(Given { value: header_unit(comment.cut('#').0), line: @line })
+}
+
+// A header changes nothing only if it's well formed, and gives the unit that the text has anyway.
+fn Reader.check_hidden_headers(self) {
+  for unit in @hidden_units {
+    if unit.value is none or (@time_unit is not none and unit.value != @time_unit) {
+      fail Mistake {
+        line: unit.line,
+        message: "This looks like a header behind a #. Remove the #, or the whole line.",
+      }
+    }
+  }
 }
 
 table microseconds_in(unit: Str) -> Int? {
