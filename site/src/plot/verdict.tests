@@ -52,6 +52,45 @@ test "a peak that's a little over its limit isn't written as if it were under" {
     == "It reaches 39.994 mT/m, against a limit of 39.993: 39.994 from read."
 }
 
+test "a verdict adds the coil's worst peak, unless it would read as the first does" {
+  first = "It reaches 41.00 mT/m, against a limit of 40: 41.00 from read."
+  (text, headline, detail) = each(
+    (
+      "period 20 ms\ntable pe 0 to 60 in 61\n500 pe 0 0\n1000 pe 0 0\n1500 0 0 0",
+      "strength at 820.487 ms, in step 42",
+      "{first} At its worst it reaches 60.00 mT/m.",
+    ),
+    (
+      "300 41 0 0\n600 0 0 0\n1200 60 0 0\n1800 0 0 0",
+      "strength at 292 µs",
+      "{first} At its worst it reaches 60.00 mT/m.",
+    ),
+    ("300 41.001 0 0\n600 0 0 0\n900 41.004 0 0\n1200 0 0 0", "strength at 292 µs", first),
+    (
+      "300 40.001 0 0\n600 0 0 0\n900 -40.004 0 0\n1200 0 0 0",
+      "strength at 299 µs",
+      "It reaches 40.001 mT/m, against a limit of 40: 40.001 from read. At its worst it reaches 40.004 mT/m.",
+    ),
+    (
+      "300 40.001 0 0\n600 0 0 0\n1200 60 0 0\n1800 0 0 0",
+      "strength at 299 µs",
+      "It reaches 40.001 mT/m, against a limit of 40: 40.001 from read. At its worst it reaches 60.00 mT/m.",
+    ),
+    (
+      "300 41 0 0\n600 0 0 0\n1200 0 60 0\n1800 0 0 0",
+      "strength at 292 µs",
+      "{first} Also over: Y strength.",
+    ),
+    (
+      "table pe 31 40 80\n200 pe 0 0\n400 0 0 0",
+      "slew rate at the very start, in step 1",
+      "It reaches 155.0 T/m/s, against a limit of 150: 155.0 from read. At its worst it reaches 400.0 T/m/s. Also over: X strength.",
+    ),
+  )
+  verdict = verdict_of(text, Limits {})
+  expect verdict.headline == "The X coil trips on {headline}" and verdict.detail == detail
+}
+
 // The figure is a number, or is written as ">40" if it's a little more than that.
 fn reads_as_over(figure: Str, limit: Limit) -> Bool {
   number =

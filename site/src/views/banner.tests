@@ -40,6 +40,16 @@ test "a peak of strength is put down to the axes that make it" {
   ]
 }
 
+test "the verdict ends with the meter's peak, though Show me goes to the first stretch" {
+  set_time_limit(2m)
+  tab = open_axial("Gradient echo")
+  tab.type("Turn in plane", "-30")
+  expect verdict_in(tab)[1].ends_with(". At its worst it reaches 153.9 T/m/s.")
+  expect tab.texts(css(".check-slew .coil-y .peak")) == ["153.9"]
+  tab.click("Show me")
+  expect tab.texts(css(".marked")) == ["2.0094 s to 2.0096 s"]
+}
+
 test "a window that straddles two repetitions is found and shown" {
   tab = open_axial("Hot seam")
   enter(tab, "Heating window", "15")
