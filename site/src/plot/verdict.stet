@@ -25,6 +25,7 @@ pub fn verdict_on(
   claim result.trips == (found.breaches.size > 0)
   claim result.says_all_clear() == not result.trips
   claim if result.trips { result.names(found.breaches[0]) }
+  claim if result.trips { result.gives_worst(found.breaches[0], found.loads, limits) }
   claim if not result.trips and prolonged is some(hour) and hour.breaches.size > 0 {
     result.warns_of(hour.breaches[0])
   } else {
@@ -45,6 +46,14 @@ pub spec fn Verdict.names(self, breach: Breach) -> Bool {
   @headline.starts_with(
     "The {breach.coil.label} coil trips on {breach.check.label.lower_ascii()} at "
   )
+}
+
+// It has the figure that's on the meter for this breach's coil and limit.
+pub spec fn Verdict.gives_worst(self, breach: Breach, loads: [Load], limits: Limits) -> Bool {
+  any load in loads {
+    breach.is_of(load.coil, load.check)
+      and @detail.contains("reaches {meter_figure(load, limits)} {load.check.unit}")
+  }
 }
 
 pub spec fn Verdict.warns_of(self, breach: Breach) -> Bool {
@@ -140,6 +149,12 @@ fn cause(breach: Breach, sequence: Sequence, end: Time) -> Text {
   step = sequence.step_at(breach.trips_at, end)
   in_step = if sequence.steps > 1 { ", in step {step.with_commas()}" } else { "" }
   "{breach.check.label.lower_ascii()} at {when}{in_step}"
+}
+
+// A coil's peak over the whole sequence, as its meter writes it.
+pub fn meter_figure(load: Load, limits: Limits) -> Text {
+  limit = limits.rating(load.coil).limit(load.check)
+  wording.peak(load.peak.value, measure_of(load.check).places, limit, load.is_over)
 }
 
 pub fn placing(window: Span, sequence: Sequence) -> Text {

@@ -121,6 +121,49 @@ test "whatever trips, the verdict's figure reads as over the limit" (
   expect reads_as_over(figure, limit)
 }
 
+// The most that the model finds for a check, in the check's own unit.
+fn model_peak(samples: [F64], check: Check, window: Int) -> F64 {
+  values = match check {
+    :strength => samples.map(it => it.abs())
+    :slew => List.filled_by(samples.size - 1, at => 1000.0 * (samples[at + 1] - samples[at]).abs())
+    :heating => trailing_rms(samples, window)
+  }
+
+  values.max() else panic("a sequence lasts a microsecond or more")
+}
+
+type LowPercent = Int where 10 <= it <= 95
+
+test "the last figure that a verdict says its coil reaches is the model's worst, and is said once" (
+  stepped: SteppedSketch,
+  has_tables: Bool,
+  tilt: Tilt,
+  coil: Coil,
+  check: Check,
+  percent: LowPercent,
+) {
+  sequence = if has_tables { in_steps(stepped) } else { by_hand(stepped) }
+  roomy = Rating { strength: 100_000, slew: 100_000, heating: 100_000 }
+  var limits = Limits { x: roomy, y: roomy, z: roomy, window: 100 }
+  worst = model_peak(unrolled(sequence, tilt.mix(coil)), check, limits.window)
+  units = (worst * 10.0 * F64(percent)).floor().to_int(100, 100_000_000) else return
+  limits.set([coil], check, Limit.units(units))
+
+  // A sketch can be too steep even for the highest limit, and so trip on something else first.
+  verdict = verdict_at(sequence, tilt, limits)
+  expect verdict.trips
+  if not verdict.headline.starts_with(
+    "The {coil.label} coil trips on {check.label.lower_ascii()}"
+  ) {
+    return
+  }
+
+  figures = verdict.detail.split_text("reaches ").list()[1..].map(it => it.cut(' ').0)
+  last = figures[figures.size - 1].replace(",", "").to_float() else panic("it's well over")
+  expect (last - worst).abs() <= if check == :slew { 0.0501 } else { 0.0061 }
+  expect figures.size == 1 or (figures.size == 2 and figures[0] != figures[1] and check != :heating)
+}
+
 fn played(sequence: Sequence, repeats: Int) -> Sequence {
   Sequence.from_corners("", sequence.corners, repeats) else panic("it fits in an hour")
 }

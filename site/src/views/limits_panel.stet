@@ -1,5 +1,5 @@
 // The limits, each with a meter for how near every coil comes to it.
-import ../plot/channel { measure_of }
+import ../plot/verdict { meter_figure }
 import ../plot/wording
 import ../rules/limits { Check, Thousandths, shortest_rated_window }
 import ../rules/loads { Load }
@@ -91,8 +91,6 @@ view LimitField(label: Str, check: Check, coils: List<Coil>) {
 }
 
 view Meter(load: Load) {
-  live limit = bench.limits.rating(load.coil).limit(load.check)
-
   <button
     class="plain meter coil-{load.coil.name}"
     class.over={load.is_over}
@@ -107,9 +105,7 @@ view Meter(load: Load) {
         style.width="{(100.0 * min(load.ratio / full_scale, 1.0)).round()}%"
       ></span>
     </span>
-    <span class="peak">
-      {wording.peak(load.peak.value, measure_of(load.check).places, @limit, load.is_over)}
-    </span>
+    <span class="peak">{meter_figure(load, bench.limits)}</span>
     <span class="percent">{wording.percent(load.ratio, load.is_over)}</span>
   </button>
 }
