@@ -49,6 +49,7 @@ A table, above the corners, changes a strength from one repetition to the next. 
 - A sequence that passes gets a warning exactly when repeating it for up to an hour would trip a coil, as in "If it kept repeating, the X coil would trip on heating at 14.801 ms." The coil and the time are those of the verdict that it would get with the largest `repeat` that fits in an hour, at the same tilt, limits and window. So it adds single repetitions, or with tables, whole passes. The headline, meters, table and plots are still about the sequence as it's written.
 - The heating window is from 0.1 ms to an hour, and any other entry is refused. Limits that were saved with a shorter one open with 0.1 ms, and keep their other values.
 - Heating windows start on whole microseconds. One that starts between two can be a little hotter, most of all where ramps of a few microseconds lie at its edges.
+- A verdict on strength or slew rate gives the peak of the first stretch. It then adds the same coil's peak for that limit over the whole sequence, as its meter writes it, unless the two would read the same: "At its worst it reaches 60.00 mT/m." A verdict on heating already gives the hottest window.
 - A peak gets more places where rounding would put it on the wrong side of its limit. One that's over by less than 0.0005 is written as in “>40”.
 - Without tables, every repetition is the same. Each starts and ends at 0. A jump is refused, since its slew rate would be infinite.
 - Times are whole microseconds, up to an hour in all. A text can list 20,000 corners, however few its steps. At that size a tilt took about half a second here, and the charts over the sliders 12 seconds.
@@ -79,7 +80,7 @@ A table, above the corners, changes a strength from one repetition to the next. 
 - Every step is tilted, checked, plotted and measured, and heating windows run across steps and passes. *One repetition*, the seams and the running area's origin go by single repetitions.
 - The headline and the warning end with the step. A seam belongs to the later step, and the very end to the last. Step numbers have commas from 1,000 up, as repetitions do.
 - A stretch that's too strong or too steep ends with its repetition. With the steps laid over each other, stretches of one coil and limit that overlap, directly or through others, share a row. Those that only touch don't. That goes by the whole microseconds that the page shows for them.
-- A row's *Begins* and *Lasts* are those of its first stretch to be played. *Peak* and *Of limit* are those of its worst, or the earliest of a tie, and pressing the row goes there. *Where* lists up to four runs of steps, and counts the rest. The verdict and *Show me* are about the first stretch.
+- A row's *Begins* and *Lasts* are those of its first stretch to be played. *Peak* and *Of limit* are those of its worst, or the earliest of a tie, and pressing the row goes there. *Where* lists up to four runs of steps, and counts the rest. The headline and *Show me* are about the first stretch.
 
 ## The rules, and how they're checked
 
@@ -103,7 +104,8 @@ The tests compare generated sequences with a plain model that visits every micro
 - Proved: the verdict is "All three coils stay within their limits" exactly when no coil is found to be over. The meters and the breaches agree on which coils are over which limits.
 - Proved: every microsecond that's too strong or too steep lies in a breach that's found, or at the same place in a later pass. With tables, one row may stand for many breaches, and its *Begins* and *Lasts* cover only the first.
 - Proved: each breach begins when its coil is over, or for strength, at most a microsecond before. No coil is found to be over before the first breach, whose coil and limit the verdict names.
-- Only tested: the peaks and percentages, that a peak is written on its own side of the limit, that a breach lasts no longer than it should, and the rest of the verdict's words, including its time.
+- Proved: a verdict that trips has the figure on the meter for the coil and limit that it names.
+- Only tested: the peaks and percentages, and so that the meter's figure is the worst. So too that a peak is written on its own side of the limit, that a breach lasts no longer than it should, and the rest of the verdict's words, including its time.
 
 **The worst heating window is found across the whole sequence, including windows that straddle two repetitions.**
 

@@ -111,7 +111,7 @@ fn warning_of(prolonged: Findings?, sequence: Sequence) -> Text? {
   "If it kept repeating, the {first.coil.label} coil would trip on {cause(first, sequence, end)}."
 }
 
-// Explains the first breach, and names whatever else is over.
+// Explains the first breach, says how much further its coil goes, and names whatever else is over.
 fn tripped(
   first: Breach,
   loads: [Load],
@@ -121,6 +121,7 @@ fn tripped(
 ) -> Verdict {
   claim result.trips and result.names(first) and not result.says_all_clear()
   claim result.warning is none
+  claim result.gives_worst(first, loads, limits)
 
   check = first.check
   limit = limits.rating(first.coil).limit(check)
@@ -132,6 +133,11 @@ fn tripped(
   } else {
     "It {reach}: {sources(first, sequence, tilt, places)}."
   }
+
+  own = loads.first_where(load => (load.coil, load.check) == (first.coil, check))
+    else panic("every breach has its load")
+  worst = meter_figure(own, limits)
+  if worst != peak { detail.add(" At its worst it reaches {worst} {check.unit}.") }
 
   others = loads.filter(load => load.is_over and (load.coil, load.check) != (first.coil, check))
   if not others.is_empty() {
