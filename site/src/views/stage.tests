@@ -1,6 +1,6 @@
-import test_tabs { BrowserTab, css, open_tab }
+import test_tabs { BrowserTab, css, open_blank_tab, open_tab }
 import ../rules/sketches { six_steps }
-import ./reading { open_axial, plot_text, point_along, points }
+import ./reading { enter, open_axial, plot_text, point_along, points }
 
 with test_tabs
 
@@ -63,6 +63,83 @@ test "an interrupted touch puts the cursor back, and a pinch zooms" {
   tab.finger_up()
   expect tab.texts(css(".position")) == ["1 ms of 10 ms, repetition 1"]
   expect tab.count(css(".measuring li")) == 2
+}
+
+// The view is 2 ms wide, and the cursors are at 0.3 and 1.7 ms.
+fn trapezoid_on_a_phone() -> BrowserTab {
+  tab = open_blank_tab()
+  tab.add_touch_screen()
+  tab.visit("/")
+  tab.resize(390, 800)
+  tab.type("Sequence", "One trapezoid")
+  for (letter, time) in [("A", "0.3"), ("B", "1.7")] {
+    tab.click("Add a cursor")
+    enter(tab, "Cursor {letter}", time)
+  }
+
+  tab
+}
+
+// Each cursor's time, and then each row of areas.
+fn measurement(tab: BrowserTab) -> List<Text> {
+  letters = tab.texts(css(".measuring li b"))
+  letters.map(letter => tab.value("Cursor {letter}")) + tab.texts(css(".areas tbody tr"))
+}
+
+const whole_pulse: List<Text> = [
+  "0.3",
+  "1.7",
+  "A to B 1.4 ms 24.000 0.000 0.000 24.000 0.000 0.000",
+]
+
+test "a pinch that begins beside a cursor zooms, whichever finger lands first" {
+  set_time_limit(2m)
+  tab = trapezoid_on_a_phone()
+  stage = css(".stage")
+  width = tab.bounding_box(stage).width
+  places = [0.15 * width + 10.0, 0.6 * width]
+  for finger in each([1, 2], [2, 1]) {
+    tab.finger_down(stage, places[finger - 1], 100.0, finger: finger)
+  }
+
+  tab.finger_move(stage, places[0] + 40.0, 100.0)
+  tab.finger_move(stage, places[1] - 40.0, 100.0, finger: 2)
+  tab.finger_up()
+  tab.finger_up(finger: 2)
+  expect measurement(tab) == whole_pulse
+  expect tab.texts(css(".position"))[0].starts_with("5.12 ms of 10 ms")
+}
+
+test "one finger drags a cursor, which goes back for good if a second lands" {
+  set_time_limit(2m)
+  lifts: List<Int> = each([1], [1, 2], [2, 1])
+  tab = trapezoid_on_a_phone()
+  stage = css(".stage")
+  width = tab.bounding_box(stage).width
+  tab.finger_down(stage, 0.15 * width, 100.0)
+
+  // This is a pixel past 0.6 ms, which is itself just near enough to snap to the corner at 0.5.
+  tab.finger_move(stage, 0.3 * width + 1.0, 100.0)
+  dragged = measurement(tab)
+  expect dragged[0] == "0.606" and tab.texts(css(".position")) == ["2 ms of 10 ms, repetition 1"]
+  if lifts == [1] {
+    tab.finger_up()
+    expect measurement(tab) == dragged
+    return
+  }
+
+  tab.finger_down(stage, 0.7 * width + 1.0, 100.0, finger: 2)
+  expect measurement(tab) == whole_pulse
+
+  // The pinch is measured from where the first finger has got to, so this halves it.
+  tab.finger_move(stage, 0.5 * width + 1.0, 100.0)
+  expect measurement(tab) == whole_pulse
+  expect tab.texts(css(".position"))[0].starts_with("4 ms of 10 ms")
+  for finger in lifts {
+    tab.finger_move(stage, 0.2 * width * F64(finger), 100.0, finger: finger)
+    tab.finger_up(finger: finger)
+    expect measurement(tab) == whole_pulse
+  }
 }
 
 test "clicks snap to the corners of any step, in any pass" {
