@@ -142,6 +142,74 @@ test "one finger drags a cursor, which goes back for good if a second lands" {
   }
 }
 
+table Spot | share: F64 {
+  on_a     | 0.15
+  beside_a | 0.18
+  middle   | 0.5
+  beside_b | 0.82
+  on_b     | 0.85
+  edge     | 0.98
+}
+
+type Finger = Int where 1 <= it <= 3
+type Zoom = plus | minus | wheel_in | wheel_out
+
+// A finger that's put somewhere lands there, or slides there if it's down already.
+type Move = put(Finger, Spot) | lift(Finger) | zoom(Zoom)
+type Moves = List<Move> where it.size <= 6
+
+test "two fingers zoom wherever they land, and no zooming changes a cursor" (
+  first: Spot,
+  slid_to: Spot?,
+  second: Spot,
+  moves: Moves,
+) {
+  set_time_limit(3m)
+  tab = trapezoid_on_a_phone()
+  stage = css(".stage")
+  width = tab.bounding_box(stage).width
+  tab.finger_down(stage, first.share * width, 100.0)
+  if slid_to is some(spot) { tab.finger_move(stage, spot.share * width, 100.0) }
+
+  // The second finger is lower than the first, and goes twice as far from it.
+  (from, to) = ((slid_to else first).share * width, second.share * width)
+  tab.finger_down(stage, to, 140.0, finger: 2)
+  expect measurement(tab) == whole_pulse
+  tab.finger_move(stage, 2.0 * to - from, 180.0, finger: 2)
+  expect tab.texts(css(".position"))[0].starts_with("1 ms of 10 ms")
+
+  var down: List<Int> = [1, 2]
+  for move in moves {
+    match move {
+      :put(finger, spot) => {
+        (x, y) = (spot.share * width, 60.0 + 40.0 * F64(finger))
+        if down.has(finger) {
+          tab.finger_move(stage, x, y, finger: finger)
+        } else {
+          tab.finger_down(stage, x, y, finger: finger)
+          down.push(finger)
+        }
+      }
+
+      // The last finger stays, since the next to land would begin a tap or a drag.
+      :lift(finger) => if down.has(finger) and down.size > 1 {
+        tab.finger_up(finger: finger)
+        down.retain(it => it != finger)
+      }
+      :zoom(:plus) => tab.press_in("Whole sequence", "plus")
+      :zoom(:minus) => tab.press_in("Whole sequence", "-")
+      :zoom(:wheel_in) => tab.scroll_by(stage, 0.0, -120.0)
+      :zoom(:wheel_out) => tab.scroll_by(stage, 0.0, 120.0)
+    }
+
+    expect measurement(tab) == whole_pulse
+  }
+
+  for finger in down { tab.finger_up(finger: finger) }
+
+  expect measurement(tab) == whole_pulse
+}
+
 test "clicks snap to the corners of any step, in any pass" {
   tab = open_tab("/")
   plot_text(tab, "repeat 2\n{six_steps}")
