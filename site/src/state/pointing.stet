@@ -6,46 +6,61 @@ import ./bench
 import ./measuring
 import ./scope
 
-// `cursor` is as it was when it was grabbed, so that an interrupted drag can put it back.
-data Grip { pointer: Int, cursor: Cursor }
+// `cursor` is as it was when it was grabbed, so that an interrupted drag can put it back. If it's
+// none, the pointer does nothing unless a second one joins it.
+data Grip { pointer: Int, cursor: Cursor? }
 
 var grip: Grip? = none
+
+// This follows a pointer that has a grip too, since a second finger may turn its drag into a pinch.
 var pointers = gestures.Pointers.new()
 
 pub fn press(event: PointerEvent) {
-  if event.button != 0 or @grip is not none { return }
-  nearest = measuring.placed.min_by(cursor => pixels_from(event, cursor.time))
-  if nearest is some(cursor) and is_near(event, cursor.time) and @pointers.count() == 0 {
-    @grip = Grip { pointer: event.id, cursor }
-  } else {
-    @pointers.press(event)
-  }
+  if event.button != 0 { return }
+  abandon_grip()
+  if @pointers.count() == 0 { @grip = grip_at(event) }
+  @pointers.press(event)
+}
+
+fn grip_at(event: PointerEvent) -> Grip? {
+  // The plots cover all of the stage but its margin, which is there only for pinches.
+  if event.target_is_self { return Grip { pointer: event.id, cursor: none } }
+  nearest = try measuring.placed.min_by(cursor => pixels_from(event, cursor.time))
+  if is_near(event, nearest.time) { Grip { pointer: event.id, cursor: nearest } } else { none }
 }
 
 pub fn move(event: PointerEvent) {
   scope.hover(event.x / event.width)
+  motion = @pointers.move(event)
   if @grip is some(grip) and grip.pointer == event.id {
-    measuring.move(grip.cursor.letter, time_under(event))
-  } else if @pointers.move(event) is some(motion) {
-    scope.follow(motion, event.width)
+    if grip.cursor is some(cursor) { measuring.move(cursor.letter, time_under(event)) }
+  } else if motion is some(made) {
+    scope.follow(made, event.width)
   }
 }
 
 pub fn lift(event: PointerEvent) {
+  is_tap = @pointers.lift(event)
   if @grip?.pointer == event.id {
     @grip = none
-  } else if @pointers.lift(event) {
+  } else if is_tap {
     measuring.place(time_under(event))
   }
 }
 
 pub fn cancel(event: PointerEvent) {
   @pointers.cancel(event)
-  if @grip?.pointer == event.id { put_cursor_back() }
+  if @grip?.pointer == event.id { abandon_grip() }
 }
 
 pub fn put_cursor_back() {
-  if @grip is some(grip) { measuring.move(grip.cursor.letter, grip.cursor.time) }
+  if edit @grip is some(grip) and grip.cursor.take() is some(cursor) {
+    measuring.move(cursor.letter, cursor.time)
+  }
+}
+
+fn abandon_grip() {
+  put_cursor_back()
   @grip = none
 }
 

@@ -1,4 +1,4 @@
-.plot { display: flex; flex: 1; flex-direction: column; min-height: 0; margin: 0; }
+.plot { position: relative; display: flex; flex: 1; flex-direction: column; min-height: 0; margin: 0; }
 
 figcaption {
   display: flex;

@@ -54,6 +54,12 @@
   white-space: nowrap;
 }
 
+/* One finger of a pinch may land beside the plots, or on the time axis. */
+@media (any-pointer: coarse) {
+  .stage::before { content: ""; position: absolute; inset: 0 -1rem -1.5rem -3.75rem; }
+  .time-axis { pointer-events: none; }
+}
+
 @media (width < 900px) {
   .time-axis span:nth-child(even) { display: none; }
 }

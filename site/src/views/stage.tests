@@ -46,6 +46,17 @@ test "a cursor is dragged without panning, and Escape puts it back" {
   expect tab.texts(css(".position")) == ["2 ms of 10 ms, repetition 1"]
 }
 
+test "after Escape, the pointer that held a cursor neither pans nor places another" {
+  tab = trapezoid_between_cursors()
+  point_along(tab, ".stage", 0.853)
+  tab.pointer_down()
+  tab.press("escape")
+  if each(false, true) { point_along(tab, ".stage", 0.25) }
+  tab.pointer_up()
+  expect measurement(tab) == whole_pulse
+  expect tab.texts(css(".position")) == ["2 ms of 10 ms, repetition 1"]
+}
+
 test "an interrupted touch puts the cursor back, and a pinch zooms" {
   tab = trapezoid_between_cursors()
   stage = css(".stage")
@@ -142,13 +153,43 @@ test "one finger drags a cursor, which goes back for good if a second lands" {
   }
 }
 
-table Spot | share: F64 {
-  on_a     | 0.15
-  beside_a | 0.18
-  middle   | 0.5
-  beside_b | 0.82
-  on_b     | 0.85
-  edge     | 0.98
+test "a finger on the plots' edge, margin or time axis can be one of a pinch" {
+  set_time_limit(2m)
+  tab = trapezoid_on_a_phone()
+  stage = css(".stage")
+  box = tab.bounding_box(stage)
+
+  // The lower half of the time axis is the handle that resizes the panes.
+  (x, y) = each((box.width - 6.0, 100.0), (-50.0, 100.0), (150.0, box.height + 4.0))
+
+  // Off the plots, one finger alone neither places a cursor nor pans.
+  if x < 0.0 or y > box.height {
+    for slide in [0.0, if x < 0.0 { 40.0 } else { -40.0 }] {
+      tab.finger_down(stage, x, y)
+      tab.finger_move(stage, x + slide, y)
+      tab.finger_up()
+    }
+  }
+
+  expect tab.texts(css(".position")) == ["2 ms of 10 ms, repetition 1"]
+  tab.finger_down(stage, x, y)
+  tab.finger_down(stage, 0.15 * box.width, y - 60.0, finger: 2)
+  tab.finger_move(stage, (x + 0.15 * box.width) / 2.0, y - 30.0, finger: 2)
+  tab.finger_up(finger: 2)
+  tab.finger_up()
+  expect measurement(tab) == whole_pulse
+  expect tab.texts(css(".position"))[0].starts_with("4 ms of 10 ms")
+}
+
+table Spot     | share: F64 {
+  on_a         | 0.15
+  beside_a     | 0.18
+  middle       | 0.5
+  beside_b     | 0.82
+  on_b         | 0.85
+  edge         | 0.98
+  left_margin  | -0.15
+  right_margin | 1.03
 }
 
 type Finger = Int where 1 <= it <= 3
@@ -171,12 +212,15 @@ test "two fingers zoom wherever they land, and no zooming changes a cursor" (
   tab.finger_down(stage, first.share * width, 100.0)
   if slid_to is some(spot) { tab.finger_move(stage, spot.share * width, 100.0) }
 
-  // The second finger is lower than the first, and goes twice as far from it.
-  (from, to) = ((slid_to else first).share * width, second.share * width)
-  tab.finger_down(stage, to, 140.0, finger: 2)
+  // The second finger lands lower than the first, and goes halfway to it. A slide of under 10
+  // pixels is within a tap's slack, so the first finger then counts as being where it landed.
+  slide = ((slid_to else first).share - first.share) * width
+  from = first.share * width + if slide.abs() < 10.0 { 0.0 } else { slide }
+  to = second.share * width
+  tab.finger_down(stage, to, 180.0, finger: 2)
   expect measurement(tab) == whole_pulse
-  tab.finger_move(stage, 2.0 * to - from, 180.0, finger: 2)
-  expect tab.texts(css(".position"))[0].starts_with("1 ms of 10 ms")
+  tab.finger_move(stage, (from + to) / 2.0, 140.0, finger: 2)
+  expect tab.texts(css(".position"))[0].starts_with("4 ms of 10 ms")
 
   var down: List<Int> = [1, 2]
   for move in moves {
@@ -196,7 +240,7 @@ test "two fingers zoom wherever they land, and no zooming changes a cursor" (
         tab.finger_up(finger: finger)
         down.retain(it => it != finger)
       }
-      :zoom(:plus) => tab.press_in("Whole sequence", "plus")
+      :zoom(:plus) => tab.press_in("Whole sequence", "+")
       :zoom(:minus) => tab.press_in("Whole sequence", "-")
       :zoom(:wheel_in) => tab.scroll_by(stage, 0.0, -120.0)
       :zoom(:wheel_out) => tab.scroll_by(stage, 0.0, 120.0)
