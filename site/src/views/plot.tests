@@ -130,3 +130,50 @@ test "an hour of the strongest pulse, in cycles/m, can be read on a phone" {
   expect not tab.overflows_horizontally(css(".plot-area .readout.coil-x"))
   expect not tab.overflows_horizontally(css(".plot-area figcaption"))
 }
+
+// Each figure is whole, on the screen and inside its own caption, and clear of all the rest there.
+fn expect_whole_figures(tab: BrowserTab, screen_width: Int) {
+  expect not tab.overflows_horizontally(css("html, figcaption, figcaption span"))
+  for n in 1..=tab.count(css(".plot")) {
+    plot = ".plot:nth-of-type({n})"
+    (caption, paper) =
+      (tab.bounding_box(css("{plot} figcaption")), tab.bounding_box(css("{plot} .paper")))
+    parts = tab.bounding_boxes(css("{plot} figcaption > b, {plot} .muted, {plot} .readout"))
+    for i, part in parts {
+      expect part.x >= 0.0 and part.x + part.width <= F64(screen_width)
+      expect part.y >= caption.y - 0.5 and part.y + part.height <= paper.y + 0.5
+      expect parts[..i].all(other => not other.overlaps(part))
+    }
+  }
+}
+
+fn read_whole_at(tab: BrowserTab, milliseconds: Str) {
+  tab.click("Whole sequence")
+  tab.click("Add a cursor")
+  enter(tab, "Cursor A", milliseconds)
+}
+
+test "the running areas of the diffusion lobes show whole on a phone" {
+  set_time_limit(2m)
+  tab = open_axial("Diffusion lobes")
+  tab.resize(360, 740)
+  tab.type("Area unit", "cycles/m")
+  read_whole_at(tab, "300000")
+  expect tab.texts(css(".plot-area .readout"))
+    == ["X 110,009,558.78", "Y 111,462,499.25", "Z 124,794,588.02"]
+  expect_whole_figures(tab, 360)
+}
+
+test "an hour of the strongest pulse on all three coils shows whole at any width" {
+  set_time_limit(2m)
+  tab = open_tab("/")
+  plot_text(tab, "1000 -1000 -1000 -1000\n3599999000 -1000 -1000 -1000\n3600000000 0 0 0")
+  tab.type("Area unit", "cycles/m")
+  read_whole_at(tab, "3600000")
+  for pixels in [360, 390, 600, 900] {
+    tab.resize(pixels, 740)
+    expect tab.texts(css(".plot-area .readout"))
+      == ["X", "Y", "Z"].map(coil => "{coil} −153,278,878,222.52")
+    expect_whole_figures(tab, pixels)
+  }
+}
