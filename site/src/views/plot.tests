@@ -132,8 +132,14 @@ test "an hour of the strongest pulse, in cycles/m, can be read on a phone" {
 }
 
 // Each figure is whole, on the screen and inside its own caption, and clear of all the rest there.
+// Nor is any other label on the plots cut off.
 fn expect_whole_figures(tab: BrowserTab, screen_width: Int) {
   expect not tab.overflows_horizontally(css("html, figcaption, figcaption span"))
+  scope = tab.bounding_box(css(".scope"))
+  for label in tab.bounding_boxes(css(".stage span")) {
+    expect scope.x <= label.x and label.x + label.width <= scope.x + scope.width
+  }
+
   for n in 1..=tab.count(css(".plot")) {
     plot = ".plot:nth-of-type({n})"
     (caption, paper) =
@@ -175,5 +181,55 @@ test "an hour of the strongest pulse on all three coils shows whole at any width
     expect tab.texts(css(".plot-area .readout"))
       == ["X", "Y", "Z"].map(coil => "{coil} −153,278,878,222.52")
     expect_whole_figures(tab, pixels)
+  }
+}
+
+test "the longest of every figure over a plot shows whole, in any unit, tab and width" {
+  set_time_limit(3m)
+  unit = each("mT/m·ms", "cycles/m")
+
+  // The first has the largest areas. The second has the steepest ramps and a repetition's longest
+  // number, and the third has the longest times on its marked stretch, at the very end.
+  (text, goes_to) = each(
+    ("1000 -1000 -1000 -1000\n3599999000 -1000 -1000 -1000\n3600000000 0 0 0", "Whole sequence"),
+    ("repeat 1200000000\n1 -1000 -1000 -1000\n2 -1000 -1000 -1000\n3 0 0 0", "Whole sequence"),
+    ("3599999997 0 0 0\n3599999998 1 0 0\n3599999999 0 0 0", "Show me"),
+  )
+  tab = open_tab("/")
+  plot_text(tab, text)
+  tab.type("Turn in plane", "10")
+  enter(tab, "Heating window", "3599999.999")
+  tab.type("Area unit", unit)
+  tab.click(goes_to)
+  if text.starts_with("repeat") {
+    tab.click("Zoom in")
+    for _ in 0..5 { tab.press("right") }
+  }
+
+  tab.click("Add a cursor")
+  enter(tab, "Cursor A", "3599999.998")
+  for plots in ["All", "Running area"] {
+    tab.click(role(:tab, plots))
+    for pixels in [360, 420, 480, 540, 599, 600, 700, 899, 900, 1000, 1100, 1400] {
+      tab.resize(pixels, 740)
+      expect tab.count(css(".hairline")) == 1
+      expect_whole_figures(tab, pixels)
+    }
+  }
+}
+
+test "the plots hold still as the pointer goes from short figures to long ones" {
+  set_time_limit(2m)
+  tab = open_axial("Diffusion lobes")
+  tab.type("Area unit", "cycles/m")
+  tab.click("Whole sequence")
+  for pixels in [360, 600, 1000] {
+    tab.resize(pixels, 900)
+    tab.hover("Show me")
+    sizes = tab.bounding_boxes(css(".paper")).map(box => box.height)
+    for share in [0.001, 0.99] {
+      point_along(tab, ".stage", share)
+      expect tab.bounding_boxes(css(".paper")).map(box => box.height) == sizes
+    }
   }
 }
