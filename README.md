@@ -60,6 +60,7 @@ A table, above the corners, changes a strength from one repetition to the next. 
 - Nothing more is saved. Cursors go at a reload and at any change of sequence. Plotting a sequence replaces the saved one in every tab, as the editor warns. *Use X's for all* and *Clear* can't be undone. Saved limits or a saved unit that can't be read give way to the starting ones, with no notice.
 - A first visit opens on the Echo-planar train with no tilt. Only the *Imaging plane* controls change a tab's tilt, so choosing, editing or plotting a sequence never does.
 - Two fingers zoom wherever they land on the plots or in their margins, in either order, and place no cursor. One finger drags a cursor, which goes back if a second lands before it lifts.
+- Every figure over a plot shows whole, in either unit, at any width from 360 pixels. Those that don't fit go on another line.
 - The table of breaches lists each stretch of a repetition that's too strong or too steep. For heating it has a row for each coil, and the plots mark the rest. That row begins when the coil first overheats, and lasts “—”, which sorts as zero. It gives the worst window's times under *Where*, and it and *Show me* go to that window.
 - If a coil trips and the table is sorted by *Begins*, its first row begins at the time in the verdict's headline.
 

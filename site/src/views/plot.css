@@ -1,18 +1,20 @@
-.plot { position: relative; display: flex; flex: 1; flex-direction: column; min-height: 0; margin: 0; }
+.plot { position: relative; display: flex; flex: auto; flex-direction: column; min-height: 0; margin: 0; }
+
+/* What doesn't fit goes on another line, since a figure that's cut short reads as a smaller one. */
+figcaption, .readouts { display: flex; flex-wrap: wrap; align-items: center; gap: 0 0.5rem; }
 
 figcaption {
-  display: flex;
-  align-items: center;
-  gap: 0.5rem;
-  height: var(--caption-height);
+  flex: none;
+  min-height: var(--caption-height);
   margin: 0;
   color: var(--foreground);
   font-size: 0.78rem;
   white-space: nowrap;
 }
 
-figcaption > .muted { flex: 1; overflow: hidden; }
+figcaption > .muted { flex: auto; }
 .readout { min-width: 5rem; }
+.readout::after { content: attr(data-longest); display: block; height: 0; padding-left: calc(0.85rem + 1em); visibility: hidden; }
 .readout b { color: var(--coil); }
 .readout b::before { content: ""; display: inline-block; width: 0.6rem; margin-right: 0.25rem; border-top: 2px solid; vertical-align: middle; }
 
@@ -20,11 +22,12 @@ figcaption > .muted { flex: 1; overflow: hidden; }
   .readout { min-width: 0; }
 }
 
-/* On a phone the figures have a line of their own, so that they don't cut the unit short. */
+/* On a phone the figures always begin a line of their own. */
 @media (width < 600px) {
-  figcaption { display: grid; grid-template-columns: repeat(3, 1fr); gap: 0; }
-  figcaption > .muted { grid-column: span 2; }
-  .readout { min-width: max-content; padding-right: 0.3rem; }
+  figcaption, .readouts { gap: 0 0.3rem; }
+  figcaption > b { min-width: calc((100% - 0.6rem) / 3); }
+  .readouts { width: 100%; }
+  .readout { flex: 1; min-width: max-content; }
 }
 
 .paper { position: relative; flex: 1; border-radius: 4px; background: var(--paper); }

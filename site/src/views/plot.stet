@@ -14,8 +14,14 @@ pub view Plot(measure: Measure, coils: List<Coil>) {
 
   // The area's curves are drawn in mT/m·ms whatever the unit, which changes only their labels.
   live unit = if measure == :area { measuring.unit.label } else { measure.unit }
-  live ticks =
-    @drawn.ticks(if measure == :area { F64(measuring.unit.millionths) / 1e6 } else { 1.0 })
+  live factor = if measure == :area { F64(measuring.unit.millionths) / 1e6 } else { 1.0 }
+  live ticks = @drawn.ticks(@factor)
+
+  // Each figure has room for the longest on the scale, so the pointer never makes the caption wrap.
+  live longest = wording.fixed(
+    min(@drawn.frame.scale.low, -@drawn.frame.scale.high) * @factor,
+    if measure == :area { measuring.unit.places } else { measure.places },
+  )
   live title = if coils is [coil] {
     "{coil.label} {measure.label.lower_ascii()}"
   } else {
@@ -26,11 +32,13 @@ pub view Plot(measure: Measure, coils: List<Coil>) {
     <figcaption>
       <b>{@title}</b>
       <span class="muted">{@unit} <span class="wide-only">{reckoning(measure)}</span></span>
-      for coil in coils {
-        <span class="readout coil-{coil.name}">
-          <b>{coil.label}</b> " {readout(measure, coil)}"
-        </span>
-      }
+      <span class="readouts">
+        for coil in coils {
+          <span class="readout coil-{coil.name}" data-longest={@longest}>
+            <b>{coil.label}</b> " {readout(measure, coil)}"
+          </span>
+        }
+      </span>
     </figcaption>
     <div class="paper">
       for i, tick in @ticks key i {

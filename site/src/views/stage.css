@@ -15,7 +15,7 @@
 .marked { border-inline: 1px solid rgb(255 255 255 / 50%); background: rgb(255 255 255 / 7%); }
 .hairline { border-left: 1px solid rgb(255 255 255 / 35%); }
 .hairline span { z-index: 1; top: calc(100% + 0.25rem); }
-.marked span { bottom: 2px; left: 50%; translate: -50%; }
+.marked span { bottom: 2px; left: 50%; }
 
 .marked span, .hairline span {
   position: absolute;

@@ -62,11 +62,10 @@ view Marked(span: Span) {
   (left, right) = (scope.shown.share_of(span.from), scope.shown.share_of(span.to))
 
   if right < 0.0 or left > 1.0 { return }
-  <div
-    class="marked"
-    style.left="{max(left, 0.0) * 100.0}%"
-    style.right="{max(1.0 - right, 0.0) * 100.0}%"
-  >
-    <span>{wording.stretch(span)}</span>
+  (from, to) = (max(left, 0.0), min(right, 1.0))
+
+  // The label leans inward, as the hairline's does, so that it isn't cut off at an edge.
+  <div class="marked" style.left="{from * 100.0}%" style.right="{(1.0 - to) * 100.0}%">
+    <span style.translate="{(from + to) * -50.0}%">{wording.stretch(span)}</span>
   </div>
 }
