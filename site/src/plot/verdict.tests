@@ -46,6 +46,16 @@ test "a hot window is placed among the repetitions that it reaches into" {
   expect verdict_of("repeat 2000\n300 30 0 0\n600 0 0 0", limits).detail.ends_with(place)
 }
 
+test "every repetition of a hot window has its commas" {
+  (window, place) = each(
+    (5000, "lies in repetition 4,096."),
+    (6000, "straddles repetitions 4,095 and 4,096."),
+    (20_000, "spans repetitions 4,093 to 4,096."),
+  )
+  text = "table pe 0 to 40 in 4096\n300 pe 0 0\n5000 pe 0 0\n5300 0 0 0"
+  expect verdict_of(text, Limits { window }).detail.ends_with(place)
+}
+
 test "a peak that's a little over its limit isn't written as if it were under" {
   limits = Limits { x: Rating { strength: 39.993 } }
   expect verdict_of("400 39.994 0 0\n800 0 0 0", limits).detail

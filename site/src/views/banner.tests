@@ -146,3 +146,11 @@ test "a heating window runs from the last step into the first of the next pass" 
     "43.841 ms — X Heating 28.19 mT/m rms 117% Worst window, 30 ms to 48.5 ms, straddles repetitions 4 and 5",
   ]
 }
+
+test "a late window's repetitions have commas, in the verdict and under Where" {
+  set_time_limit(2m)
+  tab = open_tab("/")
+  plot_text(tab, "table pe 0 to 40 in 4096\n300 pe 0 0\n5000 pe 0 0\n5300 0 0 0")
+  expect verdict_in(tab)[1].ends_with(", and spans repetitions 4,093 to 4,096.")
+  expect tab.texts(css(".place"))[0].ends_with(", spans repetitions 4,093 to 4,096")
+}
