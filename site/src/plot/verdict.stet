@@ -165,10 +165,11 @@ pub fn meter_figure(load: Load, limits: Limits) -> Text {
 
 pub fn placing(window: Span, sequence: Sequence) -> Text {
   (first, last) = sequence.repetitions_of(window)
+  (from, to) = (first.with_commas(), last.with_commas())
   match last - first {
-    0 => "lies in repetition {first}"
-    1 => "straddles repetitions {first} and {last}"
-    else => "spans repetitions {first} to {last.with_commas()}"
+    0 => "lies in repetition {from}"
+    1 => "straddles repetitions {from} and {to}"
+    else => "spans repetitions {from} to {to}"
   }
 }
 
