@@ -9,17 +9,13 @@ It's written in Stet, whose pages are experimental, and has been tried only in C
     stet test           # runs the tests, of which the page's need Chromium
     stet release        # writes the site to site/dist
 
-## Questions for the owner
-
-**Is a large area on a tilted coil exact enough, in cycles/m too?** A tilt's shares are rounded to a millionth, and both units start from them. So 20,000 mT/m·ms turned by 30° is 0.008 short in mT/m·ms and 0.34 short in cycles/m, which is four times as much of its last place. A coil with a small share can be off by as much, so it has fewer good figures. Finer shares would change figures in mT/m·ms, which have to stay as they were, so they're left.
-
 ## Using it
 
 1. **Choose a sample,** or press *Paste or edit* to give your own corner points.
 2. **Enter your limits,** for all the coils or for each, and the length of the heating window.
 3. **Find the trouble.** *Show me*, any meter and any row of the table go to the place. Scroll or pinch to zoom, and drag to pan.
 4. **Tilt the plane.** The chart over each slider shows every coil's load, in steps of 5°.
-5. **Measure.** Click the plots to place up to six cursors, which snap to corners, or press C and type a time. The curves are read under the pointer, or else at the newest cursor in view. *Area unit*, over the plots, gives areas in mT/m·ms or in cycles/m.
+5. **Measure.** Click the plots to place up to six cursors, which snap to corners, or press C and then enter a time in the new cursor's field. The curves are read under the pointer, or else at the newest cursor in view. *Area unit*, over the plots, gives areas in mT/m·ms or in cycles/m.
 
 Each line of a sequence is a corner: a time in µs, and then read, phase and slice in mT/m. The first four lines here are optional, and all the corners' times are in one unit.
 
@@ -57,7 +53,7 @@ A table, above the corners, changes a strength from one repetition to the next. 
 - With no tilt, read is on X, phase on Y and slice on Z, and columns headed `x y z` are taken as those three axes. The plane is turned in itself, then about X, and then about Y, in whole degrees. Each axis's share of a coil is rounded to a millionth, which can move a strength by up to 0.00006 mT/m when the axes are within 40.
 - The browser keeps the limits, the area unit and one sequence of your own, which every tab shares. Each tab keeps its tilt. Text that hasn't been plotted isn't saved, so the page asks before it's left or replaced by a file.
 - If the saved sequence's text is refused, a sample opens in its place, and *Paste or edit* has the text to mend.
-- Nothing more is saved. Cursors go at a reload and at any change of sequence. Plotting a sequence replaces the saved one in every tab, as the editor warns. *Use X's for all* and *Clear* can't be undone. Saved limits or a saved unit that can't be read give way to the starting ones, with no notice.
+- Nothing more is saved. Cursors go at a reload and at any change of sequence. Plotting a sequence replaces the saved one in every tab, as the editor warns. *Use X's for all* and *Clear* can't be undone.
 - A first visit opens on the Echo-planar train with no tilt. Only the *Imaging plane* controls change a tab's tilt, so choosing, editing or plotting a sequence never does.
 - Two fingers zoom wherever they land on the plots or in their margins, in either order, and place no cursor. One finger drags a cursor, which goes back if a second lands before it lifts.
 - Every figure over a plot shows whole, in either unit, at any width from 360 pixels. Those that don't fit go on another line.
@@ -84,6 +80,17 @@ A table, above the corners, changes a strength from one repetition to the next. 
 - A stretch that's too strong or too steep ends with its repetition. With the steps laid over each other, stretches of one coil and limit that overlap, directly or through others, share a row. Those that only touch don't. That goes by the whole microseconds that the page shows for them.
 - A row's *Begins* and *Lasts* are those of its first stretch to be played. *Peak* and *Of limit* are those of its worst, or the earliest of a tie, and pressing the row goes there. *Where* lists up to four runs of steps, and counts the rest. The headline and *Show me* are about the first stretch.
 
+## Known limits
+
+- Only the editor mentions rounding. A verdict doesn't say when rounding may have decided it.
+- Saved limits that can't be read give way to the starting ones with no notice, and so does a saved unit.
+- A pass of over half an hour is never warned, since a second one doesn't fit in the hour.
+- A phone doesn't name the running area's origin, which is the start of the first repetition in view. So a figure can change as the view moves.
+- The table of breaches stays scrolled when the sequence changes, which can hide the headline's row.
+- After C, a time is typed in the cursor's field, which has to be given the focus first. Until then, digits run as shortcuts.
+- At some zooms, a cursor at the very end isn't drawn, and the figures over the plots are blank.
+- An empty cell between tabs is skipped, so the cells after it move one column to the left.
+
 ## The rules, and how they're checked
 
 The rules are in site/src/rules, and the verdict is in site/src/plot/verdict.stet. Three gaps apply to all of them:
@@ -107,7 +114,7 @@ The tests compare generated sequences with a plain model that visits every micro
 - Proved: every microsecond that's too strong or too steep lies in a breach that's found, or at the same place in a later pass. With tables, one row may stand for many breaches, and its *Begins* and *Lasts* cover only the first.
 - Proved: each breach begins when its coil is over, or for strength, at most a microsecond before. No coil is found to be over before the first breach, whose coil and limit the verdict names.
 - Proved: a verdict that trips has the figure on the meter for the coil and limit that it names.
-- Only tested: the peaks and percentages, and so that the meter's figure is the worst. So too that a peak is written on its own side of the limit, that a breach lasts no longer than it should, and the rest of the verdict's words, including its time.
+- Only tested: the peaks and percentages, including that a meter's figure is its coil's worst. It's also only tested that a peak is written on its own side of the limit, that a breach lasts no longer than it should, and that the rest of the verdict's words and its time are right.
 
 **The worst heating window is found across the whole sequence, including windows that straddle two repetitions.**
 
