@@ -139,7 +139,7 @@ Heat is worked out on a close copy of the waveform, which is proved to stay with
 - Proved: a row counts just the steps in which its stretches begin, once each. That a stretch never runs on into the next step is only tested.
 - Only tested: that stretches which aren't linked by overlaps end up in separate rows, which stretch is the worst, the rows' order, and how *Where* is written. The rows are compared with a model that plays each step alone.
 
-**A text that's accepted reads the same with or without the `#` before a header.**
+**A text that's accepted would read the same without the `#` that begins a header's line.**
 - Only tested, on generated texts with up to three headers.
 
 **Zooming never moves, adds or removes a cursor.**

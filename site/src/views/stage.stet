@@ -62,6 +62,7 @@ view Marked(span: Span) {
   (left, right) = (scope.shown.share_of(span.from), scope.shown.share_of(span.to))
 
   if right < 0.0 or left > 1.0 { return }
+
   (from, to) = (max(left, 0.0), min(right, 1.0))
 
   // The label leans inward, as the hairline's does, so that it isn't cut off at an edge.
