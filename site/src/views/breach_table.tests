@@ -90,7 +90,7 @@ test "steps share a row, which begins with the first stretch and leads to the wo
   enter(tab, "Strength limit", "15")
   expect tab.texts(css(".banner h2, .banner p")) == [
     "The Y coil trips on strength at 150 µs, in step 1",
-    "It reaches 20.00 mT/m, against a limit of 15: 20.00 from phase.",
+    "It reaches 20.00 mT/m, against a limit of 15: 20.00 from phase. At its worst it reaches 30.00 mT/m.",
   ]
   expect rows_in(tab) == ["150 µs 600 µs Y Strength 30.00 mT/m 200% Steps 1, 5–6, worst 6"]
   expect tab.is_visible("Over a limit (1)")
