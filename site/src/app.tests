@@ -1,7 +1,7 @@
 import test_tabs { BrowserTab, becomes_true, css, open_blank_tab, open_tab, role, wait }
 import ./views/reading {
-  angles_in, enter, height_of_line, long_pulse, open_axial, open_tilted, plot_text, points,
-  read_off,
+  angles_in, breach_rows_in, enter, headline_in, height_of_line, long_pulse, open_axial,
+  open_tilted, plot_text, points, position_in, read_off, verdict_in,
 }
 
 with test_tabs
@@ -9,9 +9,7 @@ with test_tabs
 test "a reload keeps everything, and a second tab shares the limits but not the tilt" {
   set_time_limit(2m)
   tab = open_tab("/")
-  tab.click("Paste or edit")
-  tab.type("Corner points", "500 30 0 0\n900 0 0 0")
-  tab.click("Plot it")
+  plot_text(tab, "500 30 0 0\n900 0 0 0")
   tab.click("Sagittal")
   tab.click("Set per coil")
   enter(tab, "Strength limit of Z", "25")
@@ -28,9 +26,7 @@ test "however a person's own sequence is opened, it's checked at just the tilt t
   way = each("at once", "after a sample", "after a reload", "in a new tab")
   var tab = open_tab("/")
   if is_tilted { tab.click("Sagittal") }
-  tab.click("Paste or edit")
-  tab.type("Corner points", "500 30 20 10\n900 0 0 0")
-  tab.click("Plot it")
+  plot_text(tab, "500 30 20 10\n900 0 0 0")
   match way {
     "after a sample" => tab.type("Sequence", "Hot seam")
     "after a reload" => tab.reload()
@@ -51,9 +47,7 @@ test "with storage full, it's still what was entered that's checked" {
   set_time_limit(2m)
   tab = open_tab("/")
   tab.set_storage_full(true)
-  tab.click("Paste or edit")
-  tab.type("Corner points", "500 30 0 0\n900 0 0 0")
-  tab.click("Plot it")
+  plot_text(tab, "500 30 0 0\n900 0 0 0")
   tab.click("Sagittal")
   enter(tab, "Strength limit", "25")
   expect tab.texts(css(".meter.over")) == ["Z 30.00 120%"]
@@ -72,7 +66,7 @@ test "a first visit has no tilt, and one that's entered outlasts plotting and a 
   set_time_limit(2m)
   tab = open_tab("/")
   expect tab.value("Sequence") == "echo_planar" and angles_in(tab) == ["0", "0", "0"]
-  expect tab.texts(css(".banner h2, .banner p")) == [
+  expect verdict_in(tab) == [
     "All three coils stay within their limits",
     "The closest is slew rate on X, at 93% of its limit.",
   ]
@@ -98,7 +92,7 @@ test "a tilt that an earlier version saved for its samples isn't put on a person
   tab.visit("/")
   tab.type("Sequence", "Yours: Pasted sequence")
   expect angles_in(tab) == ["0", "0", "0"]
-  expect tab.texts(css(".banner h2")) == ["The X coil trips on strength at 355 µs"]
+  expect headline_in(tab) == "The X coil trips on strength at 355 µs"
 }
 
 test "the area unit outlasts a reload and a change of sample, and every tab shares it" {
@@ -216,7 +210,7 @@ test "the most corners, repeated for an hour, still give up their one spike" {
   tab.type(css("input[type=file]"), "long.txt")
   expect tab.is_visible("20,001 corners every 2 s, played 1,800 times.")
   tab.click("Plot it")
-  expect tab.texts(css(".position")) == ["2 s of 60 min, repetition 1"]
+  expect position_in(tab) == "2 s of 60 min, repetition 1"
   tab.click("Axial")
   expect tab.texts(css(".check-strength .peak")) == ["41.00", "4.00", "2.00"]
   tab.click("Whole sequence")
@@ -233,12 +227,12 @@ test "the arrow keys scroll whichever table has the focus, and not the plots" {
     tab.click(role(:tab, name))
     tab.focus(css(selector))
     scroll_to_last_column(tab, selector)
-    expect tab.texts(css(".position")) == ["30 ms of 3 min, repetition 1"]
+    expect position_in(tab) == "30 ms of 3 min, repetition 1"
   }
 
   // From a row's button, they still move the plots.
   tab.press_in("4.15 ms", "right")
-  expect tab.texts(css(".position")) == ["30 ms of 3 min, repetitions 1–2"]
+  expect position_in(tab) == "30 ms of 3 min, repetitions 1–2"
 }
 
 // The browser scrolls smoothly, by its own clock, so this takes more presses on some runs.
@@ -254,14 +248,14 @@ fn scroll_to_last_column(tab: BrowserTab, selector: Str) {
 test "the gradient echo trips in its last steps when it's turned, and its table stays a table" {
   set_time_limit(3m)
   tab = open_axial("Gradient echo")
-  expect tab.texts(css(".banner h2, .banner p")) == [
+  expect verdict_in(tab) == [
     "All three coils stay within their limits",
     "The closest is slew rate on Y, at 80% of its limit.",
   ]
 
   tab.type("Turn in plane", "-30")
   expect tab.is_visible("The Y coil trips on slew rate at 2.0094 s, in step 252")
-  expect tab.texts(css(".breaches tr:has(.row-link)")) == [
+  expect breach_rows_in(tab) == [
     "2.0094 s 200 µs Y Slew rate 153.9 T/m/s 103% Steps 252–256, worst 256",
     "2.0098 s 200 µs Y Slew rate 153.9 T/m/s 103% Steps 252–256, worst 256",
   ]
@@ -307,6 +301,5 @@ test "the echo-planar train can have as many steps as fit in 50,000 corners, and
   expect tab.texts(css(".check-slew .coil-y .peak")) == ["133.3"]
   tab.type("Turn in plane", "30")
   expect tab.is_visible("The X coil trips on slew rate at 4.15 ms, in step 1")
-  expect tab.texts(css(".breaches tr:has(.row-link)"))[0]
-    == "4.15 ms 50 µs X Slew rate 181.2 T/m/s 121% Steps 1–289, worst 1"
+  expect breach_rows_in(tab)[0] == "4.15 ms 50 µs X Slew rate 181.2 T/m/s 121% Steps 1–289, worst 1"
 }

@@ -1,10 +1,10 @@
 import test_tabs { BrowserTab, css, open_tab }
 import ../rules/sketches { six_steps }
-import ./reading { enter, long_pulse, open_axial, plot_text }
+import ./reading {
+  breach_rows_in, enter, long_pulse, open_axial, plot_text, position_in, verdict_in,
+}
 
 with test_tabs
-
-fn verdict_in(tab: BrowserTab) -> List<Text> { tab.texts(css(".banner h2, .banner p")) }
 
 test "a sequence that passes flat trips once it's turned, and the page says why" {
   tab = open_axial("Echo-planar train")
@@ -20,7 +20,7 @@ test "a sequence that passes flat trips once it's turned, and the page says why"
     "The X coil trips on slew rate at 4.15 ms",
     "It reaches 181.2 T/m/s, against a limit of 150: 121.2 from read, 60.0 from phase. Also over: Y slew rate.",
   ]
-  expect tab.texts(css(".breaches tr:has(.row-link)"))[..2] == [
+  expect breach_rows_in(tab)[..2] == [
     "4.15 ms 50 µs X Slew rate 181.2 T/m/s 121% In every repetition",
     "4.2 ms 50 µs Y Slew rate 173.9 T/m/s 116% In every repetition",
   ]
@@ -59,7 +59,7 @@ test "a window that straddles two repetitions is found and shown" {
     "The Z coil trips on heating at 51.234 ms",
     "Its hottest window reaches 31.88 mT/m rms, against a limit of 24, and straddles repetitions 1 and 2.",
   ]
-  expect tab.texts(css(".breaches tr:has(.row-link)")) == [
+  expect breach_rows_in(tab) == [
     "51.234 ms — Z Heating 31.88 mT/m rms 133% Worst window, 42.5 ms to 57.5 ms, straddles repetitions 1 and 2",
   ]
   tab.click("Show me")
@@ -90,7 +90,7 @@ test "one repetition passes, with a warning that more would trip" {
   ]
   expect tab.texts(css(".check-heating .coil-x .peak")) == ["19.17"]
   expect tab.count(css(".banner.trips, .meter.over")) == 0 and tab.is_visible("Over a limit (0)")
-  expect tab.texts(css(".position")) == ["10 ms of 10 ms, repetition 1"]
+  expect position_in(tab) == "10 ms of 10 ms, repetition 1"
 
   tab.type("Turn in plane", "90")
   expect warnings_in(tab)
@@ -126,7 +126,7 @@ test "a stepped sequence that passes is metered over all of its steps" {
 
   plot_text(tab, "repeat 300000\n{six_steps}")
   expect tab.is_visible("5 corners every 2 ms, in 6 steps, played 300,000 times")
-  expect tab.texts(css(".position")) == ["2 ms of 60 min, repetition 1, step 1"]
+  expect position_in(tab) == "2 ms of 60 min, repetition 1, step 1"
 }
 
 test "a heating window runs from the last step into the first of the next pass" {
@@ -142,7 +142,7 @@ test "a heating window runs from the last step into the first of the next pass" 
 
   plot_text(tab, "repeat 2\n{lobes}")
   expect tab.is_visible("The X coil trips on heating at 43.841 ms, in step 1")
-  expect tab.texts(css(".breaches tr:has(.row-link)")) == [
+  expect breach_rows_in(tab) == [
     "43.841 ms — X Heating 28.19 mT/m rms 117% Worst window, 30 ms to 48.5 ms, straddles repetitions 4 and 5",
   ]
 }

@@ -1,5 +1,6 @@
 import json
 import test_tabs { css, open_blank_tab, open_tab }
+import ./reading { headline_in, plot_text, position_in }
 
 with test_tabs
 
@@ -48,7 +49,7 @@ test "a file is opened unless it isn't text, and even a silent microsecond can b
   expect tab.has_text(css(".editor"), "1 strength will be rounded")
   tab.click("Plot it")
   expect tab.is_visible("All three coils stay within their limits")
-  expect tab.texts(css(".position")) == ["1 µs of 1 µs, repetition 1"]
+  expect position_in(tab) == "1 µs of 1 µs, repetition 1"
 }
 
 test "corners can be typed and plotted with only the keyboard" {
@@ -64,10 +65,8 @@ test "corners can be typed and plotted with only the keyboard" {
 
 test "corners that are pasted on a first visit are checked with no tilt" {
   tab = open_tab("/")
-  tab.click("Paste or edit")
-  tab.type("Corner points", "time_us x y z\n400 45 0 0\n1400 45 0 0\n1800 0 0 0")
-  tab.click("Plot it")
-  expect tab.texts(css(".banner h2")) == ["The X coil trips on strength at 355 µs"]
+  plot_text(tab, "time_us x y z\n400 45 0 0\n1400 45 0 0\n1800 0 0 0")
+  expect headline_in(tab) == "The X coil trips on strength at 355 µs"
 }
 
 test "plotting the opening sample unchanged leaves its verdict and its tilt" {
@@ -159,7 +158,7 @@ test "a header behind a # can't be plotted until it's mended, whether it's paste
 
   tab.type("Corner points", soak.replace("#", ""))
   tab.click("Plot it")
-  expect tab.texts(css(".banner h2")) == ["The X coil trips on heating at 249.931 ms"]
+  expect headline_in(tab) == "The X coil trips on heating at 249.931 ms"
 }
 
 test "whatever text was saved, the editor gives it back" {

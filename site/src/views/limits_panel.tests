@@ -1,6 +1,6 @@
 import json
 import test_tabs { css, open_blank_tab, open_tab }
-import ./reading { enter, open_axial, path, plot_text }
+import ./reading { breach_rows_in, enter, open_axial, path, plot_text }
 
 with test_tabs
 
@@ -62,17 +62,14 @@ test "a negative pulse is held to its own coil's limit in the plot, the table an
   tab.click("Set per coil")
   enter(tab, "Strength limit of Y", "16")
   expect path(tab, ".plot-strength .stripes.coil-y").replace(".0", "") == "M230,0H770V100H230Z"
-  expect tab.texts(css(".breaches tr:has(.row-link)"))
-    == ["460 µs 1.08 ms Y Strength 20.00 mT/m 125% In every repetition"]
+  expect breach_rows_in(tab) == ["460 µs 1.08 ms Y Strength 20.00 mT/m 125% In every repetition"]
   expect tab.is_visible("It reaches 20.00 mT/m, against a limit of 16: 20.00 from read.")
 }
 
 test "each of the nine limits trips its own coil in the verdict, the meters and the table" {
   set_time_limit(2m)
   tab = open_axial("One trapezoid")
-  tab.click("Paste or edit")
-  tab.type("Corner points", "400 10 -20 30\n1400 10 -20 30\n1650 0 0 0")
-  tab.click("Plot it")
+  plot_text(tab, "400 10 -20 30\n1400 10 -20 30\n1650 0 0 0")
   enter(tab, "Heating limit", "30")
   enter(tab, "Heating window", "0.5")
   tab.click("Set per coil")
@@ -83,7 +80,7 @@ test "each of the nine limits trips its own coil in the verdict, the meters and 
       enter(tab, "{check} limit of {coil}", "{peak - 1}.999")
       expect tab.has_text(css(".banner.trips h2"), "The {coil} coil trips on {check.lower_ascii()}")
       expect tab.texts(css(".meter.over b")) == [coil] and tab.is_visible("Over a limit (1)")
-      expect tab.texts(css(".breaches tr:has(.row-link)"))[0].contains("{coil} {check} {peak}.0")
+      expect breach_rows_in(tab)[0].contains("{coil} {check} {peak}.0")
 
       enter(tab, "{check} limit of {coil}", "{peak}")
       expect tab.is_visible("All three coils stay within their limits")
@@ -113,7 +110,7 @@ test "the meters and the table write a peak on its own side of the limit" {
     enter(tab, "{check} limit", limit)
     expect tab.texts(css(".meter.over .peak")) == if is_over { [figure] } else { [] }
     expect tab.texts(css(".meter.coil-x .peak")).has(figure)
-    rows = tab.texts(css(".breaches tr:has(.row-link)"))
+    rows = breach_rows_in(tab)
     expect rows.any(row => row.contains("{check} {figure} ")) == is_over
   }
 

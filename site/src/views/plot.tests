@@ -1,7 +1,7 @@
 import test_tabs { BrowserTab, css, open_tab, role }
 import ./reading {
-  enter, height_of_line, open_axial, open_tilted, path, plot_text, point_along, read_off,
-  value_at_height,
+  area_rows_in, enter, height_of_line, open_axial, open_tilted, path, plot_text, point_along,
+  read_off, value_at_height,
 }
 
 with test_tabs
@@ -78,8 +78,7 @@ test "the running area's label, scale and figures follow the unit, and the other
     enter(tab, "Cursor {letter}", time)
   }
 
-  expect tab.texts(css(".areas tbody tr"))
-    == ["A to B 2 ms −340.62 −408.74 306.56 −340.62 −408.74 306.56"]
+  expect area_rows_in(tab) == ["A to B 2 ms −340.62 −408.74 306.56 −340.62 −408.74 306.56"]
   expect tab.texts(css(".plot-area .muted")) == ["cycles/m since repetition 1 began"]
   expect tab.texts(css(".plot-area .readout")) == ["X −340.62", "Y −408.74", "Z 306.56"]
 

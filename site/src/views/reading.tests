@@ -27,6 +27,25 @@ pub fn plot_text(tab: BrowserTab, text: Str) {
   tab.click("Plot it")
 }
 
+// The headline, its detail and any warning.
+pub fn verdict_in(tab: BrowserTab) -> List<Text> { tab.texts(css(".banner h2, .banner p")) }
+
+pub fn headline_in(tab: BrowserTab) -> Text { only_text(tab, ".banner h2") }
+
+// What's in view, as in "2 ms of 10 ms, repetition 1".
+pub fn position_in(tab: BrowserTab) -> Text { only_text(tab, ".position") }
+
+fn only_text(tab: BrowserTab, selector: Str) -> Text {
+  [text] = tab.texts(css(selector)) else panic("there isn't just one {selector}")
+  text
+}
+
+pub const breach_row = ".breaches tr:has(.row-link)"
+
+pub fn breach_rows_in(tab: BrowserTab) -> List<Text> { tab.texts(css(breach_row)) }
+
+pub fn area_rows_in(tab: BrowserTab) -> List<Text> { tab.texts(css(".areas tbody tr")) }
+
 // The three angles of the tilt, as their fields show them.
 pub fn angles_in(tab: BrowserTab) -> List<Text> {
   Hinge.all.map(hinge => tab.value("{hinge.label} in degrees"))

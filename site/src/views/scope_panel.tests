@@ -1,10 +1,10 @@
 import test_tabs { BrowserTab, css, open_tab }
 import ../rules/sketches { six_steps }
-import ./reading { enter, long_pulse, open_axial, path, plot_text, point_along, read_off }
+import ./reading {
+  enter, long_pulse, open_axial, path, plot_text, point_along, position_in, read_off,
+}
 
 with test_tabs
-
-fn position_in(tab: BrowserTab) -> Text { tab.texts(css(".position")).join("") }
 
 test "the buttons zoom from minutes to microseconds, and no peak is lost from far away" {
   set_time_limit(2m)

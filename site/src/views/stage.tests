@@ -1,6 +1,6 @@
 import test_tabs { BrowserTab, css, open_blank_tab, open_tab }
 import ../rules/sketches { six_steps }
-import ./reading { enter, open_axial, plot_text, point_along, points }
+import ./reading { area_rows_in, enter, open_axial, plot_text, point_along, points, position_in }
 
 with test_tabs
 
@@ -18,8 +18,7 @@ fn trapezoid_between_cursors() -> BrowserTab {
 
 test "two clicks snap to a pulse's corners, shade it and measure it" {
   tab = trapezoid_between_cursors()
-  expect tab.texts(css(".areas tbody tr"))
-    == ["A to B 1.4 ms 24.000 0.000 0.000 24.000 0.000 0.000"]
+  expect area_rows_in(tab) == ["A to B 1.4 ms 24.000 0.000 0.000 24.000 0.000 0.000"]
   across = points(tab, ".shade.coil-x").map(point => point.0)
   expect across.min() == 150.0 and across.max() == 850.0
 
@@ -42,8 +41,8 @@ test "a cursor is dragged without panning, and Escape puts it back" {
   point_along(tab, ".stage", -0.2)
   tab.pointer_up()
   point_along(tab, ".stage", 0.5)
-  expect tab.texts(css(".areas tbody tr"))[0].starts_with("B to A 300 µs")
-  expect tab.texts(css(".position")) == ["2 ms of 10 ms, repetition 1"]
+  expect area_rows_in(tab)[0].starts_with("B to A 300 µs")
+  expect position_in(tab) == "2 ms of 10 ms, repetition 1"
 }
 
 test "after Escape, the pointer that held a cursor neither pans nor places another" {
@@ -54,7 +53,7 @@ test "after Escape, the pointer that held a cursor neither pans nor places anoth
   if each(false, true) { point_along(tab, ".stage", 0.25) }
   tab.pointer_up()
   expect measurement(tab) == whole_pulse
-  expect tab.texts(css(".position")) == ["2 ms of 10 ms, repetition 1"]
+  expect position_in(tab) == "2 ms of 10 ms, repetition 1"
 }
 
 test "an interrupted touch puts the cursor back, and a pinch zooms" {
@@ -72,7 +71,7 @@ test "an interrupted touch puts the cursor back, and a pinch zooms" {
   tab.finger_move(stage, 600.0, 100.0, finger: 2)
   tab.finger_up(finger: 2)
   tab.finger_up()
-  expect tab.texts(css(".position")) == ["1 ms of 10 ms, repetition 1"]
+  expect position_in(tab) == "1 ms of 10 ms, repetition 1"
   expect tab.count(css(".measuring li")) == 2
 }
 
@@ -94,7 +93,7 @@ fn trapezoid_on_a_phone() -> BrowserTab {
 // Each cursor's time, and then each row of areas.
 fn measurement(tab: BrowserTab) -> List<Text> {
   letters = tab.texts(css(".measuring li b"))
-  letters.map(letter => tab.value("Cursor {letter}")) + tab.texts(css(".areas tbody tr"))
+  letters.map(letter => tab.value("Cursor {letter}")) + area_rows_in(tab)
 }
 
 const whole_pulse: List<Text> = [
@@ -118,7 +117,7 @@ test "a pinch that begins beside a cursor zooms, whichever finger lands first" {
   tab.finger_up()
   tab.finger_up(finger: 2)
   expect measurement(tab) == whole_pulse
-  expect tab.texts(css(".position"))[0].starts_with("5.12 ms of 10 ms")
+  expect position_in(tab).starts_with("5.12 ms of 10 ms")
 }
 
 test "one finger drags a cursor, which goes back for good if a second lands" {
@@ -132,7 +131,7 @@ test "one finger drags a cursor, which goes back for good if a second lands" {
   // This is a pixel past 0.6 ms, which is itself just near enough to snap to the corner at 0.5.
   tab.finger_move(stage, 0.3 * width + 1.0, 100.0)
   dragged = measurement(tab)
-  expect dragged[0] == "0.606" and tab.texts(css(".position")) == ["2 ms of 10 ms, repetition 1"]
+  expect dragged[0] == "0.606" and position_in(tab) == "2 ms of 10 ms, repetition 1"
   if lifts == [1] {
     tab.finger_up()
     expect measurement(tab) == dragged
@@ -145,7 +144,7 @@ test "one finger drags a cursor, which goes back for good if a second lands" {
   // The pinch is measured from where the first finger has got to, so this halves it.
   tab.finger_move(stage, 0.5 * width + 1.0, 100.0)
   expect measurement(tab) == whole_pulse
-  expect tab.texts(css(".position"))[0].starts_with("4 ms of 10 ms")
+  expect position_in(tab).starts_with("4 ms of 10 ms")
   for finger in lifts {
     tab.finger_move(stage, 0.2 * width * F64(finger), 100.0, finger: finger)
     tab.finger_up(finger: finger)
@@ -171,14 +170,14 @@ test "a finger on the plots' edge, margin or time axis can be one of a pinch" {
     }
   }
 
-  expect tab.texts(css(".position")) == ["2 ms of 10 ms, repetition 1"]
+  expect position_in(tab) == "2 ms of 10 ms, repetition 1"
   tab.finger_down(stage, x, y)
   tab.finger_down(stage, 0.15 * box.width, y - 60.0, finger: 2)
   tab.finger_move(stage, (x + 0.15 * box.width) / 2.0, y - 30.0, finger: 2)
   tab.finger_up(finger: 2)
   tab.finger_up()
   expect measurement(tab) == whole_pulse
-  expect tab.texts(css(".position"))[0].starts_with("4 ms of 10 ms")
+  expect position_in(tab).starts_with("4 ms of 10 ms")
 }
 
 table Spot     | share: F64 {
@@ -220,7 +219,7 @@ test "two fingers zoom wherever they land, and no zooming changes a cursor" (
   tab.finger_down(stage, to, 180.0, finger: 2)
   expect measurement(tab) == whole_pulse
   tab.finger_move(stage, (from + to) / 2.0, 140.0, finger: 2)
-  expect tab.texts(css(".position"))[0].starts_with("4 ms of 10 ms")
+  expect position_in(tab).starts_with("4 ms of 10 ms")
 
   var down: List<Int> = [1, 2]
   for move in moves {

@@ -1,6 +1,8 @@
 import test_tabs { BrowserTab, css, open_tab, wait }
 import ../rules/samples { Sample }
-import ./reading { angles_in, enter, height_of_line, open_axial, path, points, read_off }
+import ./reading {
+  angles_in, enter, height_of_line, open_axial, path, points, position_in, read_off,
+}
 
 with test_tabs
 
@@ -40,7 +42,7 @@ test "the arrow keys move a slider that has the focus, and not the view" {
   tab = open_axial("Echo-planar train")
   tab.press_in("Tilt about Y", "right")
   expect tab.value("Tilt about Y in degrees") == "1"
-  expect tab.texts(css(".position")) == ["30 ms of 3 min, repetition 1"]
+  expect position_in(tab) == "30 ms of 3 min, repetition 1"
 }
 
 test "the chart over a slider shows the load at each of its angles" {
