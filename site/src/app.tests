@@ -1,6 +1,6 @@
 import test_tabs { BrowserTab, becomes_true, css, open_blank_tab, open_tab, role, wait }
 import ./views/reading {
-  angles_in, breach_rows_in, enter, headline_in, height_of_line, long_pulse, open_axial,
+  angles_in, breach_rows_in, enter, headline_in, height_of_line, long_pulse, open_sample,
   open_tilted, plot_text, points, position_in, read_off, verdict_in,
 }
 
@@ -123,7 +123,7 @@ test "saved limits open in mT/m·ms if no unit was saved, or it can't be read" {
 
 test "changing the unit leaves the verdict, the breaches, the meters, the cursors and the view" {
   set_time_limit(3m)
-  tab = open_axial("Gradient echo")
+  tab = open_sample("Gradient echo")
   tab.type("Turn in plane", "-30")
   tab.click("Show me")
   tab.click("Add a cursor")
@@ -172,7 +172,7 @@ test "Tab goes through the sidebar, the tables and the editor, and never sticks"
     ("Add a cursor", "Remove cursor A"),
     ("Paste or edit", "Plot it"),
   )
-  tab = open_axial("One trapezoid")
+  tab = open_sample("One trapezoid")
   tab.press_in(opener, "enter")
   var visited = List<Text>()
   while not visited.has(last) {
@@ -211,7 +211,6 @@ test "the most corners, repeated for an hour, still give up their one spike" {
   expect tab.is_visible("20,001 corners every 2 s, played 1,800 times.")
   tab.click("Plot it")
   expect position_in(tab) == "2 s of 60 min, repetition 1"
-  tab.click("Axial")
   expect tab.texts(css(".check-strength .peak")) == ["41.00", "4.00", "2.00"]
   tab.click("Whole sequence")
   expect read_off(tab, ".plot-strength", "x", [500.0]) == [41.0]
@@ -247,7 +246,7 @@ fn scroll_to_last_column(tab: BrowserTab, selector: Str) {
 
 test "the gradient echo trips in its last steps when it's turned, and its table stays a table" {
   set_time_limit(3m)
-  tab = open_axial("Gradient echo")
+  tab = open_sample("Gradient echo")
   expect verdict_in(tab) == [
     "All three coils stay within their limits",
     "The closest is slew rate on Y, at 80% of its limit.",

@@ -1,13 +1,13 @@
 import test_tabs { BrowserTab, css, open_tab }
 import ../rules/sketches { six_steps }
 import ./reading {
-  breach_rows_in, enter, long_pulse, open_axial, plot_text, position_in, verdict_in,
+  breach_rows_in, enter, long_pulse, open_sample, plot_text, position_in, verdict_in,
 }
 
 with test_tabs
 
 test "a sequence that passes flat trips once it's turned, and the page says why" {
-  tab = open_axial("Echo-planar train")
+  tab = open_sample("Echo-planar train")
   expect verdict_in(tab) == [
     "All three coils stay within their limits",
     "The closest is slew rate on X, at 93% of its limit.",
@@ -32,7 +32,7 @@ test "a sequence that passes flat trips once it's turned, and the page says why"
 }
 
 test "a peak of strength is put down to the axes that make it" {
-  tab = open_axial("Diffusion lobes")
+  tab = open_sample("Diffusion lobes")
   tab.type("Turn in plane", "45")
   expect verdict_in(tab) == [
     "The Y coil trips on strength at 4.565 ms",
@@ -42,7 +42,7 @@ test "a peak of strength is put down to the axes that make it" {
 
 test "the verdict ends with the meter's peak, though Show me goes to the first stretch" {
   set_time_limit(2m)
-  tab = open_axial("Gradient echo")
+  tab = open_sample("Gradient echo")
   tab.type("Turn in plane", "-30")
   expect verdict_in(tab)[1].ends_with(". At its worst it reaches 153.9 T/m/s.")
   expect tab.texts(css(".check-slew .coil-y .peak")) == ["153.9"]
@@ -51,7 +51,7 @@ test "the verdict ends with the meter's peak, though Show me goes to the first s
 }
 
 test "a window that straddles two repetitions is found and shown" {
-  tab = open_axial("Hot seam")
+  tab = open_sample("Hot seam")
   enter(tab, "Heating window", "15")
 
   // The two lobes just fill the window, and each is worth 7 ms at 33 mT/m: 33 × √(14 / 15).
@@ -67,7 +67,7 @@ test "a window that straddles two repetitions is found and shown" {
 }
 
 test "an axis that works against a peak counts as negative" {
-  tab = open_axial("Diffusion lobes")
+  tab = open_sample("Diffusion lobes")
   tab.type("Turn in plane", "30")
   tab.click("Set per coil")
   enter(tab, "Strength limit of X", "10")

@@ -2,7 +2,7 @@ import test_tabs { BrowserTab, css, open_tab }
 import ../rules/samples { Sample }
 import ../rules/sketches { six_steps }
 import ./reading {
-  breach_row, breach_rows_in, enter, headline_in, long_pulse, open_axial, plot_text, verdict_in,
+  breach_row, breach_rows_in, enter, headline_in, long_pulse, open_sample, plot_text, verdict_in,
 }
 
 with test_tabs
@@ -33,7 +33,7 @@ test "a heating row is sorted by when it begins, and as if it lasted no time" {
 }
 
 test "all of a heating row can be read in a window 1,440 pixels wide" {
-  tab = open_axial("Hot seam")
+  tab = open_sample("Hot seam")
   tab.resize(1440, 900)
   enter(tab, "Heating window", "15")
   expect breach_rows_in(tab) == [

@@ -8,7 +8,6 @@ const spike = "name Spike\nrepeat 60000\nperiod 10 ms\n100 0 45 0\n400 0 0 0\n"
 
 test "pasted corners are checked, and can be come back to" {
   tab = open_tab("/")
-  tab.click("Axial")
   tab.click("Paste or edit")
   tab.type("Corner points", spike)
   expect tab.is_visible("4 corners every 10 ms, played 60,000 times.")

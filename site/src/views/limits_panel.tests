@@ -1,11 +1,11 @@
 import json
 import test_tabs { css, open_blank_tab, open_tab }
-import ./reading { breach_rows_in, enter, open_axial, path, plot_text }
+import ./reading { breach_rows_in, enter, open_sample, path, plot_text }
 
 with test_tabs
 
 test "the meters follow the limits and the window" {
-  tab = open_axial("One trapezoid")
+  tab = open_sample("One trapezoid")
 
   // Each pulse has 20² × (1 + 0.4 / 3) (mT/m)²·ms, and all five fit in 20 ms.
   expect tab.texts(css(".meter.coil-x")) == ["X 20.00 50%", "X 100.0 67%", "X 10.65 44%"]
@@ -25,7 +25,7 @@ test "the meters follow the limits and the window" {
 }
 
 test "an entry that isn't a limit is refused, and the field goes back to the one in use" {
-  tab = open_axial("One trapezoid")
+  tab = open_sample("One trapezoid")
   for entry in ["", "0", "-5", "4o", "2,5", "100001", "1.0001"] {
     enter(tab, "Strength limit", entry)
     expect tab.value("Strength limit") == "40"
@@ -35,7 +35,7 @@ test "an entry that isn't a limit is refused, and the field goes back to the one
 }
 
 test "each coil can have a limit of its own" {
-  tab = open_axial("One trapezoid")
+  tab = open_sample("One trapezoid")
   tab.click("Set per coil")
   enter(tab, "Strength limit of Y", "10")
   expect tab.count(css(".meter.over")) == 0
@@ -47,7 +47,7 @@ test "each coil can have a limit of its own" {
 }
 
 test "a meter leads to its peak, which stays marked until something changes" {
-  tab = open_axial("One trapezoid")
+  tab = open_sample("One trapezoid")
   tab.click(css(".check-strength .meter.coil-x"))
   expect tab.texts(css(".marked")) == ["500 µs"]
   tab.click(css(".check-slew .meter.coil-x"))
@@ -57,7 +57,7 @@ test "a meter leads to its peak, which stays marked until something changes" {
 }
 
 test "a negative pulse is held to its own coil's limit in the plot, the table and the verdict" {
-  tab = open_axial("One trapezoid")
+  tab = open_sample("One trapezoid")
   tab.type("Turn in plane", "-90")
   tab.click("Set per coil")
   enter(tab, "Strength limit of Y", "16")
@@ -68,7 +68,7 @@ test "a negative pulse is held to its own coil's limit in the plot, the table an
 
 test "each of the nine limits trips its own coil in the verdict, the meters and the table" {
   set_time_limit(2m)
-  tab = open_axial("One trapezoid")
+  tab = open_sample("One trapezoid")
   plot_text(tab, "400 10 -20 30\n1400 10 -20 30\n1650 0 0 0")
   enter(tab, "Heating limit", "30")
   enter(tab, "Heating window", "0.5")
@@ -95,7 +95,7 @@ test "each of the nine limits trips its own coil in the verdict, the meters and 
 
 test "the meters and the table write a peak on its own side of the limit" {
   set_time_limit(2m)
-  tab = open_axial("One trapezoid")
+  tab = open_sample("One trapezoid")
   tab.type("Turn in plane", "30")
 
   // These are 20, 100 and 10.6458, times cos 30°, which is 17.3205, 86.6025 and 9.21954.
@@ -124,7 +124,7 @@ test "the meters and the table write a peak on its own side of the limit" {
 }
 
 test "the coils' own fields don't vanish when an entry happens to make them equal" {
-  tab = open_axial("One trapezoid")
+  tab = open_sample("One trapezoid")
   tab.click("Set per coil")
   enter(tab, "Strength limit of Y", "30")
   tab.reload()
@@ -135,8 +135,8 @@ test "the coils' own fields don't vanish when an entry happens to make them equa
 test "however the coils' own fields came to be shown, only their button puts them away" {
   set_time_limit(2m)
   way = each("the button", "a reload", "another tab")
-  tab = open_axial("One trapezoid")
-  setter = if way == "another tab" { open_axial("One trapezoid") } else { tab }
+  tab = open_sample("One trapezoid")
+  setter = if way == "another tab" { open_sample("One trapezoid") } else { tab }
   setter.click("Set per coil")
   enter(setter, "Heating limit of Z", "30")
   if way == "a reload" { tab.reload() }

@@ -1,13 +1,13 @@
 import test_tabs { BrowserTab, css, open_tab, role }
 import ./reading {
-  area_rows_in, enter, height_of_line, open_axial, open_tilted, path, plot_text, point_along,
-  read_off, value_at_height,
+  area_rows_in, enter, height_of_line, open_sample, open_tilted, path, place_cursors, plot_text,
+  point_along, read_off, value_at_height,
 }
 
 with test_tabs
 
 test "the trapezoid's four curves are drawn to their scales" {
-  tab = open_axial("One trapezoid")
+  tab = open_sample("One trapezoid")
 
   // The view is 2 ms wide. These are 400 µs, 1 ms, 1.6 ms and 1.9 ms.
   places = [200.0, 500.0, 800.0, 950.0]
@@ -24,7 +24,7 @@ test "the trapezoid's four curves are drawn to their scales" {
 }
 
 test "the pointer reads every curve, and the area counts from the first repetition in view" {
-  tab = open_axial("One trapezoid")
+  tab = open_sample("One trapezoid")
   tab.click("Whole sequence")
   tab.click("One repetition")
   point_along(tab, ".stage", 0.5)
@@ -37,7 +37,7 @@ test "the pointer reads every curve, and the area counts from the first repetiti
 }
 
 test "a tab gives each coil a lane of its own" {
-  tab = open_axial("One trapezoid")
+  tab = open_sample("One trapezoid")
   tab.type("Turn in plane", "30")
   tab.click(role(:tab, "Slew rate"))
   expect tab.texts(css("figcaption > b")) == ["X slew rate", "Y slew rate", "Z slew rate"]
@@ -45,7 +45,8 @@ test "a tab gives each coil a lane of its own" {
 }
 
 test "the curves can be read with only the keyboard" {
-  tab = open_axial("One trapezoid")
+  tab = open_sample("One trapezoid")
+  tab.press("tab")
   tab.press("c")
   enter(tab, "Cursor A", "1")
   expect tab.texts(css(".readout.coil-x")) == ["X 20.00", "X 0.0", "X 3.37", "X 12.000"]
@@ -71,13 +72,9 @@ test "all that the pointer reads at a moment, the newest cursor in view reads to
 
 test "the running area's label, scale and figures follow the unit, and the other plots don't" {
   set_time_limit(3m)
-  tab = open_axial("Gradient echo")
+  tab = open_sample("Gradient echo")
   tab.type("Area unit", "cycles/m")
-  for (letter, time) in [("A", "0"), ("B", "2")] {
-    tab.click("Add a cursor")
-    enter(tab, "Cursor {letter}", time)
-  }
-
+  place_cursors(tab, ["0", "2"])
   expect area_rows_in(tab) == ["A to B 2 ms −340.62 −408.74 306.56 −340.62 −408.74 306.56"]
   expect tab.texts(css(".plot-area .muted")) == ["cycles/m since repetition 1 began"]
   expect tab.texts(css(".plot-area .readout")) == ["X −340.62", "Y −408.74", "Z 306.56"]
@@ -102,15 +99,14 @@ fn other_plots(tab: BrowserTab) -> List<Text> {
 
 test "in a lane of its own and a later repetition, a figure in cycles/m has its own last place" {
   set_time_limit(2m)
-  tab = open_axial("One trapezoid")
+  tab = open_sample("One trapezoid")
   tab.type("Area unit", "cycles/m")
   tab.click(role(:tab, "Running area"))
   tab.click("Whole sequence")
   tab.click("One repetition")
-  tab.click("Add a cursor")
 
   // 3 µs up the ramp, the area is 0.00045 mT/m·ms.
-  enter(tab, "Cursor A", "4.303")
+  place_cursors(tab, ["4.303"])
   expect tab.texts(css(".readout")) == ["X 0.02", "Y 0.00", "Z 0.00"]
   expect tab.texts(css(".plot .muted")) == List.filled(3, "cycles/m since repetition 3 began")
   expect read_off(tab, ".plot:nth-of-type(1)", "x", [950.0])[0].round() == 1022.0
@@ -122,8 +118,7 @@ test "an hour of the strongest pulse, in cycles/m, can be read on a phone" {
   plot_text(tab, "1000 -1000 0 0\n3599999000 -1000 0 0\n3600000000 0 0 0")
   tab.resize(360, 740)
   tab.type("Area unit", "cycles/m")
-  tab.click("Add a cursor")
-  enter(tab, "Cursor A", "3600000")
+  place_cursors(tab, ["3600000"])
   expect tab.texts(css(".plot-area .readout")) == ["X −153,278,878,222.52", "Y 0.00", "Z 0.00"]
   expect tab.texts(css(".plot-area .tick")) == ["−150G", "−100G", "−50G", "0"]
   expect not tab.overflows_horizontally(css(".plot-area .readout.coil-x"))
@@ -152,18 +147,13 @@ fn expect_whole_figures(tab: BrowserTab, screen_width: Int) {
   }
 }
 
-fn read_whole_at(tab: BrowserTab, milliseconds: Str) {
-  tab.click("Whole sequence")
-  tab.click("Add a cursor")
-  enter(tab, "Cursor A", milliseconds)
-}
-
 test "the running areas of the diffusion lobes show whole on a phone" {
   set_time_limit(2m)
-  tab = open_axial("Diffusion lobes")
+  tab = open_sample("Diffusion lobes")
   tab.resize(360, 740)
   tab.type("Area unit", "cycles/m")
-  read_whole_at(tab, "300000")
+  tab.click("Whole sequence")
+  place_cursors(tab, ["300000"])
   expect tab.texts(css(".plot-area .readout"))
     == ["X 110,009,558.78", "Y 111,462,499.25", "Z 124,794,588.02"]
   expect_whole_figures(tab, 360)
@@ -174,7 +164,8 @@ test "an hour of the strongest pulse on all three coils shows whole at any width
   tab = open_tab("/")
   plot_text(tab, "1000 -1000 -1000 -1000\n3599999000 -1000 -1000 -1000\n3600000000 0 0 0")
   tab.type("Area unit", "cycles/m")
-  read_whole_at(tab, "3600000")
+  tab.click("Whole sequence")
+  place_cursors(tab, ["3600000"])
   for pixels in [360, 390, 600, 900] {
     tab.resize(pixels, 740)
     expect tab.texts(css(".plot-area .readout"))
@@ -205,8 +196,7 @@ test "the longest of every figure over a plot shows whole, in any unit, tab and 
     for _ in 0..5 { tab.press("right") }
   }
 
-  tab.click("Add a cursor")
-  enter(tab, "Cursor A", "3599999.998")
+  place_cursors(tab, ["3599999.998"])
   for plots in ["All", "Running area"] {
     tab.click(role(:tab, plots))
     for pixels in [360, 420, 480, 540, 599, 600, 700, 899, 900, 1000, 1100, 1400] {
@@ -219,7 +209,7 @@ test "the longest of every figure over a plot shows whole, in any unit, tab and 
 
 test "the plots hold still as the pointer goes from short figures to long ones" {
   set_time_limit(2m)
-  tab = open_axial("Diffusion lobes")
+  tab = open_sample("Diffusion lobes")
   tab.type("Area unit", "cycles/m")
   tab.click("Whole sequence")
   for pixels in [360, 600, 1000] {

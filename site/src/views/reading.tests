@@ -3,10 +3,9 @@ import test_tabs { BrowserTab, css, open_tab }
 import ../rules/tilt { Hinge }
 
 // Opens a sample with no tilt, where its figures are easy to work out by hand.
-pub fn open_axial(sample: Str) -> BrowserTab {
+pub fn open_sample(sample: Str) -> BrowserTab {
   tab = open_tab("/")
   tab.type("Sequence", sample)
-  tab.click("Axial")
   tab
 }
 
@@ -92,7 +91,27 @@ pub fn point_along(tab: BrowserTab, selector: Str, share: F64) {
   tab.point_at(css(selector), box.width * share, box.height * 0.4)
 }
 
+pub fn click_along(tab: BrowserTab, selector: Str, share: F64) {
+  point_along(tab, selector, share)
+  tab.pointer_down()
+  tab.pointer_up()
+}
+
+// Keys are shortcuts only while the focus is in no field, so this clicks the title first.
+pub fn press_shortcut(tab: BrowserTab, key: Str) {
+  tab.click(css("h1"))
+  tab.press(key)
+}
+
 pub fn enter(tab: BrowserTab, field: Str, text: Str) {
   tab.type(field, text)
   tab.press("enter")
+}
+
+// Adds a cursor at each of these times in ms. Their letters follow on from any that are placed.
+pub fn place_cursors(tab: BrowserTab, times: [Str]) {
+  for time in times {
+    tab.click("Add a cursor")
+    enter(tab, css(".measuring li:last-child input"), time)
+  }
 }

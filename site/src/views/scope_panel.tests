@@ -1,14 +1,15 @@
 import test_tabs { BrowserTab, css, open_tab }
 import ../rules/sketches { six_steps }
 import ./reading {
-  enter, long_pulse, open_axial, path, plot_text, point_along, position_in, read_off,
+  click_along, enter, long_pulse, open_sample, path, plot_text, point_along, position_in,
+  press_shortcut, read_off,
 }
 
 with test_tabs
 
 test "the buttons zoom from minutes to microseconds, and no peak is lost from far away" {
   set_time_limit(2m)
-  tab = open_axial("Echo-planar train")
+  tab = open_sample("Echo-planar train")
   expect position_in(tab) == "30 ms of 3 min, repetition 1"
   tab.click("Whole sequence")
   expect position_in(tab) == "3 min of 3 min, repetitions 1–6,000" and tab.is_disabled("Zoom out")
@@ -24,18 +25,18 @@ test "the buttons zoom from minutes to microseconds, and no peak is lost from fa
 }
 
 test "the keys move the view, and another sequence starts from its beginning" {
-  tab = open_axial("Echo-planar train")
-  for key in ["left", "right"] { tab.press(key) }
+  tab = open_sample("Echo-planar train")
+  for key in ["left", "right"] { press_shortcut(tab, key) }
 
   expect position_in(tab) == "30 ms of 3 min, repetitions 1–2"
-  tab.press("-")
+  press_shortcut(tab, "-")
   expect position_in(tab) == "60 ms of 3 min, repetitions 1–2"
   tab.type("Sequence", "Hot seam")
   expect position_in(tab) == "50 ms of 2 min, repetition 1"
 }
 
 test "a drag pans, the wheel zooms, and the strip jumps" {
-  tab = open_axial("Echo-planar train")
+  tab = open_sample("Echo-planar train")
   point_along(tab, ".stage", 0.9)
   tab.pointer_down()
   point_along(tab, ".stage", 0.3)
@@ -45,22 +46,20 @@ test "a drag pans, the wheel zooms, and the strip jumps" {
   tab.scroll_by(css(".stage"), 0.0, -100.0)
   expect (position_in(tab).cut(' ').0.to_float() else 30.0) < 30.0
 
-  point_along(tab, ".overview", 0.5)
-  tab.pointer_down()
-  tab.pointer_up()
+  click_along(tab, ".overview", 0.5)
   point_along(tab, ".overview", 0.9)
   expect tab.texts(css(".time-axis span"))[0].starts_with("1 min ")
 }
 
 test "the strip marks a fault of microseconds in every repetition, and the part that's in view" {
-  tab = open_axial("Staircase soak")
+  tab = open_sample("Staircase soak")
 
   // The short ramps begin 21.4 s into each 45 s of the 270, and a column of the strip is 5 wide.
   starts =
     path(tab, ".overview .stripes").split('M').list()[1..].map(it => it.cut(',').0.to_float())
   expect starts == [75.0, 245.0, 410.0, 575.0, 745.0, 910.0]
 
-  tab.press("right")
+  press_shortcut(tab, "right")
   (strip, thumb) = (tab.bounding_box(css(".overview")), tab.bounding_box(css(".thumb")))
   expect (thumb.x - strip.x - strip.width / 30.0).abs() < 1.0
   expect (thumb.width - strip.width / 6.0).abs() < 1.0
@@ -85,9 +84,7 @@ test "one repetition, the seams and the area's origin go by single steps, on thr
 
   // The strip puts 15 ms in the middle of the view.
   tab.click("Zoom in")
-  point_along(tab, ".overview", 15.0 / 24.0)
-  tab.pointer_down()
-  tab.pointer_up()
+  click_along(tab, ".overview", 15.0 / 24.0)
   tab.click("One repetition")
   expect position_in(tab) == "2 ms of 24 ms, repetition 8, step 2"
   expect tab.texts(css(".time-axis span")) == ["14 ms", "14.5 ms", "15 ms", "15.5 ms", "16 ms"]

@@ -1,17 +1,16 @@
 import test_tabs { BrowserTab, css, open_blank_tab, open_tab }
 import ../rules/sketches { six_steps }
-import ./reading { area_rows_in, enter, open_axial, plot_text, point_along, points, position_in }
+import ./reading {
+  area_rows_in, click_along, open_sample, place_cursors, plot_text, point_along, points,
+  position_in,
+}
 
 with test_tabs
 
 // The pulse runs from 0.15 to 0.85 of the way across, and these clicks just miss its corners.
 fn trapezoid_between_cursors() -> BrowserTab {
-  tab = open_axial("One trapezoid")
-  for share in [0.153, 0.846] {
-    point_along(tab, ".stage", share)
-    tab.pointer_down()
-    tab.pointer_up()
-  }
+  tab = open_sample("One trapezoid")
+  for share in [0.153, 0.846] { click_along(tab, ".stage", share) }
 
   tab
 }
@@ -82,11 +81,7 @@ fn trapezoid_on_a_phone() -> BrowserTab {
   tab.visit("/")
   tab.resize(390, 800)
   tab.type("Sequence", "One trapezoid")
-  for (letter, time) in [("A", "0.3"), ("B", "1.7")] {
-    tab.click("Add a cursor")
-    enter(tab, "Cursor {letter}", time)
-  }
-
+  place_cursors(tab, ["0.3", "1.7"])
   tab
 }
 
@@ -257,11 +252,7 @@ test "clicks snap to the corners of any step, in any pass" {
   tab = open_tab("/")
   plot_text(tab, "repeat 2\n{six_steps}")
   tab.click("Whole sequence")
-  for time in [2.23, 22.67] {
-    point_along(tab, ".stage", time / 24.0)
-    tab.pointer_down()
-    tab.pointer_up()
-  }
+  for time in [2.23, 22.67] { click_along(tab, ".stage", time / 24.0) }
 
   expect tab.value("Cursor A") == "2.2" and tab.value("Cursor B") == "22.7"
 }

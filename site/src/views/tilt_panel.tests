@@ -1,13 +1,13 @@
 import test_tabs { BrowserTab, css, open_tab, wait }
 import ../rules/samples { Sample }
 import ./reading {
-  angles_in, enter, height_of_line, open_axial, path, points, position_in, read_off,
+  angles_in, enter, height_of_line, open_sample, path, points, position_in, read_off,
 }
 
 with test_tabs
 
 test "tilting moves the load from coil to coil, in the meters and in the plots" {
-  tab = open_axial("One trapezoid")
+  tab = open_sample("One trapezoid")
   flat = path(tab, ".plane")
   tab.type("Turn in plane", "60")
   expect tab.texts(css(".check-strength .peak")) == ["10.00", "17.32", "0.00"]
@@ -31,7 +31,7 @@ test "tilting moves the load from coil to coil, in the meters and in the plots" 
 }
 
 test "an angle that's out of reach, or isn't whole, is refused" {
-  tab = open_axial("Echo-planar train")
+  tab = open_sample("Echo-planar train")
   for entry in ["91", "12.5", "left"] {
     enter(tab, "Tilt about Y in degrees", entry)
     expect tab.value("Tilt about Y in degrees") == "0" and tab.value("Tilt about Y") == "0"
@@ -39,14 +39,14 @@ test "an angle that's out of reach, or isn't whole, is refused" {
 }
 
 test "the arrow keys move a slider that has the focus, and not the view" {
-  tab = open_axial("Echo-planar train")
+  tab = open_sample("Echo-planar train")
   tab.press_in("Tilt about Y", "right")
   expect tab.value("Tilt about Y in degrees") == "1"
   expect position_in(tab) == "30 ms of 3 min, repetition 1"
 }
 
 test "the chart over a slider shows the load at each of its angles" {
-  tab = open_axial("One trapezoid")
+  tab = open_sample("One trapezoid")
   enter(tab, "Slew rate limit", "50")
   tab.type("Turn in plane", "60")
   expect tab.count(css(".hinge .stale")) == 3
