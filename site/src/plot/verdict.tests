@@ -2,7 +2,8 @@ import ../rules/area { Areas }
 import ../rules/limits { Check, Limit, Rating, Thousandths }
 import ../rules/notation
 import ../rules/sketches {
-  Sketch, SteppedSketch, by_hand, in_steps, sequence_of, trailing_rms, unrolled,
+  Sketch, SteppedSketch, by_hand, checked_values, in_steps, sequence_of, slew_rates, trailing_rms,
+  unrolled,
 }
 import ../rules/tilt { Coil }
 
@@ -131,17 +132,6 @@ test "whatever trips, the verdict's figure reads as over the limit" (
   expect reads_as_over(figure, limit)
 }
 
-// The most that the model finds for a check, in the check's own unit.
-fn model_peak(samples: [F64], check: Check, window: Int) -> F64 {
-  values = match check {
-    :strength => samples.map(it => it.abs())
-    :slew => List.filled_by(samples.size - 1, at => 1000.0 * (samples[at + 1] - samples[at]).abs())
-    :heating => trailing_rms(samples, window)
-  }
-
-  values.max() else panic("a sequence lasts a microsecond or more")
-}
-
 type LowPercent = Int where 10 <= it <= 95
 
 test "the last figure that a verdict says its coil reaches is the model's worst, and is said once" (
@@ -155,7 +145,8 @@ test "the last figure that a verdict says its coil reaches is the model's worst,
   sequence = if has_tables { in_steps(stepped) } else { by_hand(stepped) }
   roomy = Rating { strength: 100_000, slew: 100_000, heating: 100_000 }
   var limits = Limits { x: roomy, y: roomy, z: roomy, window: 100 }
-  worst = model_peak(unrolled(sequence, tilt.mix(coil)), check, limits.window)
+  worst = checked_values(unrolled(sequence, tilt.mix(coil)), check, limits.window).max()
+    else panic("a sequence lasts a microsecond or more")
   units = (worst * 10.0 * F64(percent)).floor().to_int(100, 100_000_000) else return
   limits.set([coil], check, Limit.units(units))
 
@@ -228,11 +219,9 @@ test "a plain all-clear is never given to a sequence that the model overheats by
     peak - F64(limits.rating(coil).heating)
   })
 
-  // A sketch can be too steep even for the highest limit, which is 100 mT/m in a microsecond.
-  too_steep = Coil.all.flat_map(coil => {
-    samples = unrolled(sequence, tilt.mix(coil))
-    List.filled_by(samples.size - 1, at => (samples[at + 1] - samples[at]).abs() - 100.0)
-  })
+  // A sketch can be too steep even for the highest limit, which is 100,000 T/m/s.
+  slews = Coil.all.flat_map(coil => slew_rates(unrolled(sequence, tilt.mix(coil))))
+  too_steep = slews.map(slew => slew - 100_000.0)
 
   // The model's floats can't settle a tie.
   if (too_hot + too_steep).any(it => it > 1e-4) {

@@ -1,5 +1,5 @@
 import ./sequence { Corner }
-import ./sketches { Sketch, readout_only, sequence_of, trailing_rms, unrolled, zigzag }
+import ./sketches { Sketch, checked_values, readout_only, sequence_of, unrolled, zigzag }
 
 test "a coil that just reaches a limit is within it, and a thousandth more is over" {
   drive = Drive(readout_only([(0, 0), (200, -30), (1200, -30), (1500, 0)]), Tilt {}, :x, 500)
@@ -72,15 +72,11 @@ test "the peaks are those of every microsecond" (sketch: Sketch, tilt: Tilt, coi
   window = Int(size) + 1
   drive = Drive(sequence_of(sketch), tilt, coil, window)
   samples = unrolled(sequence_of(sketch), tilt.mix(coil))
-  slews = List.filled_by(samples.size - 1, i => (samples[i + 1] - samples[i]) * 1000.0)
-  for (check, values) in [
-    (Check.strength, samples),
-    (Check.slew, slews),
-    (Check.heating, trailing_rms(samples, window)),
-  ] {
+  for check in Check.all {
+    values = checked_values(samples, check, window)
     peak = drive.peak(check)
     at = if check == :heating { peak.span.to } else { peak.span.from }
-    expect (peak.value - values[at].abs()).abs() < 1e-4
-    expect values.all(value => value.abs() < peak.value + 1e-4)
+    expect (peak.value - values[at]).abs() < 1e-4
+    expect values.all(value => value < peak.value + 1e-4)
   }
 }

@@ -1,7 +1,7 @@
 import ./drive { drives_of }
 import ./limits { Limit, Rating }
 import ./sequence { Corner, Sequence, longest_time }
-import ./sketches { Pause, Sketch, sequence_of, trailing_rms, unrolled }
+import ./sketches { Pause, Sketch, checked_values, sequence_of, unrolled }
 import ./tilt { Coil, Tilt }
 
 // Limits of about the size that a sketch reaches.
@@ -30,12 +30,12 @@ test "every figure in the meters and the table is that of a model that visits ea
   expect found.loads.size == 9
   for i, coil in Coil.all {
     samples = unrolled(sequence, tilt.mix(coil))
-    slews = List.filled_by(samples.size - 1, at => (samples[at + 1] - samples[at]).abs() * 1000.0)
-    for (check, values, limit) in [
-      (Check.strength, samples.map(it => it.abs()), F64(ratings[i].strength)),
-      (Check.slew, slews, F64(ratings[i].slew)),
-      (Check.heating, trailing_rms(samples, limits.window), F64(ratings[i].heating)),
+    for (check, limit) in [
+      (Check.strength, F64(ratings[i].strength)),
+      (Check.slew, F64(ratings[i].slew)),
+      (Check.heating, F64(ratings[i].heating)),
     ] {
+      values = checked_values(samples, check, limits.window)
       load = found.loads[3 * i + Int(check)]
       expect (load.coil, load.check) == (coil, check)
       expect (load.ratio * limit - highest(values)).abs() < 1e-4

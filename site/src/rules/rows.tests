@@ -2,7 +2,7 @@ import ./drive { drives_of }
 import ./findings { Findings }
 import ./limits { Check, Limit, Limits, Rating }
 import ./notation
-import ./sketches { Pause, SteppedSketch, by_hand, in_steps, steps_of, unrolled }
+import ./sketches { Pause, SteppedSketch, by_hand, in_steps, slew_rates, steps_of, unrolled }
 import ./tilt { Coil, Tilt }
 
 fn breaches_in(sequence: Sequence, tilt: Tilt, rating: Rating) -> List<Breach> {
@@ -116,10 +116,11 @@ test "a row counts just the steps that are over there, going by every microsecon
   (sequence, period) = (in_steps(stepped), in_steps(stepped).period)
   rows = rows_of(breaches_in(sequence, tilt, rating_of(allowed)), sequence)
   samples = unrolled(by_hand(stepped), tilt.mix(coil))
+  slews = slew_rates(samples)
   for check in [Check.strength, Check.slew] {
     // How far over the limit the coil gets in each microsecond of the first pass.
     excess = List.filled_by(sequence.pass, at => if check == :slew {
-      (samples[at + 1] - samples[at]).abs() - F64(allowed) / 10.0
+      slews[at] - F64(allowed) * 100.0
     } else {
       max(samples[at].abs(), samples[at + 1].abs()) - F64(allowed)
     })

@@ -1,5 +1,6 @@
 // Small sequences for generated tests, and a slow, plain model of them that shares no code with the
 // rules that it checks.
+import ./limits { Check }
 import ./sequence { Corner, Sequence }
 import ./tilt { Mix }
 
@@ -99,6 +100,11 @@ pub fn unrolled(sequence: Sequence, mix: Mix) -> List<F64> {
   samples + [0.0]
 }
 
+// The slew rate in T/m/s during each microsecond, without its sign.
+pub fn slew_rates(samples: [F64]) -> List<F64> {
+  List.filled_by(samples.size - 1, at => (samples[at + 1] - samples[at]).abs() * 1000.0)
+}
+
 // The RMS strength of the window that ends at each microsecond, by Simpson's rule, which is exact
 // for the square of a line.
 pub fn trailing_rms(samples: [F64], window: Int) -> List<F64> {
@@ -109,4 +115,13 @@ pub fn trailing_rms(samples: [F64], window: Int) -> List<F64> {
   }
 
   List.filled_by(sums.size, end => ((sums[end] - sums[max(end - window, 0)]) / F64(window)).sqrt())
+}
+
+// What a check holds to its limit at each microsecond, in the check's own unit.
+pub fn checked_values(samples: [F64], check: Check, window: Int) -> List<F64> {
+  match check {
+    :strength => samples.map(it => it.abs())
+    :slew => slew_rates(samples)
+    :heating => trailing_rms(samples, window)
+  }
 }
