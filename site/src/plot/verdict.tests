@@ -245,6 +245,18 @@ test "the warning looks a whole hour ahead, and no further" {
   expect warnings[1] is not none and warnings[2] is none
 }
 
+test "a sequence of half an hour is warned of its seam, and one that's a millisecond longer isn't" {
+  verdicts = [1_800_000, 1_800_001].map(end => {
+    last_pulse = "{end - 10} 0 0 0\n{end - 9} 30 0 0\n{end - 1} 30 0 0\n{end} 0 0 0"
+    verdict_of("time_ms x y z\n1 30 0 0\n9 30 0 0\n10 0 0 0\n{last_pulse}", Limits {})
+  })
+
+  expect verdicts.all(verdict => not verdict.trips)
+  expect verdicts[0].warning
+    == "If it kept repeating, the X coil would trip on heating at 30 min 0.004801 s."
+  expect verdicts[1].warning is none
+}
+
 test "the warning names the coil that would trip first, and not the one that would go furthest over" {
   text = "250 0 0 30\n8250 0 0 30\n8500 0 0 0\n8750 30 0 0\n9750 30 0 0\n10000 0 0 0"
   expect verdict_of(text, Limits { x: Rating { heating: 7.5 } }).warning

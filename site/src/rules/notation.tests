@@ -25,6 +25,11 @@ test "any usual separator and time unit gives the same corners" {
     == readout_only([(0, 0), (7, -20), (500, 0), (2000, 0)]).corners
 }
 
+test "a time may have a typeset minus sign, so long as it isn't below 0" {
+  expect complaint("−0 0 0 0\n100 1 0 0\n200 0 0 0") == "none"
+  expect complaint("−100 1 0 0") == "1: A time has to be from 0 to 1 hour."
+}
+
 type Unit = us | ms | s
 type Place = Int where 0 <= it <= 2
 

@@ -50,6 +50,33 @@ test "the verdict ends with the meter's peak, though Show me goes to the first s
   expect tab.texts(css(".marked")) == ["2.0094 s to 2.0096 s"]
 }
 
+test "a peak that's too little over to show has a > in the verdict and the row, but its parts don't" {
+  set_time_limit(2m)
+  tab = open_sample("One trapezoid")
+  tab.type("Turn in plane", "30")
+  tab.type("Tilt about X", "25")
+  tab.click("Set per coil")
+  enter(tab, "Strength limit of Y", "9.063")
+  expect verdict_in(tab) == [
+    "The Y coil trips on strength at 499 µs",
+    "It reaches >9.063 mT/m, against a limit of 9.063: 9.063 from read.",
+  ]
+  expect breach_rows_in(tab) == ["499 µs 1.002 ms Y Strength >9.063 mT/m >100% In every repetition"]
+}
+
+test "heat that's a little over has the same three places in the verdict, the meter and the row" {
+  tab = open_tab("/")
+  plot_text(tab, "300 24.004 0 0\n30300 24.004 0 0\n30600 0 0 0")
+  expect verdict_in(tab) == [
+    "The X coil trips on heating at 20.255 ms",
+    "Its hottest window reaches 24.004 mT/m rms, against a limit of 24, and lies in repetition 1.",
+  ]
+  expect tab.texts(css(".meter.over .peak")) == ["24.004"]
+  expect breach_rows_in(tab) == [
+    "20.255 ms — X Heating 24.004 mT/m rms >100% Worst window, 300 µs to 20.3 ms, lies in repetition 1",
+  ]
+}
+
 test "a window that straddles two repetitions is found and shown" {
   tab = open_sample("Hot seam")
   enter(tab, "Heating window", "15")

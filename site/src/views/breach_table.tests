@@ -30,6 +30,20 @@ test "a heating row is sorted by when it begins, and as if it lasted no time" {
 
   tab.click("Lasts")
   expect tab.texts(css(".breaches .row-link")) == ["14.801 ms", "9 ms"]
+  tab.click("Lasts")
+  expect tab.texts(css(".breaches .row-link")) == ["9 ms", "14.801 ms"]
+}
+
+test "the rows can be sorted by how far over they are, in either direction" {
+  tab = open_tab("/")
+  plot_text(tab, "100 20 0 0\n1000 20 0 0\n1050 0 0 0\n2000 0 0 0\n2400 0 50 0\n2800 0 0 0")
+  percents = css(".breaches .over")
+  expect tab.texts(css(".breaches .row-link")) == ["0", "1 ms", "2.32 ms"]
+  expect tab.texts(percents) == ["133%", "267%", "125%"]
+  tab.click("Of limit")
+  expect tab.texts(percents) == ["125%", "133%", "267%"]
+  tab.click("Of limit")
+  expect tab.texts(percents) == ["267%", "133%", "125%"]
 }
 
 test "all of a heating row can be read in a window 1,440 pixels wide" {

@@ -23,6 +23,24 @@ test "pasted corners are checked, and can be come back to" {
   expect tab.downloads().map(file => file.text()) == [spike]
 }
 
+test "a spreadsheet's empty cells, exponents and minus signs are read" {
+  tab = open_tab("/")
+  plot_text(tab, "table\tpe\t1\t\t3\nperiod 0.25e1 ms\n100\tpe\t\t−0.5*pe\t0\n200 0 0 0")
+  expect tab.is_visible("4 corners every 2.5 ms, in 2 steps, played once")
+  expect tab.texts(css(".check-strength .peak")) == ["3.00", "1.50", "0.00"]
+}
+
+test "the last name that isn't blank is cut short and kept, and the editor says what it replaces" {
+  tab = open_tab("/")
+  plot_text(tab, "name First\n100 1 0 0\n200 0 0 0")
+  ten = "abcdefghij"
+  tab.click("Paste or edit")
+  tab.type("Corner points", "name Old\nname {ten.repeat(7)}\nname\n100 2 0 0\n200 0 0 0")
+  expect tab.is_visible("3 corners in 200 µs, played once. This will replace your saved “First”.")
+  tab.click("Plot it")
+  expect tab.texts(css("option[value='']")) == ["Yours: {ten.repeat(6)}"]
+}
+
 test "a mistake can't be plotted, and a draft outlasts Escape but not Cancel" {
   tab = open_tab("/")
   tab.click("Paste or edit")

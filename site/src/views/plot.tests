@@ -1,7 +1,8 @@
 import test_tabs { BrowserTab, css, open_tab, role }
+import ../rules/sketches { six_steps }
 import ./reading {
   area_rows_in, enter, height_of_line, open_sample, open_tilted, path, place_cursors, plot_text,
-  point_along, read_off, value_at_height,
+  point_along, position_in, read_off, value_at_height,
 }
 
 with test_tabs
@@ -34,6 +35,28 @@ test "the pointer reads every curve, and the area counts from the first repetiti
 
   tab.hover("Show me")
   expect tab.count(css(".hairline")) == 0
+}
+
+test "in a second pass, the curves repeat by the pass, and the area counts from its repetition" {
+  set_time_limit(2m)
+  tab = open_tab("/")
+  plot_text(tab, "repeat 2\n{six_steps}")
+  enter(tab, "Heating window", "4")
+  tab.click("Whole sequence")
+  place_cursors(tab, ["12.7"])
+  expect tab.texts(css(".readout.coil-y")) == ["Y −20.00", "Y 100.0", "Y 14.35", "Y 9.000"]
+
+  area = css(".plot-area .readout.coil-y")
+  tab.type("Area unit", "cycles/m")
+  expect tab.texts(area) == ["Y 383.20"]
+
+  tab.click("One repetition")
+  expect position_in(tab) == "2 ms of 24 ms, repetition 7, step 1"
+  for (unit, figure) in [("cycles/m", "Y −510.93"), ("mT/m·ms", "Y −12.000")] {
+    tab.type("Area unit", unit)
+    expect tab.texts(area) == [figure]
+    expect tab.texts(css(".plot-area .muted")) == ["{unit} since repetition 7 began"]
+  }
 }
 
 test "a tab gives each coil a lane of its own" {

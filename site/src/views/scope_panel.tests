@@ -1,8 +1,8 @@
 import test_tabs { BrowserTab, css, open_tab }
 import ../rules/sketches { six_steps }
 import ./reading {
-  click_along, enter, long_pulse, open_sample, path, plot_text, point_along, position_in,
-  press_shortcut, read_off,
+  click_along, enter, long_pulse, open_sample, path, place_cursors, plot_text, point_along,
+  position_in, press_shortcut, read_off,
 }
 
 with test_tabs
@@ -49,6 +49,21 @@ test "a drag pans, the wheel zooms, and the strip jumps" {
   click_along(tab, ".overview", 0.5)
   point_along(tab, ".overview", 0.9)
   expect tab.texts(css(".time-axis span"))[0].starts_with("1 min ")
+}
+
+test "a sideways turn of the wheel pans, 0 and 1 choose the view, and X clears the cursors" {
+  tab = open_sample("One trapezoid")
+  tab.resize(1440, 900)
+  place_cursors(tab, ["0.3"])
+  tab.scroll_by(css(".stage"), tab.bounding_box(css(".stage")).width / 2.0, 0.0)
+  expect tab.texts(css(".time-axis span")) == ["1 ms", "1.5 ms", "2 ms", "2.5 ms", "3 ms"]
+  press_shortcut(tab, "0")
+  expect position_in(tab) == "10 ms of 10 ms, repetitions 1–5"
+  press_shortcut(tab, "1")
+  expect position_in(tab) == "2 ms of 10 ms, repetition 3"
+  expect tab.count(css(".measuring li")) == 1
+  press_shortcut(tab, "x")
+  expect tab.count(css(".measuring li")) == 0
 }
 
 test "the strip marks a fault of microseconds in every repetition, and the part that's in view" {

@@ -25,6 +25,15 @@ test "two clicks snap to a pulse's corners, shade it and measure it" {
   expect (tab.bounding_box(css(".cursor", text: "B")).x - stage.x - 0.85 * stage.width).abs() < 1.0
 }
 
+test "a click snaps to a corner unless Alt is held" {
+  (holds_alt, time) = each((false, "0.3"), (true, "0.306"))
+  tab = open_sample("One trapezoid")
+  tab.resize(1440, 900)
+  if holds_alt { tab.key_down("alt") }
+  click_along(tab, ".stage", 0.153)
+  expect tab.value("Cursor A") == time
+}
+
 test "a cursor is dragged without panning, and Escape puts it back" {
   tab = trapezoid_between_cursors()
   point_along(tab, ".stage", 0.85)
@@ -145,6 +154,25 @@ test "one finger drags a cursor, which goes back for good if a second lands" {
     tab.finger_up(finger: finger)
     expect measurement(tab) == whole_pulse
   }
+}
+
+test "a finger whose drag was ended by Escape can still be one of a pinch" {
+  set_time_limit(2m)
+  tab = trapezoid_on_a_phone()
+  stage = css(".stage")
+  width = tab.bounding_box(stage).width
+  tab.finger_down(stage, 0.15 * width, 100.0)
+  tab.finger_move(stage, 0.4 * width, 100.0)
+  expect tab.value("Cursor A") == "0.8"
+  tab.press("escape")
+  expect measurement(tab) == whole_pulse
+
+  tab.finger_down(stage, 0.8 * width, 100.0, finger: 2)
+  tab.finger_move(stage, 0.6 * width, 100.0, finger: 2)
+  tab.finger_up(finger: 2)
+  tab.finger_up()
+  expect position_in(tab).starts_with("4 ms of 10 ms")
+  expect measurement(tab) == whole_pulse
 }
 
 test "a finger on the plots' edge, margin or time axis can be one of a pinch" {
