@@ -50,14 +50,14 @@ fn running_area(areas: Areas, time: Time) -> F64 {
 
 fn turns_of(measure: Measure, drive: Drive, areas: Areas) -> Turns {
   segments = drive.waveform.segments
-  period = drive.waveform.period
+  pass = drive.waveform.pass
   match measure {
     :strength =>
-      Turns(segments.map(it => Turn { offset: it.start, value: millitesla(it.from) }), period)
-    :slew => Turns(segments.map(it => Turn { offset: it.start, value: it.slew() }), period)
+      Turns(segments.map(it => Turn { offset: it.start, value: millitesla(it.from) }), pass)
+    :slew => Turns(segments.map(it => Turn { offset: it.start, value: it.slew() }), pass)
     :heating => {
       stops = drive.sweep.stops.map(it => Turn { offset: it.start, value: drive.rms(it.heat) })
-      Turns(stops, period, origin: drive.covered)
+      Turns(stops, pass, origin: drive.covered)
     }
     :area => area_turns(drive.waveform, areas)
   }
@@ -75,7 +75,7 @@ fn area_turns(waveform: Waveform, areas: Areas) -> Turns {
     }
   }
 
-  drift = running_area(areas, waveform.duration) / F64(waveform.duration / waveform.period)
+  drift = running_area(areas, waveform.duration) / F64(waveform.duration / waveform.pass)
   points = offsets.map(offset => Turn { offset, value: running_area(areas, offset) })
-  Turns(points, waveform.period, drift: drift)
+  Turns(points, waveform.pass, drift: drift)
 }

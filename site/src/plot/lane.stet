@@ -53,7 +53,7 @@ pub fn area_origin(viewport: Viewport, period: Time) -> Time {
 // What to take from a channel's value to get the one that's plotted.
 fn baseline(channel: Channel, measure: Measure, viewport: Viewport) -> F64 {
   if measure != :area { return 0.0 }
-  channel.value(:area, area_origin(viewport, channel.drive.repetition))
+  channel.value(:area, area_origin(viewport, channel.drive.period))
 }
 
 // This goes by the whole sequence and all the coils, so it holds still while the view moves. A

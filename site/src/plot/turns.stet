@@ -16,30 +16,29 @@ pub fn Extent.raised(self, rise: F64) -> Extent { Extent { low: @low + rise, hig
 
 pub data Turn { offset: Int, value: F64 }
 
-// The turns come again every `period` from `origin` on, and are `drift` higher each time. In
+// The turns come again in each `pass` from `origin` on, and are `drift` higher each time. In
 // `tree`, node i covers nodes 2i and 2i + 1, and the second half has the turns themselves.
-pub type Turns { offsets: List<Int>, tree: List<Extent>, period: Int, origin: Int, drift: F64 }
+pub type Turns { offsets: List<Int>, tree: List<Extent>, pass: Int, origin: Int, drift: F64 }
 
 // The turns have to be in order of time.
-pub fn Turns.new(turns: [Turn], period: Int, origin: Int = 0, drift: F64 = 0.0) -> Turns {
+pub fn Turns.new(turns: [Turn], pass: Int, origin: Int = 0, drift: F64 = 0.0) -> Turns {
   var tree = List.filled(turns.size, nothing) + turns.map(turn => just(turn.value))
   for node in reverse 1..turns.size { tree[node] = tree[2 * node].join(tree[2 * node + 1]) }
 
-  Turns { offsets: turns.map(turn => turn.offset), tree, period, origin, drift }
+  Turns { offsets: turns.map(turn => turn.offset), tree, pass, origin, drift }
 }
 
 // The extent of the turns that are after `from` and before `to`.
 pub fn Turns.between(self, from: Int, to: Int) -> Extent {
   if to <= @origin { return nothing }
-  (first, last) = (max(from - @origin, 0) / @period, (to - @origin) / @period)
-  var found = nothing, repetition = first
-  while repetition <= last {
-    start = @origin + repetition * @period
-    found = found.join(@within(from - start, to - start).raised(@drift * F64(repetition)))
+  (first, last) = (max(from - @origin, 0) / @pass, (to - @origin) / @pass)
+  var found = nothing, passes = first
+  while passes <= last {
+    start = @origin + passes * @pass
+    found = found.join(@within(from - start, to - start).raised(@drift * F64(passes)))
 
-    // The drift is steady, so the repetitions in the middle can't go beyond the whole one at each
-    // end.
-    repetition = if repetition == first { first + 1 } else { max(repetition + 1, last - 1) }
+    // The drift is steady, so the passes in the middle can't go beyond the whole one at each end.
+    passes = if passes == first { first + 1 } else { max(passes + 1, last - 1) }
   }
 
   found

@@ -34,11 +34,11 @@ spec data Exact { top: Int, bottom: Int }
 spec fn exact_area(waveform: Waveform, time: Time) -> Exact {
   claim result.bottom > 0
 
-  (segments, offset) = (waveform.segments, time % waveform.period)
+  (segments, offset) = (waveform.segments, time % waveform.pass)
   index = waveform.index_at(offset)
   last = segments[index]
   (length, elapsed) = (last.end - last.start, offset - last.start)
-  finished = segments.sum(trapezoid) * (time / waveform.period) + segments[..index].sum(trapezoid)
+  finished = segments.sum(trapezoid) * (time / waveform.pass) + segments[..index].sum(trapezoid)
   level_at_cut = last.from * length + (last.to - last.from) * elapsed
   Exact { top: finished * length + (last.from * length + level_at_cut) * elapsed, bottom: length }
 }
@@ -119,17 +119,17 @@ fn Areas.halves_until(self, time: Time) -> i128 {
   claim can_build_up(result, 2 * longest_time)
   claim never panics
 
-  offset = time % @waveform.period
+  offset = time % @waveform.pass
   index = @waveform.index_at(offset)
   segment = @waveform.segments[index]
   proof bound_scales(
     @before[@before.size - 1],
-    2 * highest_level * @waveform.period,
-    time / @waveform.period,
+    2 * highest_level * @waveform.pass,
+    time / @waveform.pass,
   )
-  prove can_build_up(@before[@before.size - 1] * (time / @waveform.period), time - offset)
+  prove can_build_up(@before[@before.size - 1] * (time / @waveform.pass), time - offset)
     and can_build_up(@before[index], segment.start)
-  whole_passes = @before[@before.size - 1] * (time / @waveform.period)
+  whole_passes = @before[@before.size - 1] * (time / @waveform.pass)
   whole_passes + @before[index] + leading_area(segment, offset - segment.start)
 }
 

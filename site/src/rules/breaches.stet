@@ -52,7 +52,7 @@ pub spec fn reports(breaches: [Breach], drive: Drive, check: Check, limit: Limit
     and every time in 0..=drive.waveform.duration {
       if drive.is_over_at(check, limit, time) {
         any breach in breaches {
-          breach.is_of(drive.coil, check) and breach.covers(time, drive.waveform.period)
+          breach.is_of(drive.coil, check) and breach.covers(time, drive.waveform.pass)
         }
       }
     }
@@ -62,10 +62,10 @@ pub spec fn Breach.is_of(self, coil: Coil, check: Check) -> Bool {
   @coil == coil and @check == check
 }
 
-pub spec fn Breach.covers(self, time: Time, period: Time) -> Bool {
-  require period >= 1
+pub spec fn Breach.covers(self, time: Time, pass: Time) -> Bool {
+  require pass >= 1
 
-  if @check == :heating { @trips_at <= time } else { @trips_at <= time % period <= @span.to }
+  if @check == :heating { @trips_at <= time } else { @trips_at <= time % pass <= @span.to }
 }
 
 pub spec fn Breach.is_real(self, drive: Drive, limits: Limits) -> Bool {
@@ -85,7 +85,7 @@ pub spec fn goes_over(drive: Drive, check: Check, limit: Limit, time: Time) -> B
 
   drive.is_over_at(check, limit, time)
     or (check == :strength
-      and time < drive.waveform.period
+      and time < drive.waveform.pass
       and drive.is_over_at(check, limit, time + 1))
 }
 
@@ -103,8 +103,8 @@ fn of_check(drive: Drive, check: Check, limit: Limit) -> List<Breach> {
   claim are_right(result, drive, check, limit)
 
   match check {
-    :strength => joined(of_strength(drive, limit), drive.repetition)
-    :slew => joined(of_slew(drive, limit), drive.repetition)
+    :strength => joined(of_strength(drive, limit), drive.period)
+    :slew => joined(of_slew(drive, limit), drive.period)
     :heating => of_heating(drive, limit)
   }
 }
@@ -134,7 +134,7 @@ fn of_strength(drive: Drive, limit: Limit) -> List<Breach> {
 
   prove every time in 0..=drive.waveform.duration {
     if drive.is_over_at(:strength, limit, time) {
-      any breach in found { breach.covers(time, drive.waveform.period) }
+      any breach in found { breach.covers(time, drive.waveform.pass) }
     }
   } by {
     corners_are_enough(found, drive, limit, time)
@@ -224,7 +224,7 @@ fn of_slew(drive: Drive, limit: Limit) -> List<Breach> {
 
   prove every time in 0..=drive.waveform.duration {
     if drive.is_over_at(:slew, limit, time) {
-      any breach in found { breach.covers(time, drive.waveform.period) }
+      any breach in found { breach.covers(time, drive.waveform.pass) }
     }
   } by {
     prove steep.has(drive.waveform.segment_at(time))
@@ -252,13 +252,13 @@ fn of_heating(drive: Drive, limit: Limit) -> List<Breach> {
 
 // Steep ramps that touch are one breach, unless they meet at a seam. Strong stretches that only
 // touch aren't, since the strength is back within the limit where they meet.
-fn continues(part: Breach, earlier: Breach, repetition: Time) -> Bool {
+fn continues(part: Breach, earlier: Breach, period: Time) -> Bool {
   if part.span.from != earlier.span.to { return part.span.from < earlier.span.to }
-  part.check == :slew and part.span.from % repetition != 0
+  part.check == :slew and part.span.from % period != 0
 }
 
 // Makes one breach of the parts that run into each other. They come in order of time.
-fn joined(parts: [Breach], repetition: Time) -> List<Breach> {
+fn joined(parts: [Breach], period: Time) -> List<Breach> {
   proved require are_in_order(parts)
   claim every part in parts {
     any breach in result { breach.includes(part) }
@@ -274,7 +274,7 @@ fn joined(parts: [Breach], repetition: Time) -> List<Breach> {
       any done in parts[..at] { breach.begins_as(done) }
     }
 
-    if whole.is_empty() or not continues(part, whole[whole.size - 1], repetition) {
+    if whole.is_empty() or not continues(part, whole[whole.size - 1], period) {
       whole.push(part)
       continue
     }

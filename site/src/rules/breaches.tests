@@ -57,7 +57,7 @@ test "breaches cover every microsecond that's over, and no others" (
     expect found.any(b => b.check == check) == drive.is_over(check, rating.limit(check))
   }
 
-  for time in 0..drive.waveform.period {
+  for time in 0..drive.waveform.pass {
     level = drive.waveform.level_at(time)
     if level.abs() != allowed * 1_000_000_000 {
       expect found.any(b => b.check == :strength and b.span.from < time < b.span.to)

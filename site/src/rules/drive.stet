@@ -12,18 +12,18 @@ import ./waveform { Segment, Waveform, level_is_between_ends, millitesla }
 const thousandth = 1_000_000
 
 // `covered` is how much of the sequence a window can hold. It's less than `window` only if the
-// sequence is shorter, and then the rest of the window is quiet. `repetition` is how long one
-// repetition lasts.
+// sequence is shorter, and then the rest of the window is quiet. `period` is how long one
+// repetition lasts, as in the sequence.
 pub type Drive {
   pub readonly coil: Coil,
   pub readonly waveform: Waveform,
-  pub readonly repetition: Time,
+  pub readonly period: Time,
   pub readonly window: WindowLength,
   pub readonly covered: Time,
   pub readonly sweep: Sweep,
   heat: Heat,
 }
-  claim @heat.follows(@waveform) and @repetition >= 1
+  claim @heat.follows(@waveform) and @period >= 1
   claim @covered == min(@window, @waveform.duration)
   claim are_stops(@sweep.stops, @heat, @covered)
   claim @sweep.hottest.start + @covered <= @waveform.duration
@@ -33,7 +33,7 @@ pub type Drive {
   }
 
 pub fn Drive.new(sequence: Sequence, tilt: Tilt, coil: Coil, window: WindowLength) -> Drive {
-  claim result.coil == coil and result.window == window and result.repetition == sequence.period
+  claim result.coil == coil and result.window == window and result.period == sequence.period
   claim result.waveform.plays(sequence, tilt.mix(coil))
   claim result.heat == Heat(result.waveform)
   claim result.sweep == slide_window(result.heat, result.covered)
@@ -42,7 +42,7 @@ pub fn Drive.new(sequence: Sequence, tilt: Tilt, coil: Coil, window: WindowLengt
   heat = Heat(waveform)
   covered = min(window, waveform.duration)
   sweep = slide_window(heat, covered)
-  Drive { coil, repetition: sequence.period, window, covered, sweep, waveform, heat }
+  Drive { coil, period: sequence.period, window, covered, sweep, waveform, heat }
 }
 
 // The meters and areas come from these parts of a drive, and none depends on where the seams are.
@@ -77,7 +77,7 @@ pub fn Drive.prolonged(self) -> Drive {
     slide_window(heat, covered)
   }
 
-  Drive { coil: @coil, repetition: @repetition, window: @window, covered, sweep, waveform, heat }
+  Drive { coil: @coil, period: @period, window: @window, covered, sweep, waveform, heat }
 }
 
 pub spec fn Drive.prolongs(self, shorter: Drive) -> Bool {
@@ -162,7 +162,7 @@ pub fn Drive.heat_at(self, time: Time) -> i128 {
 pub spec fn Drive.is_over_at(self, check: Check, limit: Limit, time: Time) -> Bool {
   match check {
     :strength =>
-      @waveform.segment_at(time).is_beyond(time % @waveform.period, limit.units * thousandth)
+      @waveform.segment_at(time).is_beyond(time % @waveform.pass, limit.units * thousandth)
     :slew => is_too_steep(@waveform.segment_at(time), limit)
     :heating => @heat.trailing(time, @covered) > steady_heat(limit.units * 1_000_000 + 2, @window)
   }

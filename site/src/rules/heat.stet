@@ -21,10 +21,10 @@ data Piece { start: Time, end: Time, line: Ramp } where start < end
 pub type Heat {
   pieces: List<Piece>,
   before: List<i128>,
-  pub readonly period: Time,
+  pub readonly pass: Time,
   pub readonly duration: Time,
 }
-  claim fill(@pieces, @period) and 1 <= @period <= @duration
+  claim fill(@pieces, @pass) and 1 <= @pass <= @duration
   claim @before.size == @pieces.size + 1
   claim every i, heat in @before { heat == @pieces[..i].sum(whole_heat) }
 
@@ -54,13 +54,12 @@ spec fn played_heat(piece: Piece, offset: Int) -> Int {
 pub spec fn Heat.until(self, time: Int) -> Int {
   opaque
 
-  (time / @period) * @pieces.sum(whole_heat)
-    + @pieces.sum(piece => played_heat(piece, time % @period))
+  (time / @pass) * @pieces.sum(whole_heat) + @pieces.sum(piece => played_heat(piece, time % @pass))
 }
 
 // At every microsecond, the pieces are within 0.001 mT/m of the waveform.
 pub spec fn Heat.follows(self, waveform: Waveform) -> Bool {
-  @period == waveform.period
+  @pass == waveform.pass
     and @duration == waveform.duration
     and every piece in @pieces { piece.follows(waveform) }
 }
@@ -82,24 +81,24 @@ pub fn Heat.new(waveform: Waveform) -> Heat {
     before.push(before[i] + piece.line.heat(piece.end - piece.start))
   }
 
-  Heat { pieces, before, period: waveform.period, duration: waveform.duration }
+  Heat { pieces, before, pass: waveform.pass, duration: waveform.duration }
 }
 
 // The same pieces, played for this long.
 pub fn Heat.lasting(self, duration: Time) -> Heat {
-  require duration >= @period
-  claim result.duration == duration and result.period == @period
+  require duration >= @pass
+  claim result.duration == duration and result.pass == @pass
   claim every time: Int { result.until(time) == @until(time) }
 
   Heat { ..self, duration }
 }
 
 fn pieces_of(waveform: Waveform) -> List<Piece> {
-  claim fill(result, waveform.period)
+  claim fill(result, waveform.pass)
   claim every piece in result { piece.follows(waveform) }
 
   var pieces = List<Piece>(), start: Time = 0
-  while start < waveform.period {
+  while start < waveform.pass {
     index = waveform.index_at(start)
     piece = piece_from(waveform.segments[index], start)
     prove every time in start..=piece.end {
@@ -163,7 +162,7 @@ pub fn Heat.edge_at(self, time: Time) -> Edge {
       == @until(time) + heat_of_line(result.ahead.level, result.ahead.slope, slide)
   }
 
-  (finished, offset) = (time / @period, time % @period)
+  (finished, offset) = (time / @pass, time % @pass)
   index = @pieces.partition_point(piece => piece.end <= offset)
   piece = @pieces[index]
   elapsed = offset - piece.start

@@ -18,7 +18,8 @@ pub data Corner { time: Time, readout: Strength = 0, phase: Strength = 0, slice:
 pub fn Corner.is_at_rest(self) -> Bool { @readout == 0 and @phase == 0 and @slice == 0 }
 
 // Each step is one repetition, which lasts for `period`. The corners are those of one pass through
-// all the steps, and `repeats` counts the passes. A sequence without tables has just one step.
+// all the steps, which lasts for `pass`, and `repeats` counts the passes. A sequence without tables
+// has just one step, so only one with tables shows a mix-up between `period` and `pass`.
 // Every repetition begins and ends at rest, so that no gradient jumps where two of them meet.
 pub type Sequence {
   pub readonly name: Text,

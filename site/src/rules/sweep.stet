@@ -55,7 +55,7 @@ pub fn Sweep.resumed(self, heat: Heat, length: Time) -> Sweep {
   proved require are_stops(@stops, heat, length)
   claim result.is_finished(heat, length)
 
-  last_start = min(heat.period, heat.duration - length)
+  last_start = min(heat.pass, heat.duration - length)
   var stops = @stops, stop = @stops[@stops.size - 1], hottest = @hottest
   proof within_up_to(stops, heat, length, stops.size - 1, hottest.heat)
   while stop.start < last_start {

@@ -47,15 +47,15 @@ pub proof fn level_is_on_the_line(segment: Segment, time: Time) {
 
 pub proof fn level_is_between_ends(segment: Segment) { claim segment.stays_between_ends() }
 
-// The segments fill one pass through the sequence's steps, with no gap or overlap. So this `period`
-// is a whole pass, which is one repetition only if the sequence has no tables.
+// The segments fill one `pass` through the sequence's steps, with no gap or overlap. A waveform
+// doesn't know where one repetition ends and the next begins.
 pub type Waveform {
   pub readonly segments: List<Segment>,
-  pub readonly period: Time,
+  pub readonly pass: Time,
   pub readonly duration: Time,
 }
   claim @segments.size >= 1 and @segments[0].start == 0
-  claim @segments[@segments.size - 1].end == @period and 1 <= @period <= @duration
+  claim @segments[@segments.size - 1].end == @pass and 1 <= @pass <= @duration
   claim every i in 1..@segments.size { @segments[i - 1].end == @segments[i].start }
   claim every later in 0..@segments.size {
     every earlier in 0..later { @segments[earlier].end <= @segments[later].start }
@@ -79,11 +79,11 @@ pub fn Waveform.new(sequence: Sequence, mix: Mix) -> Waveform {
     })
   }
 
-  Waveform { segments, period: sequence.pass, duration: sequence.duration() }
+  Waveform { segments, pass: sequence.pass, duration: sequence.duration() }
 }
 
 pub spec fn Waveform.plays(self, sequence: Sequence, mix: Mix) -> Bool {
-  @period == sequence.pass
+  @pass == sequence.pass
     and @duration == sequence.pass * sequence.repeats
     and @segments.size == sequence.corners.size - 1
     and every i, segment in @segments {
@@ -96,35 +96,35 @@ pub spec fn Waveform.plays(self, sequence: Sequence, mix: Mix) -> Bool {
 
 // The same pass, played as many whole times as fit in an hour.
 pub fn Waveform.prolonged(self) -> Waveform {
-  claim result.segments == @segments and result.period == @period
-  claim (result.duration - @duration) % @period == 0
-  claim @duration <= result.duration <= 60 * 60 * 1_000_000 < result.duration + @period
+  claim result.segments == @segments and result.pass == @pass
+  claim (result.duration - @duration) % @pass == 0
+  claim @duration <= result.duration <= 60 * 60 * 1_000_000 < result.duration + @pass
 
-  Waveform { ..self, duration: @duration + (longest_time - @duration).round_down(@period) }
+  Waveform { ..self, duration: @duration + (longest_time - @duration).round_down(@pass) }
 }
 
 // Which segment is playing at a time within the pass. At a corner, it's the one that begins.
 pub fn Waveform.index_at(self, offset: Time) -> Size {
-  require offset < @period
+  require offset < @pass
   claim result < @segments.size and @segments[result].start <= offset < @segments[result].end
 
   @segments.partition_point(segment => segment.end <= offset)
 }
 
-pub fn Waveform.segment_at(self, time: Time) -> Segment { @segments[@index_at(time % @period)] }
+pub fn Waveform.segment_at(self, time: Time) -> Segment { @segments[@index_at(time % @pass)] }
 
 pub fn Waveform.level_at(self, time: Time) -> Level {
   claim result == @plain_level(time)
 
-  proof level_in_segment(self, time / @period, @index_at(time % @period), time % @period)
-  @segment_at(time).level_at(time % @period)
+  proof level_in_segment(self, time / @pass, @index_at(time % @pass), time % @pass)
+  @segment_at(time).level_at(time % @pass)
 }
 
 // The level at any time, found the slow way.
 pub spec fn Waveform.plain_level(self, time: Int) -> Int {
   opaque
 
-  offset = time % @period
+  offset = time % @pass
   ramp = @segments.first_where(segment => offset < segment.end) else return 0
   ramp.from + (ramp.to - ramp.from) * (offset - ramp.start) / (ramp.end - ramp.start)
 }
@@ -139,22 +139,22 @@ pub spec fn Waveform.plain_heat(self, start: Int, length: Int) -> Int {
 pub proof fn is_playing(waveform: Waveform, index: Size, time: Time) {
   require index < waveform.segments.size
   require waveform.segments[index].start <= time < waveform.segments[index].end
-  claim time % waveform.period == time and waveform.segment_at(time) == waveform.segments[index]
+  claim time % waveform.pass == time and waveform.segment_at(time) == waveform.segments[index]
 }
 
 pub proof fn level_in_segment(waveform: Waveform, finished: Int, index: Size, offset: Time) {
   require finished >= 0 and index < waveform.segments.size
   require waveform.segments[index].start <= offset <= waveform.segments[index].end
-  claim waveform.plain_level(finished * waveform.period + offset)
+  claim waveform.plain_level(finished * waveform.pass + offset)
     == waveform.segments[index].level_at(offset)
 
   level_is_between_ends(waveform.segments[index])
 
   // The end of a pass is the start of the next, and the coil is at rest at both.
-  if offset == waveform.period {
-    divides(finished + 1, waveform.period, 0)
+  if offset == waveform.pass {
+    divides(finished + 1, waveform.pass, 0)
   } else {
-    divides(finished, waveform.period, offset)
+    divides(finished, waveform.pass, offset)
   }
 }
 

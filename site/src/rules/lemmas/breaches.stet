@@ -57,7 +57,7 @@ proof fn corners_are_enough(breaches: [Breach], drive: Drive, limit: Limit, time
   )
   require drive.is_over_at(:strength, limit, time)
 
-  spec offset = time % drive.waveform.period
+  spec offset = time % drive.waveform.pass
   claim any breach in breaches { breach.trips_at <= offset <= breach.span.to }
 
   spec (segments, index) = (drive.waveform.segments, drive.waveform.index_at(offset))

@@ -22,18 +22,18 @@ proof fn within_piece(heat: Heat, finished: Int, index: Int, elapsed: Int) {
 
   require 0 <= elapsed <= piece.end - piece.start
 
-  claim heat.until(finished * heat.period + piece.start + elapsed)
+  claim heat.until(finished * heat.pass + piece.start + elapsed)
     == finished * heat.before[heat.pieces.size]
       + heat.before[index]
       + heat_of_line(piece.line.level, piece.line.slope, elapsed)
 
   spec offset = piece.start + elapsed
   played_so_far(heat, index, offset, heat.pieces.size)
-  if offset == heat.period {
+  if offset == heat.pass {
     played_so_far(heat, 0, 0, heat.pieces.size)
-    divides(finished + 1, heat.period, 0)
+    divides(finished + 1, heat.pass, 0)
   } else {
-    divides(finished, heat.period, offset)
+    divides(finished, heat.pass, offset)
   }
 }
 
@@ -66,23 +66,23 @@ pub proof fn heat_only_grows(heat: Heat, from: Int, to: Int) {
 
 pub proof fn windows_repeat(heat: Heat, start: Int, length: Int) {
   require start >= 0 and length >= 0
-  claim heat.window(start, length) == heat.window(start % heat.period, length)
+  claim heat.window(start, length) == heat.window(start % heat.pass, length)
 
-  // Both edges move by the same number of repetitions, whose heat cancels out.
-  later_by_repetitions(heat, start % heat.period, start / heat.period)
-  later_by_repetitions(heat, start % heat.period + length, start / heat.period)
+  // Both edges move by the same number of passes, whose heat cancels out.
+  later_by_passes(heat, start % heat.pass, start / heat.pass)
+  later_by_passes(heat, start % heat.pass + length, start / heat.pass)
 }
 
-proof fn later_by_repetitions(heat: Heat, time: Int, count: Int) {
+proof fn later_by_passes(heat: Heat, time: Int, count: Int) {
   require time >= 0 and count >= 0
-  claim heat.until(time + count * heat.period)
+  claim heat.until(time + count * heat.pass)
     == heat.until(time) + count * heat.pieces.sum(whole_heat)
 }
 
-// The pieces follow one repetition, however many times it's played.
+// The pieces follow one pass, however many times it's played.
 pub proof fn still_follows(heat: Heat, waveform: Waveform, longer: Waveform) {
   require heat.follows(waveform)
-  require longer.segments == waveform.segments and longer.period == waveform.period
+  require longer.segments == waveform.segments and longer.pass == waveform.pass
   claim heat.lasting(longer.duration).follows(longer)
 
   prove every piece in heat.pieces { piece.follows(longer) } by { prove piece.follows(waveform) }
@@ -113,7 +113,7 @@ proof fn microseconds_follow(heat: Heat, waveform: Waveform, time: Int, rms: Int
   claim is_bounded(heat.window(time, 1), microsecond_heat(from, to), 1, rms)
   claim is_bounded(microsecond_heat(from, to), heat.window(time, 1), 1, rms)
 
-  spec (finished, offset) = (time / heat.period, time % heat.period)
+  spec (finished, offset) = (time / heat.pass, time % heat.pass)
   spec (level, next) = heat.levels_from(time)
   one_microsecond(heat, time)
   prove from == waveform.plain_level(offset) and to == waveform.plain_level(offset + 1) by {
@@ -128,9 +128,9 @@ proof fn microseconds_follow(heat: Heat, waveform: Waveform, time: Int, rms: Int
 
 spec fn Heat.index_at(self, time: Int) -> Int {
   require time >= 0
-  claim 0 <= result < @pieces.size and @pieces[result].start <= time % @period < @pieces[result].end
+  claim 0 <= result < @pieces.size and @pieces[result].start <= time % @pass < @pieces[result].end
 
-  @pieces.partition_point(piece => piece.end <= time % @period)
+  @pieces.partition_point(piece => piece.end <= time % @pass)
 }
 
 // A piece's level at this time, and a microsecond later.
@@ -138,7 +138,7 @@ spec fn Heat.levels_from(self, time: Int) -> (Int, Int) {
   require time >= 0
 
   piece = @pieces[@index_at(time)]
-  level = piece.line.level + piece.line.slope * (time % @period - piece.start)
+  level = piece.line.level + piece.line.slope * (time % @pass - piece.start)
   (level, level + piece.line.slope)
 }
 
@@ -150,8 +150,8 @@ proof fn one_microsecond(heat: Heat, time: Int) {
 
   spec index = heat.index_at(time)
   spec piece = heat.pieces[index]
-  spec elapsed = time % heat.period - piece.start
-  within_piece(heat, time / heat.period, index, elapsed)
-  within_piece(heat, time / heat.period, index, elapsed + 1)
+  spec elapsed = time % heat.pass - piece.start
+  within_piece(heat, time / heat.pass, index, elapsed)
+  within_piece(heat, time / heat.pass, index, elapsed + 1)
   heat_splits(piece.line.level, piece.line.slope, elapsed, 1)
 }
