@@ -70,9 +70,9 @@ pub fn fixed(number: F64, places: Int) -> Text {
   "{sign}{(units / scale).with_commas()}.{(units % scale).zero_pad(places)}"
 }
 
-// An area that's in steps of its unit's last place.
-pub fn area(steps: Int, unit: AreaUnit) -> Text {
-  fixed(F64(steps) / F64(Int(10).pow(unit.places)), unit.places)
+// An area's figure counts its unit's last place, so 1234 is 1.234 mT/m·ms.
+pub fn area(figure: Int, unit: AreaUnit) -> Text {
+  fixed(F64(figure) / F64(Int(10).pow(unit.places)), unit.places)
 }
 
 // A number's size in units of its last place, so 1.236 is 124 to two places.

@@ -6,7 +6,7 @@ import ./tilt { highest_level }
 import ./waveform { Segment, Waveform }
 
 // Inside this file, areas are in halves of a pT/m·µs, in which every whole segment's is exact. An
-// answer is in steps of the last digit that the page shows: 0.001 mT/m·ms, or 0.01 cycles/m.
+// answer is a figure that counts the last place that's shown: 0.001 mT/m·ms, or 0.01 cycles/m.
 const halves_per_millitesla_ms = 2_000_000_000_000
 
 // `before` has the area from the start of a pass to each corner.
@@ -24,14 +24,14 @@ spec fn can_build_up(area: Int, time: Int) -> Bool {
   -2 * highest_level * time <= area <= 2 * highest_level * time
 }
 
-// The claims work out a step for themselves: 0.001 mT/m is 1,000,000 pT/m, and it lasts 1,000 µs.
-const step = 2 * 1_000_000 * 1000
+// The claims work this out for themselves: 0.001 mT/m is 1,000,000 pT/m, and it lasts 1,000 µs.
+const last_place = 2 * 1_000_000 * 1000
 
 // An area as a fraction, so that a claim has nothing to round.
-spec data Exact { top: Int, bottom: Int }
+spec data Fraction { top: Int, bottom: Int }
 
 // The sum of all the trapezoids up to a time, the last of which may be cut short.
-spec fn exact_area(waveform: Waveform, time: Time) -> Exact {
+spec fn exact_area(waveform: Waveform, time: Time) -> Fraction {
   claim result.bottom > 0
 
   (segments, offset) = (waveform.segments, time % waveform.pass)
@@ -40,19 +40,22 @@ spec fn exact_area(waveform: Waveform, time: Time) -> Exact {
   (length, elapsed) = (last.end - last.start, offset - last.start)
   finished = segments.sum(trapezoid) * (time / waveform.pass) + segments[..index].sum(trapezoid)
   level_at_cut = last.from * length + (last.to - last.from) * elapsed
-  Exact { top: finished * length + (last.from * length + level_at_cut) * elapsed, bottom: length }
+  Fraction {
+    top: finished * length + (last.from * length + level_at_cut) * elapsed,
+    bottom: length,
+  }
 }
 
-spec fn Exact.minus(self, other: Exact) -> Exact {
-  Exact { top: @top * other.bottom - other.top * @bottom, bottom: @bottom * other.bottom }
+spec fn Fraction.minus(self, other: Fraction) -> Fraction {
+  Fraction { top: @top * other.bottom - other.top * @bottom, bottom: @bottom * other.bottom }
 }
 
-// Scales an area so that `step` is the unit's last digit. 0.001 mT/m·ms is 0.042577478 cycles/m,
+// Scales an area so that `last_place` is this unit's. 0.001 mT/m·ms is 0.042577478 cycles/m,
 // which is 4.2577478 hundredths.
-spec fn Exact.in_unit(self, unit: AreaUnit) -> Exact {
+spec fn Fraction.in_unit(self, unit: AreaUnit) -> Fraction {
   match unit {
     :millitesla_ms => self
-    :cycles => Exact { top: @top * 42_577_478, bottom: @bottom * 10_000_000 }
+    :cycles => Fraction { top: @top * 42_577_478, bottom: @bottom * 10_000_000 }
   }
 }
 
@@ -61,11 +64,11 @@ spec fn cut_error(unit: AreaUnit) -> Int {
   if unit == :cycles { 5 } else { 1 }
 }
 
-spec fn Exact.is_near(self, steps: Int, error: Int) -> Bool {
-  (steps * step * @bottom - @top).abs() <= error * @bottom
+spec fn Fraction.is_near(self, figure: Int, error: Int) -> Bool {
+  (figure * last_place * @bottom - @top).abs() <= error * @bottom
 }
 
-spec fn Exact.is_within_one_of(self, halves: Int) -> Bool {
+spec fn Fraction.is_within_one_of(self, halves: Int) -> Bool {
   (halves * @bottom - @top).abs() <= @bottom
 }
 
@@ -101,17 +104,17 @@ fn leading_area(segment: Segment, elapsed: Time) -> i128 {
     + i128(segment.to - segment.from) * elapsed * elapsed / segment.length()
 }
 
-// The area from the start of the sequence, in steps. Each unit is rounded from the halves, since a
-// step of mT/m·ms is over four of cycles/m.
+// The area from the start of the sequence. Each unit is rounded from the halves, since one in the
+// last place of mT/m·ms is over four in that of cycles/m.
 pub fn Areas.running(self, time: Time, unit: AreaUnit) -> Int {
-  claim exact_area(@waveform, time).in_unit(unit).is_near(result, step / 2 + cut_error(unit))
-  claim can_build_up(result * step, longest_time * if unit == :cycles { 13 } else { 3 })
+  claim exact_area(@waveform, time).in_unit(unit).is_near(result, last_place / 2 + cut_error(unit))
+  claim can_build_up(result * last_place, longest_time * if unit == :cycles { 13 } else { 3 })
   claim never panics
 
   halves = @halves_until(time)
-  steps = in_steps(halves, unit)
-  proof rounding_stays_near(exact_area(@waveform, time), halves, unit, steps)
-  steps
+  figure = figure_of(halves, unit)
+  proof rounding_stays_near(exact_area(@waveform, time), halves, unit, figure)
+  figure
 }
 
 fn Areas.halves_until(self, time: Time) -> i128 {
@@ -133,9 +136,9 @@ fn Areas.halves_until(self, time: Time) -> i128 {
   whole_passes + @before[index] + leading_area(segment, offset - segment.start)
 }
 
-fn in_steps(halves: i128, unit: AreaUnit) -> Int {
-  per_step = i128(halves_per_millitesla_ms) * 1_000_000 / Int(10).pow(unit.places)
-  Int((halves * unit.millionths + per_step / 2).floor_div(per_step))
+fn figure_of(halves: i128, unit: AreaUnit) -> Int {
+  per_last_place = i128(halves_per_millitesla_ms) * 1_000_000 / Int(10).pow(unit.places)
+  Int((halves * unit.millionths + per_last_place / 2).floor_div(per_last_place))
 }
 
 // Rounding each selection by itself could make the parts miss the whole by a digit. So it's the
@@ -144,7 +147,7 @@ pub fn Areas.under(self, span: Span, unit: AreaUnit) -> Int {
   claim exact_area(@waveform, span.to)
     .in_unit(unit)
     .minus(exact_area(@waveform, span.from).in_unit(unit))
-    .is_near(result, step + 2 * cut_error(unit))
+    .is_near(result, last_place + 2 * cut_error(unit))
   claim never panics
 
   (from, to) = (@running(span.from, unit), @running(span.to, unit))
@@ -153,7 +156,7 @@ pub fn Areas.under(self, span: Span, unit: AreaUnit) -> Int {
     exact_area(@waveform, span.from).in_unit(unit),
     to,
     from,
-    step / 2 + cut_error(unit),
+    last_place / 2 + cut_error(unit),
   )
   to - from
 }
@@ -211,13 +214,13 @@ proof fn bound_scales(value: Int, bound: Int, factor: Int) {
   claim (value * factor).abs() <= bound * factor
 }
 
-proof fn rounding_stays_near(area: Exact, halves: Int, unit: AreaUnit, steps: Int) {
+proof fn rounding_stays_near(area: Fraction, halves: Int, unit: AreaUnit, figure: Int) {
   require area.bottom > 0 and area.is_within_one_of(halves)
-  require Exact { top: halves, bottom: 1 }.in_unit(unit).is_near(steps, step / 2)
-  claim area.in_unit(unit).is_near(steps, step / 2 + cut_error(unit))
+  require Fraction { top: halves, bottom: 1 }.in_unit(unit).is_near(figure, last_place / 2)
+  claim area.in_unit(unit).is_near(figure, last_place / 2 + cut_error(unit))
 }
 
-proof fn errors_add(one: Exact, other: Exact, near_one: Int, near_other: Int, error: Int) {
+proof fn errors_add(one: Fraction, other: Fraction, near_one: Int, near_other: Int, error: Int) {
   require one.bottom > 0 and one.is_near(near_one, error)
   require other.bottom > 0 and other.is_near(near_other, error)
   claim one.minus(other).is_near(near_one - near_other, 2 * error)

@@ -90,9 +90,9 @@ pub fn unrolled(sequence: Sequence, mix: Mix) -> List<F64> {
   var samples = List<F64>()
   for _ in 0..sequence.repeats {
     for i in 1..heights.size {
-      steps = sequence.corners[i].time - sequence.corners[i - 1].time
-      for step in 0..steps {
-        samples.push(heights[i - 1] + (heights[i] - heights[i - 1]) * F64(step) / F64(steps))
+      length = sequence.corners[i].time - sequence.corners[i - 1].time
+      for elapsed in 0..length {
+        samples.push(heights[i - 1] + (heights[i] - heights[i - 1]) * F64(elapsed) / F64(length))
       }
     }
   }
