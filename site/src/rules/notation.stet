@@ -10,7 +10,7 @@
 //     1400     0     0      0
 import unicode
 import ./exact { Exact, read_exact, read_written }
-import ./limits { Thousandths }
+import ./notation/cells { TableLine, cells_of, is_table_keyword, split_table }
 import ./sequence { Corner, Sequence, Strength, Time, longest_time }
 import ./tables { Table }
 
@@ -69,31 +69,10 @@ fn Reader.take_line(edit self, line: Str) {
     "name" => if not rest.is_empty() { @name = rest.first_bytes(60) }
     "repeat" => @take_repeats(rest)
     "period" => @take_period(rest)
-    word if word.starts_with("table") and table_cells(word)[0] == "table" =>
-      @take_table(table_cells(line)[1..])
+    word if is_table_keyword(word) => @take_table(split_table(line))
     word if word.starts_with("time") => @take_header(line)
     else => @take_corner(cells_of(line))
   }
-}
-
-// A line has just one kind of separator, so a decimal comma is never taken for a new column.
-fn cells_of(line: Str) -> List<Str> {
-  cells = if line.has(';') {
-    line.split(';').list()
-  } else if line.has(',') {
-    line.split(',').list()
-  } else {
-    line.words().list()
-  }
-
-  cells.map(cell => cell.trim())
-}
-
-// The name may have spaces round it even if the values have commas, as in "table dx 30, 0".
-fn table_cells(line: Str) -> List<Text> {
-  cells = cells_of(line).map(cell => "{cell}")
-  head = cells[0].words().list().map(word => "{word}")
-  if head.size <= 2 { head + cells[1..] } else { head[..2] + [head[2..].join(" ")] + cells[1..] }
 }
 
 fn Reader.take_repeats(edit self, text: Str) {
@@ -156,9 +135,9 @@ table microseconds_in(unit: Str) -> Int? {
   else         => none
 }
 
-fn Reader.take_table(edit self, cells: [Text]) {
+fn Reader.take_table(edit self, line: TableLine) {
   if not @steps[0].is_empty() { fail @mistake("A table has to be above the corners.") }
-  name = cells.first() else ""
+  name = line.name
   if not is_name(name) {
     fail @mistake("Give a table a name of letters alone, as in “table pe 30 0 -30”.")
   }
@@ -167,7 +146,7 @@ fn Reader.take_table(edit self, cells: [Text]) {
     fail @mistake("There's already a table named {quoted(name)}.")
   }
 
-  given = @table_of(cells[1..]) else fail @mistake("A table has to have from 2 to 4,096 steps.")
+  given = @table_of(line.values) else fail @mistake("A table has to have from 2 to 4,096 steps.")
   if @tables.size == 0 { @steps = List.filled(given.steps, List<Corner>()) }
   if given.steps != @steps.size {
     fail @mistake("Every table has to have {@steps.size.with_commas()} steps, as the first does.")
@@ -334,20 +313,3 @@ fn Reader.finish(self) -> Sequence {
     message: "That many repetitions would take over an hour.",
   }
 }
-
-// A sequence doesn't keep its tables, so one with steps is only ever shown as its own text.
-pub fn write(sequence: Sequence) -> Text {
-  require sequence.steps == 1
-
-  var text = "name {sequence.name}\nrepeat {sequence.repeats}\n"
-  text.add(row(["time_us", "read", "phase", "slice"]))
-  for corner in sequence.corners {
-    strengths =
-      [corner.readout, corner.phase, corner.slice].map(strength => "{Thousandths.units(strength)}")
-    text.add(row(["{corner.time}"] + strengths))
-  }
-
-  text
-}
-
-fn row(cells: [Text]) -> Text { cells.map(cell => cell.pad_start(10)).join("") + "\n" }

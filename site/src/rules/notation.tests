@@ -1,3 +1,4 @@
+import ./notation/writing { write }
 import ./sketches { Sketch, SteppedSketch, in_steps, readout_only, sequence_of, six_steps }
 
 fn complaint(text: Str) -> Text {

@@ -1,5 +1,6 @@
 // Made-up sequences, each of which shows a different way to trip an amplifier.
 import ./notation
+import ./notation/writing { write }
 import ./sequence { Corner, Sequence }
 import ./tilt { Axis }
 
@@ -29,7 +30,7 @@ pub fn Sample.sequence(self) -> Sequence {
 
 // The text to edit, in which a table is still a table.
 pub fn Sample.text(self) -> Text {
-  if self == :gradient_echo { gradient_echo_text } else { notation.write(@sequence()) }
+  if self == :gradient_echo { gradient_echo_text } else { write(@sequence()) }
 }
 
 const gradient_echo_text = """
