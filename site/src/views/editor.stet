@@ -5,7 +5,8 @@ import extra/code_view { CodeField, Mark }
 import widgets/dialog
 import widgets/toasts
 import ../plot/wording
-import ../rules/notation { Mistake, Parsed, parse }
+import ../rules/notation { Parsed, parse }
+import ../rules/notation/mistakes { Mistake }
 import ../state/bench
 
 // This is many times the size of the longest sequence's text.
