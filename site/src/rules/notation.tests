@@ -1,4 +1,5 @@
 import ./notation/writing { write }
+import ./sequence { Corner, longest_time }
 import ./sketches { Sketch, SteppedSketch, in_steps, readout_only, sequence_of, six_steps }
 
 fn complaint(text: Str) -> Text {
