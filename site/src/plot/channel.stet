@@ -1,22 +1,35 @@
 // The four curves that are plotted for a coil.
 import ../rules/area { Areas }
+import ../rules/area_unit { AreaUnit }
 import ../rules/drive { Drive }
 import ../rules/limits { Check }
 import ../rules/sequence { Span, Time }
 import ../rules/waveform { Waveform, millitesla }
 import ./turns { Extent, Turn, Turns }
 
-pub table Measure | label: Str     | unit: Str  | check: Check? | places: u8 {
-  strength        | "Strength"     | "mT/m"     | :strength     | 2
-  slew            | "Slew rate"    | "T/m/s"    | :slew         | 1
-  heating         | "Heating"      | "mT/m rms" | :heating      | 2
-  area            | "Running area" | "mT/m·ms"  | none          | 3
+// Each is held to a limit, except for the running area.
+pub table Measure | check: Check? {
+  strength        | :strength
+  slew            | :slew
+  heating         | :heating
+  area            | none
 }
 
-pub table measure_of(check: Check) -> Measure {
-  :strength => :strength
-  :slew     => :slew
-  :heating  => :heating
+pub fn Measure.label(self) -> Text { @check?.label else "Running area" }
+
+// A curve's values times `factor` are in this unit, and are written to this many `places`.
+pub data ShownUnit { label: Text, factor: F64, places: Int }
+
+// The area's curves are in mT/m·ms whichever unit is chosen, so the choice changes only its labels.
+pub fn Measure.shown_unit(self, for_areas: AreaUnit) -> ShownUnit {
+  match @check {
+    some(check) => ShownUnit { label: check.unit, factor: 1.0, places: check.places }
+    none => ShownUnit {
+      label: for_areas.label,
+      factor: F64(for_areas.millionths) / 1e6,
+      places: for_areas.places,
+    }
+  }
 }
 
 pub type Channel { pub readonly drive: Drive, pub readonly areas: Areas, turns: List<Turns> }
@@ -28,7 +41,8 @@ pub fn Channel.new(take drive: Drive) -> Channel {
   Channel { turns: Measure.all.map(measure => turns_of(measure, drive, areas)), drive, areas }
 }
 
-// In the measure's unit. At a corner, the slew rate is that of the ramp that begins there.
+// In the check's unit, or mT/m·ms. At a corner, the slew rate is that of the ramp that begins
+// there.
 pub fn Channel.value(self, measure: Measure, time: Time) -> F64 {
   match measure {
     :strength => millitesla(@drive.waveform.level_at(time))

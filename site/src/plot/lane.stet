@@ -1,4 +1,5 @@
 // One plot: a measure of one or more coils, on a scale that they share.
+import ../rules/area_unit { AreaUnit }
 import ../rules/heat { heat_allowance }
 import ../rules/limits { Check, Limits }
 import ../rules/sequence { Time }
@@ -8,11 +9,21 @@ import ./channel { Channel, Measure }
 import ./outline { Column, Frame, columns_of, fine_columns }
 import ./turns { Extent }
 import ./viewport { Viewport, round_step }
+import ./wording
 
 // `stripes` marks where the curve is over its limit.
 pub data Trace { key coil: Coil, outline: Text, limit: F64?, stripes: Text }
 
-pub data Lane { frame: Frame, traces: List<Trace> }
+// The plotted area starts from zero at the first repetition in view. Otherwise, what spoilers have
+// built up over minutes would flatten the pulses that are on screen. Repetitions count from 1.
+pub data AreaOrigin { time: Time, repetition: Int }
+
+fn AreaOrigin.new(viewport: Viewport, period: Time) -> AreaOrigin {
+  finished = viewport.span().from / period
+  AreaOrigin { time: finished * period, repetition: finished + 1 }
+}
+
+pub data Lane { measure: Measure, area_origin: AreaOrigin, frame: Frame, traces: List<Trace> }
 
 pub fn Lane.new(
   channels: [Channel],
@@ -22,9 +33,11 @@ pub fn Lane.new(
   viewport: Viewport,
   most_columns: Int = fine_columns,
 ) -> Lane {
+  // Every coil has the same period.
+  area_origin = AreaOrigin(viewport, channels[0].drive.period)
   curves = coils.map(coil => {
     source = channels[Int(coil)]
-    zero = baseline(source, measure, viewport)
+    zero = if measure == :area { source.value(:area, area_origin.time) } else { 0.0 }
     columns_of(source, measure, viewport.span(), baseline: zero, most_columns: most_columns)
   })
 
@@ -41,19 +54,19 @@ pub fn Lane.new(
     Trace { coil: coils[i], outline: frame.outline(curves[i]), limit, stripes }
   })
 
-  Lane { frame, traces }
+  Lane { measure, area_origin, frame, traces }
 }
 
-// The plotted area starts from zero at the first repetition in view. Otherwise, what spoilers have
-// built up over minutes would flatten the pulses that are on screen.
-pub fn area_origin(viewport: Viewport, period: Time) -> Time {
-  viewport.span().from.round_down(period)
-}
-
-// What to take from a channel's value to get the one that's plotted.
-fn baseline(channel: Channel, measure: Measure, viewport: Viewport) -> F64 {
-  if measure != :area { return 0.0 }
-  channel.value(:area, area_origin(viewport, channel.drive.period))
+// What a coil's curve reads at a time. An area isn't taken from its curve, which has been rounded
+// in mT/m·ms already.
+pub fn Lane.figure_at(self, channel: Channel, time: Time, for_areas: AreaUnit) -> Text {
+  match @measure.check {
+    some(check) => wording.fixed(channel.value(@measure, time), check.places)
+    none => {
+      before = channel.areas.running(@area_origin.time, for_areas)
+      wording.area(channel.areas.running(time, for_areas) - before, for_areas)
+    }
+  }
 }
 
 // This goes by the whole sequence and all the coils, so it holds still while the view moves. A

@@ -3,13 +3,13 @@ import ../rules/limits { Limit, Rating }
 import ../rules/sequence { Span }
 import ../rules/sketches { Pause, Sketch, readout_only, sequence_of }
 import ../rules/tilt { Tilt }
-import ./channel { measure_of }
 import ./viewport { showing }
 
 fn has_stripes(drive: Drive, check: Check, limit: Limit) -> Bool {
   limits = Limits { x: Rating { strength: limit, slew: limit, heating: limit } }
   whole = showing(Span { from: 0, to: drive.waveform.duration })
-  drawn = Lane([Channel(drive)], [:x], measure_of(check), limits, whole, most_columns: 7)
+  measure = Measure.all.first_where(it => it.check == check) else panic("every check is plotted")
+  drawn = Lane([Channel(drive)], [:x], measure, limits, whole, most_columns: 7)
   drawn.traces[0].stripes != ""
 }
 

@@ -7,7 +7,6 @@ import ../rules/loads { Load }
 import ../rules/sequence { Sequence, Span, Time, longest_time }
 import ../rules/tilt { Axis, Tilt }
 import ../rules/waveform { Waveform, millitesla }
-import ./channel { measure_of }
 import ./wording
 
 // `span` is the place that the verdict is about. Only a sequence that passes can have a `warning`.
@@ -125,7 +124,7 @@ fn tripped(
 
   check = first.check
   limit = limits.rating(first.coil).limit(check)
-  places = wording.places_for(first.peak, measure_of(check).places, limit, true)
+  places = wording.places_for(first.peak, check.places, limit, true)
   peak = wording.peak(first.peak, places, limit, true)
   reach = "reaches {peak} {check.unit}, against a limit of {wording.brief(F64(limit))}"
   var detail = if check == :heating {
@@ -160,7 +159,7 @@ fn cause(breach: Breach, sequence: Sequence, end: Time) -> Text {
 // A coil's peak over the whole sequence, as its meter writes it.
 pub fn meter_figure(load: Load, limits: Limits) -> Text {
   limit = limits.rating(load.coil).limit(load.check)
-  wording.peak(load.peak.value, measure_of(load.check).places, limit, load.is_over)
+  wording.peak(load.peak.value, load.check.places, limit, load.is_over)
 }
 
 pub fn placing(window: Span, sequence: Sequence) -> Text {

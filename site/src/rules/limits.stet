@@ -3,10 +3,11 @@ import json { Json }
 import ./sequence { Time }
 import ./tilt { Coil }
 
-pub table Check | label: Str  | unit: Str {
-  strength      | "Strength"  | "mT/m"
-  slew          | "Slew rate" | "T/m/s"
-  heating       | "Heating"   | "mT/m rms"
+// A figure is usually written to this many `places`.
+pub table Check | label: Str  | unit: Str  | places: Int {
+  strength      | "Strength"  | "mT/m"     | 2
+  slew          | "Slew rate" | "T/m/s"    | 1
+  heating       | "Heating"   | "mT/m rms" | 2
 }
 
 pub type Thousandths = Decimal(3)

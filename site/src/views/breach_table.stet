@@ -1,7 +1,6 @@
 // Every place where a coil goes over a limit.
 import fields
 import extra/data_table
-import ../plot/channel { measure_of }
 import ../plot/verdict { placing }
 import ../plot/wording
 import ../rules/rows { Row, step_of }
@@ -28,7 +27,7 @@ pub BreachRow is fields.Fields
 fn row_of(row: Row) -> BreachRow {
   (first, worst, period) = (row.first(), row.worst(), bench.sequence.period)
   limit = bench.limits.rating(worst.coil).limit(worst.check)
-  peak = wording.peak(worst.peak, measure_of(worst.check).places, limit, true)
+  peak = wording.peak(worst.peak, worst.check.places, limit, true)
   BreachRow {
     from: first.trips_at,
     length: if worst.check == :heating { 0 } else { first.span.length() },

@@ -14,7 +14,11 @@ figcaption {
 
 figcaption > .muted { flex: auto; }
 .readout { min-width: 5rem; }
+
+/* An unseen copy of the longest figure holds the readout's width, so the caption doesn't wrap and
+   shift the plots as the pointer moves. Its padding stands for the coil's line and letter. */
 .readout::after { content: attr(data-longest); display: block; height: 0; padding-left: calc(0.85rem + 1em); visibility: hidden; }
+
 .readout b { color: var(--coil); }
 .readout b::before { content: ""; display: inline-block; width: 0.6rem; margin-right: 0.25rem; border-top: 2px solid; vertical-align: middle; }
 

@@ -1,6 +1,6 @@
 // One lane of the scope, with its title and its scale.
 import ../plot/channel { Measure }
-import ../plot/lane { Lane, area_origin }
+import ../plot/lane { Lane }
 import ../plot/outline { columns_of, height, width }
 import ../plot/wording
 import ../rules/sequence { Span }
@@ -11,31 +11,28 @@ import ../state/scope
 
 pub view Plot(measure: Measure, coils: List<Coil>) {
   live drawn = Lane(bench.channels, coils, measure, bench.limits, scope.shown)
-
-  // The area's curves are drawn in mT/m·ms whatever the unit, which changes only their labels.
-  live unit = if measure == :area { measuring.unit.label } else { measure.unit }
-  live factor = if measure == :area { F64(measuring.unit.millionths) / 1e6 } else { 1.0 }
-  live ticks = @drawn.ticks(@factor)
+  live unit = measure.shown_unit(measuring.unit)
+  live ticks = @drawn.ticks(@unit.factor)
 
   // Each figure has room for the longest on the scale, so the pointer never makes the caption wrap.
   live longest = wording.fixed(
-    min(@drawn.frame.scale.low, -@drawn.frame.scale.high) * @factor,
-    if measure == :area { measuring.unit.places } else { measure.places },
+    min(@drawn.frame.scale.low, -@drawn.frame.scale.high) * @unit.factor,
+    @unit.places,
   )
   live title = if coils is [coil] {
-    "{coil.label} {measure.label.lower_ascii()}"
+    "{coil.label} {measure.label().lower_ascii()}"
   } else {
-    measure.label
+    measure.label()
   }
 
   <figure class="plot plot-{measure.name}">
     <figcaption>
       <b>{@title}</b>
-      <span class="muted">{@unit} <span class="wide-only">{reckoning(measure)}</span></span>
+      <span class="muted">{@unit.label} <span class="wide-only">{reckoning(@drawn)}</span></span>
       <span class="readouts">
         for coil in coils {
           <span class="readout coil-{coil.name}" data-longest={@longest}>
-            <b>{coil.label}</b> " {readout(measure, coil)}"
+            <b>{coil.label}</b> " {readout(@drawn, coil)}"
           </span>
         }
       </span>
@@ -71,25 +68,17 @@ pub view Plot(measure: Measure, coils: List<Coil>) {
   </figure>
 }
 
-fn reckoning(measure: Measure) -> Text {
-  period = bench.sequence.period
-  repetition = area_origin(scope.shown, period) / period + 1
-  match measure {
+fn reckoning(drawn: Lane) -> Text {
+  match drawn.measure {
+    :strength | :slew => ""
     :heating => " over the last {wording.time(bench.limits.window)}"
-    :area => " since repetition {repetition.with_commas()} began"
-    else => ""
+    :area => " since repetition {drawn.area_origin.repetition.with_commas()} began"
   }
 }
 
-fn readout(measure: Measure, coil: Coil) -> Text {
+fn readout(drawn: Lane, coil: Coil) -> Text {
   time = measuring.read_at else return ""
-  source = bench.channels[Int(coil)]
-  if measure != :area {
-    return wording.fixed(source.value(measure, time), measure.places)
-  }
-
-  (origin, unit) = (area_origin(scope.shown, bench.sequence.period), measuring.unit)
-  wording.area(source.areas.running(time, unit) - source.areas.running(origin, unit), unit)
+  drawn.figure_at(bench.channels[Int(coil)], time, measuring.unit)
 }
 
 // A limit is in its coil's color, unless all the coils in the lane have the same one.

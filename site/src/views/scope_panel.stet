@@ -25,7 +25,7 @@ pub view ScopePanel() {
         selected={@measure}
         on.select={@measure = value}
       >
-        view label(choice) { {choice?.label else "All"} }
+        view label(choice) { {choice?.label() else "All"} }
       </tabs.Tabs>
       <label class="unit">
         "Area unit"
