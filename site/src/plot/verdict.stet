@@ -7,6 +7,7 @@ import ../rules/loads { Load }
 import ../rules/sequence { Sequence, Span, Time, longest_time }
 import ../rules/tilt { Axis, Tilt }
 import ../rules/waveform { Waveform, millitesla }
+import ./peak_figure { PeakFigure, breach_figure, meter_figure }
 import ./wording
 
 // `span` is the place that the verdict is about. Only a sequence that passes can have a `warning`.
@@ -122,30 +123,41 @@ fn tripped(
   claim result.warning is none
   claim result.gives_worst(first, loads, limits)
 
-  check = first.check
-  limit = limits.rating(first.coil).limit(check)
-  places = wording.places_for(first.peak, check.places, limit, true)
-  peak = wording.peak(first.peak, places, limit, true)
-  reach = "reaches {peak} {check.unit}, against a limit of {wording.brief(F64(limit))}"
-  var detail = if check == :heating {
+  figure = breach_figure(first, limits)
+  own = loads.first_where(load => (load.coil, load.check) == (first.coil, first.check))
+    else panic("every breach has its load")
+  Verdict {
+    trips: true,
+    headline: "The {first.coil.label} coil trips on {cause(first, sequence, sequence.duration())}",
+    detail: reach_sentence(first, figure, sequence, tilt)
+      + worst_sentence(own, figure, limits)
+      + others_sentence(own, loads),
+    span: first.span,
+  }
+}
+
+fn reach_sentence(first: Breach, figure: PeakFigure, sequence: Sequence, tilt: Tilt) -> Text {
+  claim result.contains("reaches {figure.text} {first.check.unit}")
+
+  limit = wording.brief(F64(figure.limit))
+  reach = "reaches {figure.text} {first.check.unit}, against a limit of {limit}"
+  if first.check == :heating {
     "Its hottest window {reach}, and {placing(first.span, sequence)}."
   } else {
-    "It {reach}: {sources(first, sequence, tilt, places)}."
+    "It {reach}: {sources(first, sequence, tilt, figure.places)}."
   }
+}
 
-  own = loads.first_where(load => (load.coil, load.check) == (first.coil, check))
-    else panic("every breach has its load")
+// This sentence and the next begin with a space, or are empty if they'd add nothing.
+fn worst_sentence(own: Load, said: PeakFigure, limits: Limits) -> Text {
   worst = meter_figure(own, limits)
-  if worst != peak { detail.add(" At its worst it reaches {worst} {check.unit}.") }
+  if worst == said.text { "" } else { " At its worst it reaches {worst} {own.check.unit}." }
+}
 
-  others = loads.filter(load => load.is_over and (load.coil, load.check) != (first.coil, check))
-  if not others.is_empty() {
-    names = others.map(load => "{load.coil.label} {load.check.label.lower_ascii()}")
-    detail.add(" Also over: {names.join(", ")}.")
-  }
-
-  headline = "The {first.coil.label} coil trips on {cause(first, sequence, sequence.duration())}"
-  Verdict { trips: true, headline, detail, span: first.span }
+fn others_sentence(own: Load, loads: [Load]) -> Text {
+  others = loads.filter(load => load.is_over and (load.coil, load.check) != (own.coil, own.check))
+  names = others.map(load => "{load.coil.label} {load.check.label.lower_ascii()}")
+  if names.is_empty() { "" } else { " Also over: {names.join(", ")}." }
 }
 
 // What a coil trips on and when, as in "slew rate at 4.15 ms", if the sequence plays until `end`.
@@ -154,12 +166,6 @@ fn cause(breach: Breach, sequence: Sequence, end: Time) -> Text {
   step = sequence.step_at(breach.trips_at, end)
   in_step = if sequence.steps > 1 { ", in step {step.with_commas()}" } else { "" }
   "{breach.check.label.lower_ascii()} at {when}{in_step}"
-}
-
-// A coil's peak over the whole sequence, as its meter writes it.
-pub fn meter_figure(load: Load, limits: Limits) -> Text {
-  limit = limits.rating(load.coil).limit(load.check)
-  wording.peak(load.peak.value, load.check.places, limit, load.is_over)
 }
 
 pub fn placing(window: Span, sequence: Sequence) -> Text {

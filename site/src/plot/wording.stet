@@ -1,6 +1,5 @@
 // How times and quantities are written.
 import ../rules/area_unit { AreaUnit }
-import ../rules/limits { Limit }
 import ../rules/sequence { Sequence, Span, Time, longest_time }
 
 // A time in full, in the largest unit that suits it, as in "2 min 3.000045 s".
@@ -76,7 +75,7 @@ pub fn area(figure: Int, unit: AreaUnit) -> Text {
 }
 
 // A number's size in units of its last place, so 1.236 is 124 to two places.
-fn in_last_place(number: F64, places: Int) -> Int {
+pub fn in_last_place(number: F64, places: Int) -> Int {
   (number.abs() * F64(Int(10).pow(places))).round().to_int_clamped()
 }
 
@@ -93,22 +92,6 @@ pub fn brief(number: F64) -> Text {
 pub fn compact(number: F64) -> Text {
   if number.abs() >= 1e10 { return "{brief(number / 1e9)}G" }
   if number.abs() >= 1e6 { "{brief(number / 1e6)}M" } else { brief(number) }
-}
-
-// The usual places, unless they'd round a peak across its limit. Then it gets the limit's three.
-pub fn places_for(value: F64, usual: Int, limit: Limit, is_over: Bool) -> Int {
-  if reads_as_over(value, usual, limit) == is_over { usual } else { 3 }
-}
-
-// A peak that's too little over its limit to show in three places is written as in ">40".
-pub fn peak(value: F64, usual: Int, limit: Limit, is_over: Bool) -> Text {
-  places = places_for(value, usual, limit, is_over)
-  if is_over and not reads_as_over(value, places, limit) { return ">{brief(F64(limit))}" }
-  fixed(value, places)
-}
-
-fn reads_as_over(value: F64, places: Int, limit: Limit) -> Bool {
-  in_last_place(value, places) * Int(10).pow(3 - places) > limit.units
 }
 
 // A load as a percentage. One that's over its limit is never rounded down to 100%.

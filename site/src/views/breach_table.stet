@@ -1,6 +1,7 @@
 // Every place where a coil goes over a limit.
 import fields
 import extra/data_table
+import ../plot/peak_figure { breach_figure }
 import ../plot/verdict { placing }
 import ../plot/wording
 import ../rules/rows { Row, step_of }
@@ -10,33 +11,35 @@ import ../state/scope
 import ./commands { keep_arrows }
 
 // Pressing a row goes to its `span`, which is its worst stretch. For heating that's only the worst
-// window, and not how long the coil is over, so its `length` is 0.
+// window, and not how long the coil is over, so it has no `length`.
 pub data BreachRow {
   from: Time,
-  length: Time,
+  length: Time?,
+  length_order: Time,  // No length sorts as zero, where the table itself would put it last.
   span: Span,
   coil: Text,
   check: Text,
   peak: Text,
   ratio: F64,
-  recurs: Text,
+  place: Text,
 }
 
 pub BreachRow is fields.Fields
 
 fn row_of(row: Row) -> BreachRow {
   (first, worst, period) = (row.first(), row.worst(), bench.sequence.period)
-  limit = bench.limits.rating(worst.coil).limit(worst.check)
-  peak = wording.peak(worst.peak, worst.check.places, limit, true)
+  figure = breach_figure(worst, bench.limits)
+  length: Time? = if worst.check == :heating { none } else { first.span.length() }
   BreachRow {
     from: first.trips_at,
-    length: if worst.check == :heating { 0 } else { first.span.length() },
+    length,
+    length_order: length else 0,
     span: worst.span,
     coil: worst.coil.label,
     check: worst.check.label,
-    peak: "{peak} {worst.check.unit}",
-    ratio: worst.peak / F64(limit),
-    recurs: if worst.check == :heating {
+    peak: "{figure.text} {worst.check.unit}",
+    ratio: worst.peak / F64(figure.limit),
+    place: if worst.check == :heating {
       "Worst window, {wording.stretch(worst.span)}, {placing(worst.span, bench.sequence)}"
     } else if bench.sequence.steps > 1 {
       wording.step_list(row.steps(period), step_of(worst, period))
@@ -49,12 +52,12 @@ fn row_of(row: Row) -> BreachRow {
 pub view BreachTable() {
   live columns = [
     data_table.column("from", "Begins", width: 120),
-    data_table.column("length", "Lasts", width: 100),
+    data_table.column("length_order", "Lasts", width: 100),
     data_table.column("coil", "Coil", width: 115),
     data_table.column("check", "Limit", width: 90),
     data_table.column("peak", "Peak", sortable: false, width: 130, numeric: true),
     data_table.column("ratio", "Of limit", width: 90),
-    data_table.column("recurs", "Where", sortable: false, width: 290),
+    data_table.column("place", "Where", sortable: false, width: 290),
   ]
   live rows = bench.breach_rows.map(row => row_of(row))
   live table = data_table.table(
@@ -88,10 +91,10 @@ pub view BreachTable() {
         >
           {wording.time(row.from)}
         </button>
-        "length" if row.length == 0 => "—"
-        "length" => "{wording.time(row.length)}"
+        "length_order" if row.length is some(length) => "{wording.time(length)}"
+        "length_order" => "—"
         "ratio" => <b class="over">{wording.percent(row.ratio, true)}</b>
-        "recurs" => <span class="place">{row.recurs}</span>
+        "place" => <span class="place">{row.place}</span>
         else => "{@table.cell_text(row, field)}"
       }
     }

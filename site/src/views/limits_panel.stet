@@ -1,5 +1,5 @@
 // The limits, each with a meter for how near every coil comes to it.
-import ../plot/verdict { meter_figure }
+import ../plot/peak_figure { meter_figure }
 import ../plot/wording
 import ../rules/limits { Check, Thousandths, shortest_rated_window }
 import ../rules/loads { Load }
