@@ -16,7 +16,7 @@ view Page() {
 
   <div
     class="app"
-    on.keydown.escape={pointing.put_cursor_back()}
+    on.keydown.escape={pointing.escape()}
     on.keydown={if @keys.press(event, commands.all) is some(id) { commands.run(id) }}
   >
     <Masthead/>

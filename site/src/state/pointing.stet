@@ -6,9 +6,14 @@ import ./bench
 import ./measuring
 import ./scope
 
-// `cursor` is as it was when it was grabbed, so that an interrupted drag can put it back. If it's
-// none, the pointer does nothing unless a second one joins it.
-data Grip { pointer: Int, cursor: Cursor? }
+// Only a grip that's dragging does anything by itself. The others may still become part of a pinch.
+type GripState =
+  | dragging(Cursor)  // The cursor is as it was when it was grabbed, so that it can be put back.
+  | escaped           // Escape has ended the drag, but the pointer is still down.
+  | in_margin         // A finger has landed beside the plots.
+
+// A pointer that has a grip neither pans nor places a cursor.
+data Grip { pointer: Int, state: GripState }
 
 var grip: Grip? = none
 
@@ -17,23 +22,27 @@ var pointers = gestures.Pointers.new()
 
 pub fn press(event: PointerEvent) {
   if event.button != 0 { return }
-  abandon_grip()
-  if @pointers.count() == 0 { @grip = grip_at(event) }
+
+  // A second finger turns a drag into a pinch, by taking the first one's grip away.
+  undo_drag()
+  @grip = if @pointers.count() == 0 { grip_at(event) } else { none }
   @pointers.press(event)
 }
 
 fn grip_at(event: PointerEvent) -> Grip? {
-  // The plots cover all of the stage but its margin, which is there only for pinches.
-  if event.target_is_self { return Grip { pointer: event.id, cursor: none } }
+  // The plots cover the stage, so it's only the target itself in the margin that `.stage::before`
+  // gives it in views/stage.css.
+  if event.target_is_self { return Grip { pointer: event.id, state: :in_margin } }
   nearest = try measuring.placed.min_by(cursor => pixels_from(event, cursor.time))
-  if is_near(event, nearest.time) { Grip { pointer: event.id, cursor: nearest } } else { none }
+  if not is_near(event, nearest.time) { return none }
+  Grip { pointer: event.id, state: :dragging(nearest) }
 }
 
 pub fn move(event: PointerEvent) {
   scope.hover(event.x / event.width)
   motion = @pointers.move(event)
   if @grip is some(grip) and grip.pointer == event.id {
-    if grip.cursor is some(cursor) { measuring.move(cursor.letter, time_under(event)) }
+    if grip.state is :dragging(cursor) { measuring.move(cursor.letter, time_under(event)) }
   } else if motion is some(made) {
     scope.follow(made, event.width)
   }
@@ -50,18 +59,20 @@ pub fn lift(event: PointerEvent) {
 
 pub fn cancel(event: PointerEvent) {
   @pointers.cancel(event)
-  if @grip?.pointer == event.id { abandon_grip() }
-}
-
-pub fn put_cursor_back() {
-  if edit @grip is some(grip) and grip.cursor.take() is some(cursor) {
-    measuring.move(cursor.letter, cursor.time)
+  if @grip?.pointer == event.id {
+    undo_drag()
+    @grip = none
   }
 }
 
-fn abandon_grip() {
-  put_cursor_back()
-  @grip = none
+pub fn escape() {
+  undo_drag()
+  if edit @grip is some(grip) and grip.state is :dragging(_) { grip.state = :escaped }
+}
+
+// Puts back any cursor that's being dragged. What becomes of the grip is up to the caller.
+fn undo_drag() {
+  if @grip?.state is some(:dragging(cursor)) { measuring.move(cursor.letter, cursor.time) }
 }
 
 // A sideways swipe on a trackpad pans, and any other turn of the wheel zooms.

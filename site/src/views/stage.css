@@ -54,7 +54,8 @@
   white-space: nowrap;
 }
 
-/* One finger of a pinch may land beside the plots, or on the time axis. */
+/* One finger of a pinch may land beside the plots, or on the time axis. `grip_at` in
+   state/pointing.stet relies on this margin being the only place where the stage itself is hit. */
 @media (any-pointer: coarse) {
   .stage::before { content: ""; position: absolute; inset: 0 -1rem -1.5rem -3.75rem; }
   .time-axis { pointer-events: none; }
