@@ -6,6 +6,49 @@ import ./views/reading {
 
 with test_tabs
 
+test "the README's pulse trips, and passes once its first ramp is slower" {
+  set_time_limit(2m)
+  text = """
+    name One pulse
+    repeat 50
+    period 5 ms
+    time_us  read  phase  slice
+    100      20    0      0
+    1200     20    0      0
+    1400     0     0      0
+    """
+  tab = open_tab("/")
+  plot_text(tab, text)
+  expect verdict_in(tab) == [
+    "The X coil trips on slew rate at the very start",
+    "It reaches 200.0 T/m/s, against a limit of 150: 200.0 from read.",
+  ]
+
+  plot_text(tab, text.replace("100", "200"))
+  expect verdict_in(tab) == [
+    "All three coils stay within their limits",
+    "The closest is slew rate on X, at 67% of its limit.",
+  ]
+}
+
+test "the README's tables pass, with two coils just at a limit" {
+  text = """
+    table pe -20 to 30 in 3        # evenly spaced, with both ends
+    table dx 30 0 -21.2            # or listed
+    200      dx    pe     0
+    700      dx    pe     -0.5*pe
+    900      0     0      0
+    """
+  tab = open_tab("/")
+  plot_text(tab, text)
+  expect tab.is_visible("4 corners every 900 µs, in 3 steps, played once")
+  expect verdict_in(tab) == [
+    "All three coils stay within their limits",
+    "The closest is slew rate on X, at 100% of its limit.",
+  ]
+  expect tab.texts(css(".check-slew .peak")) == ["150.0", "150.0", "75.0"]
+}
+
 test "a reload keeps everything, and a second tab shares the limits but not the tilt" {
   set_time_limit(2m)
   tab = open_tab("/")
